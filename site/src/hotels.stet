@@ -1,0 +1,18 @@
+// The group's hotels, and the ways in which their rooms are sold.
+
+pub table Hotel | label: Str  | rooms: Size {
+  airport       | "Airport"   | 120
+  old_town      | "Old Town"  | 96
+  arena         | "Arena"     | 84
+  harbor        | "Harbor"    | 72
+  campus        | "Campus"    | 68
+  ring_road     | "Ring Road" | 60
+}
+
+pub table Channel | label: Str {
+  website         | "Our website"
+  travel_sites    | "Travel sites"
+  corporate       | "Corporate"
+  groups          | "Groups"
+  front_desk      | "Front desk"
+}
