@@ -26,6 +26,17 @@ pub fn last_year(day: Day) -> Day {
 
 pub fn date_of(day: Day) -> time.Date { time.Date.from_day_number(day) }
 
+// A run of nights, with both ends included.
+pub data Span { first: Day, last: Day } where first <= last
+
+pub fn Span.single(night: Day) -> Span { Span { first: night, last: night } }
+
+pub fn Span.size(self) -> Int { @last - @first + 1 }
+
+pub fn Span.has(self, night: Day) -> Bool { @first <= night <= @last }
+
+pub fn coming_nights(today: Day) -> Span { Span { first: today + 1, last: today + nights_ahead } }
+
 test "a night is matched with the same weekday last year" {
   for (date, matching) in [("2027-03-05", "2026-03-06"), ("2028-03-03", "2027-03-05")] {
     friday = time.Date.parse(date) else panic("that's a date")

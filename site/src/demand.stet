@@ -23,22 +23,24 @@ pub spec fn expected(reservations: [Reservation], today: Int, night: Int, lead: 
   max(0, rooms_sold(reservations, night, today) + (gain + 2).floor_div(5))
 }
 
-pub spec fn Curves.is_right(self, reservations: [Reservation], today: Int, night: Int) -> Bool {
+// Every point that has already happened counts just the reservations that were live then.
+pub spec fn Curves.has_history(self, reservations: [Reservation], today: Int, night: Int) -> Bool {
   every lead in 0..=max_lead {
     @last_year[lead] == rooms_sold(reservations, night - 364, night - 364 - lead)
-      and @this_year[lead]
-        == if night - lead <= today {
-          rooms_sold(reservations, night, night - lead)
-        } else {
-          expected(reservations, today, night, lead)
-        }
+      and (night - lead > today
+        or @this_year[lead] == rooms_sold(reservations, night, night - lead))
   }
 }
 
 // Returns the demand for each coming night, beginning with tomorrow's.
 pub fn forecast(reservations: [Reservation], today: Day) -> List<Curves> {
   claim result.size == nights_ahead
-  claim every i in 0..nights_ahead { result[i].is_right(reservations, today, today + 1 + i) }
+  claim every i in 0..nights_ahead { result[i].has_history(reservations, today, today + 1 + i) }
+  claim every i in 0..nights_ahead {
+    every lead in 0..=i {
+      result[i].this_year[lead] == expected(reservations, today, today + 1 + i, lead)
+    }
+  }
 
   earliest = days.last_year(today + 1) - reach
   history = List.filled_by(nights_ahead + 2 * reach, i => booking_curve(reservations, earliest + i))

@@ -16,3 +16,10 @@ pub table Channel | label: Str {
   groups          | "Groups"
   front_desk      | "Front desk"
 }
+
+// What the page is narrowed to. None stands for all.
+pub data Scope { hotel: Hotel? = none, channel: Channel? = none }
+
+pub fn Scope.hotels(self) -> List<Hotel> {
+  if @hotel is some(hotel) { [hotel] } else { Hotel.all }
+}

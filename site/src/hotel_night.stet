@@ -1,0 +1,96 @@
+// One hotel's coming nights, with its channels' demand fitted into its rooms.
+import ./capacity
+import ./days { Day, nights_ahead }
+import ./demand { Curves }
+import ./hotels { Channel, Hotel }
+import ./pace { Pace }
+import ./reservations { Reservation, max_lead }
+
+pub type HotelNight {
+  pub readonly hotel: Hotel,
+  pub readonly days_left: Int,
+  // These are in the order of `Channel.all`.
+  pub readonly channels: List<Curves>,
+}
+  claim 1 <= @days_left <= max_lead and @channels.size == Channel.all.size
+  // No point of the projection is above the hotel's rooms, or below nothing.
+  claim every lead in 0..@days_left {
+    @channels.sum(curves => curves.this_year[lead]) <= @hotel.rooms
+      and @channels.all(curves => curves.this_year[lead] >= 0)
+  }
+
+fn HotelNight.new(hotel: Hotel, days_left: Int, wanted: [Curves]) -> HotelNight {
+  require 1 <= days_left <= max_lead and wanted.size == Channel.all.size
+  claim result.hotel == hotel and result.days_left == days_left
+
+  // What has already happened is left as it was, even if the hotel is overbooked.
+  claim every i, curves in result.channels {
+    curves.last_year == wanted[i].last_year
+      and every lead in days_left..=max_lead { curves.this_year[lead] == wanted[i].this_year[lead] }
+  }
+
+  claim every lead in 0..days_left {
+    result.channels.sum(curves => curves.this_year[lead])
+      == min(wanted.sum(curves => curves.this_year[lead]), hotel.rooms)
+  }
+
+  sold = wanted.map(curves => curves.this_year[days_left])
+  fitted = List.filled_by(days_left, lead => {
+    capacity.fit(sold, wanted.map(curves => curves.this_year[lead]), hotel.rooms)
+  })
+
+  channels = List.filled_by(wanted.size, i => {
+    this_year = List.filled_by(max_lead + 1, lead => {
+      if lead < days_left { fitted[lead][i] } else { wanted[i].this_year[lead] }
+    })
+
+    Curves { this_year, last_year: wanted[i].last_year }
+  })
+
+  prove every lead in 0..days_left {
+    channels.map(curves => curves.this_year[lead]) == fitted[lead]
+  }
+
+  HotelNight { hotel, days_left, channels }
+}
+
+fn sold_by(reservations: [Reservation], hotel: Hotel, channel: Channel) -> List<Reservation> {
+  reservations.filter(it => it.hotel == hotel and it.channel == channel)
+}
+
+// Returns the hotel's coming nights, beginning with tomorrow's.
+pub fn project(reservations: [Reservation], hotel: Hotel, today: Day) -> List<HotelNight> {
+  claim result.size == nights_ahead
+  claim every i, night in result { night.hotel == hotel and night.days_left == i + 1 }
+  claim every i, night in result {
+    every channel: Channel {
+      night.channels[Int(channel)].has_history(
+        sold_by(reservations, hotel, channel),
+        today,
+        today + 1 + i,
+      )
+    }
+  }
+
+  forecasts =
+    Channel.all.map(channel => demand.forecast(sold_by(reservations, hotel, channel), today))
+  List.filled_by(nights_ahead, i => HotelNight(hotel, i + 1, forecasts.map(nights => nights[i])))
+}
+
+// The figures for one channel, or for the whole hotel. Either way, all its rooms are available.
+pub fn HotelNight.pace(self, channel: Channel?) -> Pace {
+  claim 0 <= result.projected <= result.available and result.available == @hotel.rooms
+
+  chosen = @curves(channel)
+  Pace {
+    available: @hotel.rooms,
+    sold: chosen.sum(curves => curves.this_year[@days_left]),
+    sold_last_year: chosen.sum(curves => curves.last_year[@days_left]),
+    projected: chosen.sum(curves => curves.this_year[0]),
+    final_last_year: chosen.sum(curves => curves.last_year[0]),
+  }
+}
+
+pub fn HotelNight.curves(self, channel: Channel?) -> [Curves] {
+  if channel is some(one) { @channels[Int(one)..=Int(one)] } else { @channels[..] }
+}

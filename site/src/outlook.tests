@@ -1,0 +1,65 @@
+import ./hotels { Channel }
+import ./samples { stays }
+
+const today = 1000
+const night = 1010
+const matching = 646
+
+test "a full hotel's late bookings don't spill into an empty one" {
+  outlook = Outlook(stays(60, night, 20) + stays(200, matching, 2, channel: :front_desk), today)
+  expect outlook.pace(Scope {}, Span.single(night))
+    == Pace { available: 500, sold: 60, sold_last_year: 0, projected: 72, final_last_year: 200 }
+  expect outlook.pace(Scope { channel: :front_desk }, Span.single(night)).projected == 12
+}
+
+test "an overbooked night shows what's sold, and is projected to be just full" {
+  pace = Outlook(stays(80, night, 20), today).pace(Scope { hotel: :harbor }, Span.single(night))
+  expect (pace.sold, pace.projected, pace.available) == (80, 72, 72)
+}
+
+test "with no reservations, every room is empty" {
+  outlook = Outlook([], today)
+  expect outlook.pace(Scope {}, outlook.nights()) == Pace { available: 42_000 }
+}
+
+type Few = Int where 0 <= it <= 6
+
+data Sketch {
+  hotel: Hotel,
+  channel: Channel,
+  is_last_year: Bool,
+  arrives_in: Few,
+  lead: Few,
+  extra_nights: Few,
+  canceled_after: Few?,
+}
+
+fn Sketch.reservation(self) -> Reservation {
+  arrival = today + @arrives_in - (if @is_last_year { 364 } else { 0 })
+  Reservation {
+    hotel: @hotel,
+    channel: @channel,
+    booked: arrival - @lead,
+    arrival,
+    departure: arrival + 1 + @extra_nights,
+    canceled: @canceled_after.map(after => arrival - @lead + after),
+  }
+}
+
+test "the totals match a count of each stay's nights" (sketches: List<Sketch>, scope: Scope) {
+  reservations = sketches.map(sketch => sketch.reservation())
+  var sold = 0, sold_last_year = 0
+  for it in reservations {
+    if (scope.hotel else it.hotel) != it.hotel { continue }
+    if (scope.channel else it.channel) != it.channel { continue }
+    for stayed in it.arrival..it.departure {
+      if 1002 <= stayed <= 1005 and it.booked <= 1000 < (it.canceled else 9999) { sold += 1 }
+      if 638 <= stayed <= 641 and it.booked <= 636 < (it.canceled else 9999) { sold_last_year += 1 }
+    }
+  }
+
+  (outlook, span) = (Outlook(reservations, today), Span { first: 1002, last: 1005 })
+  (pace, curves) = (outlook.pace(scope, span), outlook.curves(scope, span))
+  expect (pace.sold, pace.sold_last_year) == (sold, sold_last_year)
+  expect (curves.this_year[0], curves.last_year[0]) == (pace.projected, pace.final_last_year)
+}
