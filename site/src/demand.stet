@@ -1,6 +1,6 @@
 // Projects one channel of one hotel, by adding the late bookings that are usually still to come.
 // Nothing here knows how many rooms the hotel has.
-import ./days { Day, nights_ahead }
+import ./days { Day, Span, nights_ahead }
 import ./reservations { Curve, Reservation, booking_curve, max_lead, rooms_sold }
 
 // What's usual is judged from last year's matching night, and from the same weekday in the two
@@ -32,6 +32,12 @@ pub spec fn Curves.has_history(self, reservations: [Reservation], today: Int, ni
   }
 }
 
+// The nights of last year that a forecast reads.
+pub fn history_needed(today: Day) -> Span {
+  coming = days.coming_nights(today)
+  Span { first: days.last_year(coming.first) - reach, last: days.last_year(coming.last) + reach }
+}
+
 // Returns the demand for each coming night, beginning with tomorrow's.
 pub fn forecast(reservations: [Reservation], today: Day) -> List<Curves> {
   claim result.size == nights_ahead
@@ -42,8 +48,8 @@ pub fn forecast(reservations: [Reservation], today: Day) -> List<Curves> {
     }
   }
 
-  earliest = days.last_year(today + 1) - reach
-  history = List.filled_by(nights_ahead + 2 * reach, i => booking_curve(reservations, earliest + i))
+  past = history_needed(today)
+  history = List.filled_by(past.size(), i => booking_curve(reservations, past.first + i))
   List.filled_by(nights_ahead, i => {
     booked = booking_curve(reservations, today + 1 + i)
     Curves {

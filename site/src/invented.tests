@@ -1,0 +1,50 @@
+import ./hotels { Scope }
+import ./outlook { Outlook }
+
+// This is January 8, 2027.
+const today = 20_826
+
+test "the hotels sometimes sell out, and are never overbooked" {
+  all = for_nights(Span { first: today, last: today + 14 })
+  var sellouts = 0
+  for hotel in Hotel.all {
+    own = all.filter(it => it.hotel == hotel)
+    for night in today..=today + 14 {
+      curve = reservations.booking_curve(own, night)
+      expect curve.all(rooms => rooms <= hotel.rooms)
+      if curve.has(hotel.rooms) { sellouts += 1 }
+    }
+  }
+
+  expect sellouts > 0
+}
+
+test "some stays are long and some are canceled, between booking and arrival" {
+  all = for_nights(Span.single(today))
+  expect all.any(it => it.departure - it.arrival > 3) and all.any(it => it.canceled is not none)
+  expect all.all(it => it.booked <= (it.canceled else it.booked) <= it.arrival)
+}
+
+test "a later visit finds the same past" {
+  night = today + 20
+  curves = [today, today + 5].map(day => reservations.booking_curve(reservations_on(day), night))
+  expect curves[0][20..] == curves[1][20..]
+  expect curves[0][..20].all(rooms => rooms == curves[0][20]) and curves[1][15] > curves[0][15]
+}
+
+test "the projection comes close to how the nights turn out" {
+  set_time_limit(120s)
+  outlook = Outlook(reservations_on(today), today)
+  outcome = for_nights(outlook.nights()).filter(it => it.canceled is none)
+  var missed = 0
+  for hotel in Hotel.all {
+    own = outcome.filter(it => it.hotel == hotel)
+    for night in today + 1..=today + 84 {
+      projected = outlook.pace(Scope { hotel }, Span.single(night)).projected
+      missed += (projected - own.count(it => it.covers(night))).abs()
+    }
+  }
+
+  // On average, a hotel's night is missed by under 6% of its rooms.
+  expect missed * 100 < 6 * 42_000
+}
