@@ -1,4 +1,6 @@
-// Reservations for tests.
+// Reservations and helpers for tests.
+import test_tabs { BrowserTab, css }
+import ./bookings { Bookings }
 import ./days { Day }
 import ./hotels { Channel, Hotel }
 import ./reservations { Reservation }
@@ -20,4 +22,64 @@ pub fn stays(
     departure: night + 1,
     canceled: canceled.map(before => night - before),
   })
+}
+
+// A page test's clock starts on Monday, March 1, 2027.
+pub fn march(date: Int) -> Day { 20_877 + date }
+
+// A book that's small enough to work out by hand. The Harbor has 72 rooms, and the Airport 120.
+//
+//                                  sold   last year then   usual gain   projected   last year's end
+//   Fri 12  Harbor   website        30          20            +10          40             70
+//   Fri 12  Harbor   travel sites    6          25             -3           3             10
+//   Sat 13  Harbor   website        68          20            +10          72 (full)      70
+//   Wed 10  Airport  corporate      40          60              0          40             60
+//   Thu 11  Airport  corporate      40          60              0          40             60
+//
+// The usual gains are also added to the Fridays and Saturdays for two weeks on each side.
+pub data SmallBook {}
+
+pub SmallBook is Bookings {
+  fn known_on(self, _today: Day) -> List<Reservation> {
+    (friday, saturday) = (march(12), march(13))
+    [
+      stays(30, friday, 20),
+      stays(9, friday, 50, canceled: 15),
+      stays(6, friday, 30, channel: :travel_sites),
+      stays(68, saturday, 25),
+      List.filled(40, crew_stay(march(10))),
+      stays(20, friday - 364, 40),
+      stays(50, friday - 364, 2),
+      stays(10, friday - 364, 60, channel: :travel_sites),
+      stays(15, friday - 364, 60, canceled: 5, channel: :travel_sites),
+      stays(20, saturday - 364, 40),
+      stays(50, saturday - 364, 2),
+      List.filled(60, crew_stay(march(10) - 364)),
+    ].flat_map(group => group)
+  }
+}
+
+fn crew_stay(arrival: Day) -> Reservation {
+  Reservation {
+    hotel: :airport,
+    channel: :corporate,
+    booked: arrival - 70,
+    arrival,
+    departure: arrival + 2,
+  }
+}
+
+// Reads one of the chart's lines from left to right, and returns its two ends and each point at
+// which it changes, as "lead,rooms".
+pub fn steps(tab: BrowserTab, line: Str) -> Text {
+  drawn = tab.attribute(css("polyline.{line}"), "points") else panic("the line has no points")
+  points = drawn.words().list().reversed()
+  var kept = List<Text>()
+  for i, point in points {
+    if i == 0 or i == points.size - 1 or point.cut(',').1 != points[i - 1].cut(',').1 {
+      kept.push(point)
+    }
+  }
+
+  kept.join(" ")
 }

@@ -1,0 +1,38 @@
+figure { flex: 1; display: flex; flex-direction: column; margin: 0; font-size: 0.75rem; color: var(--muted-foreground) }
+figcaption { margin: 0; text-align: center; font-size: inherit }
+.unit { margin-right: auto }
+
+.sold, .projected { --line: var(--this-year) }
+.last-year { --line: var(--last-year) }
+.key { width: 1.1rem; border-top: 3px solid var(--line) }
+.key.projected { border-top-style: dotted }
+
+.plot { position: relative; flex: 1; min-height: 15rem; margin: 1.9rem 0.5rem 1.5rem 2.9rem }
+.plot > *, .probe > *, .plot span { position: absolute; white-space: nowrap }
+
+.rooms-tick, .capacity { left: 0; right: 0; border-bottom: 1px solid var(--border) }
+.rooms-tick span { right: calc(100% + 0.5rem); translate: 0 -50% }
+.lead-tick { top: calc(100% + 0.3rem); translate: -50% }
+.capacity { padding-left: 0.3rem; border-color: var(--foreground); color: var(--foreground) }
+
+.today { top: 0; bottom: 0; border-left: 1px solid var(--this-year); background: color-mix(in srgb, var(--this-year) 8%, transparent) }
+.today span { right: 0; bottom: calc(100% + 0.15rem); color: var(--this-year); font-weight: 600 }
+.today.early span { right: auto; left: 0 }
+
+svg { width: 100%; height: 100%; overflow: visible }
+polygon { fill: var(--tone); opacity: 0.2 }
+polyline { fill: none; stroke: var(--line); stroke-width: 3; stroke-linejoin: round; stroke-linecap: round; vector-effect: non-scaling-stroke }
+polyline.last-year { stroke-width: 2 }
+polyline.projected { stroke-dasharray: 1 6 }
+.dot { width: 11px; height: 11px; translate: -50% 50%; border: 2px solid var(--card); border-radius: 50%; background: var(--line) }
+
+.probe { inset: 0; cursor: crosshair; touch-action: pan-y; user-select: none }
+.probe * { pointer-events: none }
+.crosshair { top: 0; bottom: 0; border-left: 1px solid var(--muted-foreground) }
+
+/* The curves rise to the right, so the readout keeps to the two corners that they leave free. */
+.readout { position: absolute; top: 0.5rem; left: 0.6rem; padding: 0.5rem 0.7rem; border: 1px solid var(--border); border-radius: 8px; background: var(--popover); color: var(--foreground); box-shadow: 0 4px 16px #0002 }
+.late .readout { inset: auto 0.6rem 0.5rem auto }
+.readout dl { display: grid; grid-template-columns: auto auto; gap: 0 1rem; margin: 0.2rem 0 0 }
+.readout dt { color: var(--muted-foreground); font: inherit }
+.readout dd { margin: 0; text-align: right; font-weight: 600 }

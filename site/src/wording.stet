@@ -1,0 +1,49 @@
+// How numbers, dates and choices are written.
+import locale
+import ./days { Day, Span }
+import ./hotels { Scope }
+
+// To the nearest percent, except that only a full house is 100.
+pub fn percent(part: Int, whole: Int) -> Int {
+  require whole > 0
+  claim if 0 <= part <= whole { 0 <= result <= 100 and (result == 100) == (part == whole) }
+
+  nearest = (200 * part + whole) / (2 * whole)
+  if part < whole { min(nearest, 99) } else { nearest }
+}
+
+pub fn signed(number: Int) -> Text { "{sign(number)}{number.abs().with_commas()}" }
+
+fn sign(number: Int) -> Str {
+  if number > 0 { "+" } else if number < 0 { "−" } else { "" }
+}
+
+// There's no percentage of nothing, so that gives none.
+pub fn change(now: Int, before: Int) -> Text? {
+  if before == 0 { return none }
+  "{sign(now - before)}{(100.0 * F64((now - before).abs()) / F64(before)).to_fixed(1)}%"
+}
+
+pub fn date(day: Day) -> Text { locale.date(days.date_of(day), :month_and_day) }
+
+pub fn weekday(day: Day) -> Text { locale.date(days.date_of(day), :short_weekday) }
+
+pub fn night(day: Day) -> Text { "{weekday(day)} {date(day)}" }
+
+pub fn nights(span: Span) -> Text {
+  if span.size() == 1 { night(span.first) } else { "{night(span.first)} – {night(span.last)}" }
+}
+
+pub fn nights_with_year(span: Span) -> Text { "{nights(span)}, {days.date_of(span.last).year}" }
+
+pub fn lead(days_before: Int) -> Text {
+  if days_before == 0 { "On the night" } else { "{days_before.with_noun("day", "days")} before" }
+}
+
+pub fn scope(chosen: Scope) -> Text {
+  "{chosen.hotel?.label else "All hotels"} · {chosen.channel?.label else "All channels"}"
+}
+
+expect [0, 2, 3, 498, 500].map(part => percent(part, 500)) == [0, 0, 1, 99, 100]
+expect [-1200, 0, 7].map(signed) == ["−1,200", "0", "+7"]
+expect change(20, 30) == "−33.3%" and change(30, 20) == "+50.0%" and change(3, 0) is none
