@@ -13,7 +13,7 @@
   --ahead: light-dark(#0b6e62, #5fd3be);
 }
 
-body { background: var(--paper); font-variant-numeric: tabular-nums }
+html, body { background: var(--paper); font-variant-numeric: tabular-nums }
 
 /* Whatever is drawn for a standing takes its color from these. */
 .behind { --tone: var(--behind) }
@@ -26,3 +26,13 @@ h2 { margin: 0; font-size: 1.25rem; line-height: 1.2; letter-spacing: 0 }
 
 .legend { display: flex; flex-wrap: wrap; gap: 0.2rem 0.9rem; margin: 0; padding: 0; list-style: none; font-size: 0.75rem; color: var(--muted-foreground) }
 .legend li { display: flex; align-items: center; gap: 0.35rem; margin: 0 }
+.swatch { width: 0.7rem; height: 0.7rem; border-radius: 3px; background: color-mix(in srgb, var(--tone) 35%, var(--card)) }
+.toned { color: var(--tone) }
+.behind.toned svg { width: 0.9em; height: 0.9em; fill: currentColor }
+
+.panel > header { display: flex; flex-wrap: wrap; align-items: baseline; justify-content: space-between; gap: 0.1rem 0.5rem }
+.segmented { display: flex; width: 100% }
+.segmented button { flex: 1; padding-inline: 0 }
+
+main { display: grid; grid-template-columns: minmax(0, 1fr); gap: 0.8rem; max-width: 105rem; margin: 0 auto; padding: 0.8rem 1rem 2rem }
+.board { display: grid; grid-template-columns: minmax(23rem, 3fr) minmax(0, 5fr); gap: 0.8rem }

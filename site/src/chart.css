@@ -1,6 +1,6 @@
 figure { flex: 1; display: flex; flex-direction: column; margin: 0; font-size: 0.75rem; color: var(--muted-foreground) }
 figcaption { margin: 0; text-align: center; font-size: inherit }
-.unit { margin-right: auto }
+.legend .unit { margin-right: auto }
 
 .sold, .projected { --line: var(--this-year) }
 .last-year { --line: var(--last-year) }

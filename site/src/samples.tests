@@ -83,3 +83,7 @@ pub fn steps(tab: BrowserTab, line: Str) -> Text {
 
   kept.join(" ")
 }
+
+pub fn cell(night: Day) -> Text { css("#night-{night}") }
+
+pub fn chosen_nights(tab: BrowserTab) -> Text { tab.texts(css(".pace h2")).join("") }

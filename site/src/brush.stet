@@ -1,0 +1,51 @@
+// Choosing nights on the calendar, whose rows are weeks that begin on Monday.
+import ./days { Day, Span }
+
+pub fn nearest(shown: Span, day: Day) -> Day { day.clamp(shown.first, shown.last) }
+
+// The nights from one end of a stroke to the other, whichever way it went.
+pub fn stroke(shown: Span, from: Day, to: Day) -> Span {
+  claim shown.first <= result.first and result.last <= shown.last
+  claim if shown.has(from) or shown.has(to) {
+    every night in shown.first..=shown.last {
+      result.has(night) == (from <= night <= to or to <= night <= from)
+    }
+  }
+
+  Span { first: nearest(shown, min(from, to)), last: nearest(shown, max(from, to)) }
+}
+
+// The whole weeks that hold the nights.
+pub fn grid(shown: Span) -> Span {
+  Span { first: days.monday_of(shown.first), last: days.monday_of(shown.last) + 6 }
+}
+
+// `across` and `down` are fractions of the grid. A point outside it gives the nearest cell.
+pub fn day_at(shown: Span, across: F64, down: F64) -> Day {
+  weeks = grid(shown).size() / 7
+  column = (across * 7.0).floor().to_int_clamped(0, 6)
+  row = (down * F64(weeks)).floor().to_int_clamped(0, weeks - 1)
+  grid(shown).first + row * 7 + column
+}
+
+pub fn after_key(shown: Span, night: Day, key: Str) -> Day? {
+  target = match key {
+    "ArrowLeft" => night - 1
+    "ArrowRight" => night + 1
+    "ArrowUp" => night - 7
+    "ArrowDown" => night + 7
+    "Home" => shown.first
+    "End" => shown.last
+    else => return none
+  }
+
+  if shown.has(target) { target } else { night }
+}
+
+test "a point outside the grid gives the cell at its edge" {
+  // Day 5 was a Tuesday.
+  shown = Span { first: 5, last: 20 }
+  expect grid(shown) == Span { first: 4, last: 24 }
+  expect [day_at(shown, -1.0, -1.0), day_at(shown, 0.5, 0.5), day_at(shown, 1.0, 9.0)]
+    == [4, 14, 24]
+}

@@ -1,0 +1,124 @@
+// The coming nights, to brush with a mouse, a finger or the keys.
+import icons { Icon }
+import ./brush
+import ./days { Day, Span }
+import ./hotels { Scope }
+import ./outlook { Outlook }
+import ./pace { Pace }
+import ./wording
+
+// `before` is put back if the drag is interrupted.
+data Drag { pointer: Int, from: Day, before: Span }
+
+pub view Calendar(outlook: Outlook, scope: Scope, chosen: Span, on.choose: Span) {
+  var drag: Drag? = none
+  var is_backward = false
+  live shown = outlook.nights()
+  live grid = brush.grid(@shown)
+
+  // With Shift held, the anchor stays where it is and the cursor moves.
+  live anchor = if @is_backward { chosen.last } else { chosen.first }
+  live cursor = if @is_backward { chosen.first } else { chosen.last }
+
+  fn choose(from: Day, to: Day) {
+    @is_backward = to < from
+    on.choose(brush.stroke(@shown, from, to))
+  }
+
+  fn day_under(event: PointerEvent) -> Day {
+    brush.day_at(@shown, event.x / event.width, event.y / event.height)
+  }
+
+  fn press(event: PointerEvent) {
+    day = day_under(event)
+    if event.button != 0 or not @shown.has(day) { return }
+    if @drag is some(held) and held.pointer != event.id { return }
+    from = if event.shift { @anchor } else { day }
+    @drag = Drag { pointer: event.id, from, before: chosen }
+
+    // A finger may only be about to scroll the page.
+    if not event.touch { choose(from, day) }
+  }
+
+  fn follow(event: PointerEvent) {
+    if @drag is some(held) and held.pointer == event.id { choose(held.from, day_under(event)) }
+  }
+
+  fn release(event: PointerEvent) {
+    follow(event)
+    if @drag?.pointer == event.id { @drag = none }
+  }
+
+  fn abandon() {
+    if @drag.take() is some(held) { on.choose(held.before) }
+  }
+
+  fn step(event: KeyEvent) {
+    if event.key == "Escape" { abandon() }
+    if event.alt or event.ctrl or event.meta { return }
+    night = brush.after_key(@shown, @cursor, event.key) else return
+    event.prevent_default()
+    choose(if event.shift { @anchor } else { night }, night)
+  }
+
+  <div class="weekdays" aria-hidden="true">
+    for day in @grid.first..@grid.first + 7 { <span>{wording.weekday(day)}</span> }
+  </div>
+  <div
+    class="nights"
+    role="listbox"
+    tabindex="0"
+    aria-label="Nights"
+    aria-multiselectable="true"
+    aria-activedescendant="night-{@cursor}"
+    on.pointerdown={press(event)}
+    on.pointermove={follow(event)}
+    on.pointerup={release(event)}
+    on.pointercancel={abandon()}
+    on.keydown={step(event)}
+  >
+    for day in @grid.first..=@grid.last {
+      if @shown.has(day) {
+        <Night
+          night={day}
+          pace={outlook.pace(scope, Span.single(day))}
+          chosen={chosen}
+          is_first={day == @shown.first}
+        />
+      } else {
+        <div class="outside" aria-hidden="true">
+          if day == outlook.today { "Today" }
+        </div>
+      }
+    }
+  </div>
+}
+
+view Night(night: Day, pace: Pace, chosen: Span, is_first: Bool) {
+  live date = days.date_of(night)
+  live names_month = is_first or @date.day == 1
+  live full = wording.percent(pace.projected, pace.available)
+  live summary = "{wording.night(night)}: {pace.standing().label}. {pace.sold} sold, against {pace.sold_last_year} at this point last year. Projected to fill {@full}%."
+
+  <div
+    id="night-{night}"
+    class="night {pace.standing().name}"
+    class.first={night == chosen.first}
+    class.last={night == chosen.last}
+    role="option"
+    aria-selected={chosen.has(night)}
+    aria-label={@summary}
+    data-tip={@summary}
+  >
+    <div class="tile">
+      <span class="date" class.month={@names_month}>
+        if @names_month { {wording.date(night)} } else { "{@date.day}" }
+      </span>
+      <span class="full">
+        if pace.standing() is :behind { <Icon name={icons.flag}/> }
+        "{@full}%"
+      </span>
+      <i style.width="{@full}%"></i>
+    </div>
+  </div>
+}

@@ -1,0 +1,92 @@
+import test_tabs { BrowserTab, css, open_tab }
+import ./bookings { Bookings }
+import ./samples { SmallBook, cell, chosen_nights, march, steps }
+
+with test_tabs, Bookings = SmallBook {}
+
+const at_first = "Tue Mar 2 – Mon Mar 15"
+
+fn begin_drag(tab: BrowserTab, from: Int, to: Int) {
+  tab.point_at(cell(march(from)), 20.0, 15.0)
+  tab.pointer_down()
+  tab.point_at(cell(march(to)), 20.0, 15.0)
+}
+
+test "each night shows its projection, and is flagged if it's behind" {
+  tab = open_tab("/")
+  expect tab.count(css(".night")) == 84
+  expect tab.texts(css(".night:has(svg)")) == ["10 8%", "11 8%", "12 9%"]
+  expect tab.texts(css(".night.ahead")) == ["13 14%"]
+  expect tab.name_of(cell(march(12)))
+    == "Fri Mar 12: Behind. 36 sold, against 45 at this point last year. Projected to fill 9%."
+}
+
+test "the curves follow a drag in either direction, and stay when it ends" {
+  tab = open_tab("/")
+  (from, to) = each((12, 13), (13, 12))
+  begin_drag(tab, from, to)
+  expect steps(tab, "sold") == "90,0 50,9 30,15 25,83 20,113 15,104 12,104"
+  tab.pointer_up()
+  tab.hover(cell(march(25)))
+  expect chosen_nights(tab) == "Fri Mar 12 – Sat Mar 13"
+  expect tab.texts(css("[aria-selected=true] .date")) == ["12", "13"]
+}
+
+test "a click chooses one night, and Shift extends from it" {
+  tab = open_tab("/")
+  tab.click(cell(march(12)))
+  expect steps(tab, "last-year") == "90,0 60,25 40,45 5,30 2,80 0,80"
+  expect tab.is_visible("Today: 11 days to go")
+  tab.key_down("shift")
+  tab.click(cell(march(4)))
+  expect chosen_nights(tab) == "Thu Mar 4 – Fri Mar 12"
+  tab.click(cell(march(20)))
+  expect chosen_nights(tab) == "Fri Mar 12 – Sat Mar 20"
+}
+
+test "a drag can't reach the past, and today can't be chosen" {
+  tab = open_tab("/")
+  begin_drag(tab, 10, 9)
+  tab.point_at("Nights", -10.0, -10.0)
+  tab.pointer_up()
+  expect chosen_nights(tab) == "Tue Mar 2 – Wed Mar 10"
+  tab.click(css(".outside", text: "Today"))
+  tab.right_click(cell(march(20)))
+  expect chosen_nights(tab) == "Tue Mar 2 – Wed Mar 10"
+}
+
+test "Escape abandons a drag" {
+  tab = open_tab("/")
+  begin_drag(tab, 20, 24)
+  tab.press("escape")
+  tab.pointer_up()
+  expect chosen_nights(tab) == at_first
+}
+
+test "a finger brushes, a second is ignored, and an interruption undoes it" {
+  tab = open_tab("/")
+  tab.finger_down(cell(march(16)), 20.0, 15.0)
+  tab.finger_move(cell(march(19)), 20.0, 15.0)
+  tab.finger_down(cell(march(30)), 20.0, 15.0, finger: 2)
+  expect chosen_nights(tab) == "Tue Mar 16 – Fri Mar 19"
+  tab.cancel_touch()
+  expect chosen_nights(tab) == at_first
+  tab.tap(cell(march(23)))
+  expect chosen_nights(tab) == "Tue Mar 23"
+}
+
+test "the keys move and extend the choice, and stop at the ends" {
+  tab = open_tab("/")
+  tab.press_in("Nights", "home")
+  for key in ["left", "up", "down", "shift+right", "shift+down"] { tab.press(key) }
+  expect chosen_nights(tab) == "Tue Mar 9 – Wed Mar 17"
+  for key in ["end", "right", "shift+left", "shift+left"] { tab.press(key) }
+  expect chosen_nights(tab) == "Sat May 22 – Mon May 24"
+}
+
+test "the shortcuts choose whole weeks from tomorrow" {
+  tab = open_tab("/")
+  tab.click("12 weeks")
+  expect chosen_nights(tab) == "Tue Mar 2 – Mon May 24"
+  expect tab.texts(css(".segmented [aria-pressed=true]")) == ["12 weeks"]
+}

@@ -1,0 +1,35 @@
+// The calendar, with its shortcuts and its key.
+import icons { Icon }
+import ./calendar { Calendar }
+import ./days { Span }
+import ./hotels { Scope }
+import ./outlook { Outlook }
+
+pub view NightPicker(outlook: Outlook, scope: Scope, chosen: Span, on.choose: Span) {
+  <section class="panel night-picker">
+    <header>
+      <h2>"Coming nights"</h2>
+      <p class="hint">"Drag across the ones to compare"</p>
+    </header>
+    <div class="segmented" role="group" aria-label="From tomorrow">
+      for weeks in [1, 2, 4, 12] {
+        span = Span { first: outlook.today + 1, last: outlook.today + 7 * weeks }
+        <button class="small" aria-pressed={span == chosen} on.click={on.choose(span)}>
+          {weeks.with_noun("week", "weeks")}
+        </button>
+      }
+    </div>
+    <Calendar outlook={outlook} scope={scope} chosen={chosen} on.choose={on.choose(value)}/>
+    <ul class="legend">
+      <li class="behind toned"><Icon name={icons.flag}/>"Behind"</li>
+      <li class="ahead toned"><i class="swatch"></i>"Ahead"</li>
+      <li>
+        if scope.channel is none {
+          "% is projected occupancy"
+        } else {
+          "% is this channel’s projection"
+        }
+      </li>
+    </ul>
+  </section>
+}
