@@ -1,10 +1,9 @@
 import widgets/tooltips
 import ./bookings { Bookings }
-import ./chart { Chart }
 import ./days { Span }
 import ./hotels { Scope }
 import ./night_picker { NightPicker }
-import ./wording
+import ./pace_panel { PacePanel }
 
 with Bookings = bookings.Invented {}
 
@@ -16,15 +15,7 @@ view Page() {
   <main>
     <div class="board">
       <NightPicker outlook={@outlook} scope={Scope {}} chosen={@span} on.choose={@span = value}/>
-      <section class="panel pace">
-        <h2>{wording.nights(@span)}</h2>
-        <Chart
-          curves={@outlook.curves(Scope {}, @span)}
-          nearest={@span.first - @outlook.today}
-          furthest={@span.last - @outlook.today}
-          available={@outlook.pace(Scope {}, @span).available}
-        />
-      </section>
+      <PacePanel outlook={@outlook} scope={Scope {}} span={@span}/>
     </div>
     <tooltips.Tooltips/>
   </main>

@@ -24,6 +24,11 @@ pub fn change(now: Int, before: Int) -> Text? {
   "{sign(now - before)}{(100.0 * F64((now - before).abs()) / F64(before)).to_fixed(1)}%"
 }
 
+pub fn difference(gap: Int) -> Text {
+  if gap == 0 { return "The same as" }
+  "{gap.abs().with_commas()} {if gap < 0 { "fewer" } else { "more" }} than"
+}
+
 pub fn date(day: Day) -> Text { locale.date(days.date_of(day), :month_and_day) }
 
 pub fn weekday(day: Day) -> Text { locale.date(days.date_of(day), :short_weekday) }

@@ -1,0 +1,73 @@
+// The figures and the curves for the chosen nights.
+import icons { Icon }
+import ./chart { Chart }
+import ./days { Span }
+import ./hotels { Scope }
+import ./outlook { Outlook }
+import ./pace { Pace }
+import ./wording { percent, signed }
+
+pub view PacePanel(outlook: Outlook, scope: Scope, span: Span) {
+  live pace = outlook.pace(scope, span)
+  live matching = Span { first: days.last_year(span.first), last: days.last_year(span.last) }
+
+  // A room that one channel doesn't sell isn't empty if another does.
+  live empty = outlook.pace(Scope { hotel: scope.hotel }, span).unsold()
+
+  <section class="panel pace" id="pace">
+    <header>
+      <h2>{wording.nights(span)}</h2>
+      <Verdict pace={@pace}/>
+      <p class="hint">
+        <strong>{wording.scope(scope)}</strong>
+        ", against {wording.nights_with_year(@matching)}"
+      </p>
+    </header>
+    <Figures pace={@pace} empty={@empty} is_one_channel={scope.channel is not none}/>
+    <Chart
+      curves={outlook.curves(scope, span)}
+      nearest={span.first - outlook.today}
+      furthest={span.last - outlook.today}
+      available={if scope.channel is none { @pace.available } else { none }}
+    />
+  </section>
+}
+
+pub view Verdict(pace: Pace) {
+  <span class="verdict toned {pace.standing().name}">
+    if pace.standing() is :behind { <Icon name={icons.flag}/> }
+    {pace.standing().label}
+  </span>
+}
+
+view Figures(pace: Pace, empty: Int, is_one_channel: Bool) {
+  <dl class="figures">
+    <div>
+      <dt>"Sold so far"</dt>
+      <dd>{pace.sold.with_commas()}</dd>
+      <dd class="toned {pace.standing().name}">
+        "{wording.difference(pace.gap())} at this point last year"
+      </dd>
+    </div>
+    <div>
+      <dt>"Still to come"</dt>
+      <dd>{signed(pace.still_to_come())}</dd>
+      <dd>"Usual late bookings, less cancellations"</dd>
+    </div>
+    <div>
+      <dt>
+        if is_one_channel { "Projected to fill" } else { "Projected full" }
+      </dt>
+      <dd>"{percent(pace.projected, pace.available)}%"</dd>
+      <dd>"Last year ended at {percent(pace.final_last_year, pace.available)}%"</dd>
+    </div>
+    <div>
+      <dt>"Left empty"</dt>
+      <dd>{empty.with_commas()}</dd>
+      <dd>
+        "Of {pace.available.with_commas()} room nights"
+        if is_one_channel { ", by all channels" }
+      </dd>
+    </div>
+  </dl>
+}
