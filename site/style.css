@@ -35,4 +35,4 @@ h2 { margin: 0; font-size: 1.25rem; line-height: 1.2; letter-spacing: 0 }
 .segmented button { flex: 1; padding-inline: 0 }
 
 main { display: grid; grid-template-columns: minmax(0, 1fr); gap: 0.8rem; max-width: 105rem; margin: 0 auto; padding: 0.8rem 1rem 2rem }
-.board { display: grid; grid-template-columns: minmax(23rem, 3fr) minmax(0, 5fr); gap: 0.8rem }
+.board { display: grid; grid-template-columns: minmax(23rem, 3fr) minmax(0, 5fr) minmax(17rem, 2.3fr); gap: 0.8rem }

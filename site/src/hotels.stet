@@ -23,3 +23,11 @@ pub data Scope { hotel: Hotel? = none, channel: Channel? = none }
 pub fn Scope.hotels(self) -> List<Hotel> {
   if @hotel is some(hotel) { [hotel] } else { Hotel.all }
 }
+
+pub fn Scope.toggle_hotel(self, hotel: Hotel) -> Scope {
+  Scope { ..self, hotel: if @hotel == hotel { none } else { hotel } }
+}
+
+pub fn Scope.toggle_channel(self, channel: Channel) -> Scope {
+  Scope { ..self, channel: if @channel == channel { none } else { channel } }
+}

@@ -87,3 +87,7 @@ pub fn steps(tab: BrowserTab, line: Str) -> Text {
 pub fn cell(night: Day) -> Text { css("#night-{night}") }
 
 pub fn chosen_nights(tab: BrowserTab) -> Text { tab.texts(css(".pace h2")).join("") }
+
+pub fn choice(label: Str) -> Text { css(".choice", showing: label) }
+
+pub fn chosen_scope(tab: BrowserTab) -> Text { tab.texts(css(".pace header strong")).join("") }

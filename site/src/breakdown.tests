@@ -1,0 +1,75 @@
+import test_tabs { BrowserTab, css, open_tab }
+import ./bookings { Bookings }
+import ./samples { SmallBook, cell, choice, chosen_scope, march, steps }
+
+with test_tabs, Bookings = SmallBook {}
+
+fn figures(tab: BrowserTab) -> List<Text> { tab.texts(css(".figures dt + dd")) }
+
+// This leaves out the rows that have nothing in either year.
+fn busy_rows(tab: BrowserTab) -> List<Text> {
+  tab.texts(css(".choice")).filter(row => not row.ends_with(" 0 0%"))
+}
+
+test "each hotel and channel shows its pace and its projection" {
+  tab = open_tab("/")
+  expect busy_rows(tab) == [
+    "Airport −33.3% 5%",
+    "Harbor +60.0% 13%",
+    "Our website +145.0% 2%",
+    "Travel sites −76.0% 0%",
+    "Corporate −33.3% 1%",
+  ]
+  expect tab.texts(css(".choice:has(svg) .name")) == ["Airport", "Travel sites", "Corporate"]
+}
+
+test "a hotel narrows the curves, the figures, the calendar and the channels" {
+  tab = open_tab("/")
+  tab.click(cell(march(12)))
+  tab.click(choice("Harbor"))
+  expect figures(tab) == ["36", "+7", "60%", "29"] and tab.is_visible("Full: 72")
+  expect tab.texts(css(".night.behind")) == ["12 60%"]
+  expect busy_rows(tab) == ["Harbor −20.0% 60%", "Our website +50.0% 56%", "Travel sites −76.0% 4%"]
+  tab.click(choice("Airport"))
+  expect steps(tab, "sold") == "90,0 11,0"
+}
+
+test "a channel narrows them too, but other channels' rooms don't count as empty" {
+  tab = open_tab("/")
+  tab.click(cell(march(12)))
+  tab.click(choice("Harbor"))
+  tab.click(choice("Travel sites"))
+  expect figures(tab) == ["6", "−3", "4%", "29"]
+  expect steps(tab, "projected") == "11,6 5,3 0,3"
+  expect steps(tab, "last-year") == "90,0 60,25 5,10 0,10"
+  expect busy_rows(tab)[0] == "Harbor −76.0% 4%"
+}
+
+test "the projection stops at the hotel's rooms" {
+  tab = open_tab("/")
+  tab.click(cell(march(13)))
+  tab.click(choice("Harbor"))
+  expect figures(tab) == ["68", "+4", "100%", "0"]
+  expect steps(tab, "projected") == "12,68 2,72 0,72"
+}
+
+test "a second click, or All, undoes just that choice" {
+  tab = open_tab("/")
+  for label in ["Airport", "Corporate", "Airport"] { tab.click(choice(label)) }
+  expect chosen_scope(tab) == "All hotels · Corporate"
+  tab.click(choice("Arena"))
+  tab.click(each("All channels", choice("Corporate")))
+  expect chosen_scope(tab) == "Arena · All channels"
+  tab.click("All hotels")
+  expect tab.count(css(".choice[aria-pressed=true]")) == 0
+}
+
+test "a hotel's bar is drawn against its rooms" {
+  tab = open_tab("/")
+  harbor = ".choice:nth-of-type(4):is([aria-label=Hotels] *)"
+  bar = tab.bounding_box(css("{harbor} .bar"))
+  for (part, rooms) in [("sold", 104.0), ("changing", 135.0), ("mark", 150.0)] {
+    box = tab.bounding_box(css("{harbor} .{part}"))
+    expect (box.x + box.width - bar.x - bar.width * rooms / (72.0 * 14.0)).abs() < 1.5
+  }
+}
