@@ -5,6 +5,8 @@ import ./days { Span }
 import ./hotels { Scope }
 import ./night_picker { NightPicker }
 import ./pace_panel { PacePanel }
+import ./warning_cards { WarningCards }
+import ./warnings { Warning }
 
 with Bookings = bookings.Invented {}
 
@@ -14,7 +16,13 @@ view Page() {
   var scope = Scope {}
   var span = Span { first: @outlook.today + 1, last: @outlook.today + 14 }
 
+  fn open(warning: Warning) {
+    (@scope, @span) = (Scope { hotel: warning.hotel }, warning.span)
+    Window.scroll_into_view("pace")
+  }
+
   <main>
+    <WarningCards outlook={@outlook} scope={@scope} span={@span} on.open={open(value)}/>
     <div class="board">
       <NightPicker outlook={@outlook} scope={@scope} chosen={@span} on.choose={@span = value}/>
       <PacePanel outlook={@outlook} scope={@scope} span={@span}/>

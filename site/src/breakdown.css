@@ -9,6 +9,6 @@ header { display: flex; align-items: baseline; gap: 0.4rem; padding: 0 0.5rem 0.
 .narrowed .choice[aria-pressed=false] :global(.bar) { opacity: 0.4 }
 
 .name { font-weight: 600 }
-.gap { display: flex; align-items: center; gap: 0.25rem; margin-left: auto; font-size: 0.78rem }
+.gap { display: flex; align-items: baseline; gap: 0.25rem; margin-left: auto; font-size: 0.78rem }
 .full { width: 3.7rem; text-align: right }
 .choice .full { font-weight: 600 }

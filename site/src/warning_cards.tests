@@ -1,0 +1,49 @@
+import test_tabs { css, open_tab }
+import ./bookings { Bookings }
+import ./days { Day }
+import ./reservations { Reservation }
+import ./samples { SmallBook, choice, chosen_nights, chosen_scope }
+
+with test_tabs
+
+test "warnings list each hotel's runs of flagged nights, worst first" with Bookings = SmallBook {} {
+  expect open_tab("/").texts(css(".warning-card")) == [
+    "Airport −40 room nights Wed Mar 10 – Thu Mar 11 · heading for 33% Corporate −40",
+    "Harbor −9 room nights Fri Mar 12 · heading for 60% Travel sites −19",
+  ]
+}
+
+test "a warning opens on its hotel and nights, with every channel" with Bookings = SmallBook {} {
+  tab = open_tab("/")
+  tab.click(choice("Groups"))
+  tab.click(css(".warning-card", showing: "Airport"))
+  expect chosen_nights(tab) == "Wed Mar 10 – Thu Mar 11"
+  expect chosen_scope(tab) == "Airport · All channels"
+  expect tab.texts(css("[aria-current=true] .hotel")) == ["Airport"]
+}
+
+test "the worst four show until all are asked for, with the diary's notes" {
+  tab = open_tab("/")
+  expect tab.count(css(".warning-card")) == 4
+  label = tab.texts(css(".warnings .link"))[0]
+  tab.click(label)
+  expect label == "Show all {tab.count(css(".warning-card"))}"
+  expect tab.texts(css(".warning-card", showing: "Rival's price cut"))[0].starts_with("Ring Road")
+  expect tab.texts(css(".warning-card", showing: "concerts last year"))[0].starts_with("Arena")
+  tab.click("Show fewer")
+  expect tab.count(css(".warning-card")) == 4
+}
+
+data EmptyBook {}
+
+EmptyBook is Bookings {
+  fn known_on(self, _today: Day) -> List<Reservation> { [] }
+}
+
+test "with no reservations, the page draws and has nothing to warn of"
+    with Bookings = EmptyBook {} {
+  tab = open_tab("/")
+  tab.click(choice("Groups"))
+  expect tab.is_visible("No hotel is behind last year on any coming night.")
+  expect tab.texts(css(".figures dt + dd")) == ["0", "0", "0%", "7,000"]
+}
