@@ -52,10 +52,12 @@ pub fn forecast(reservations: [Reservation], today: Day) -> List<Curves> {
   history = List.filled_by(past.size(), i => booking_curve(reservations, past.first + i))
   List.filled_by(nights_ahead, i => {
     booked = booking_curve(reservations, today + 1 + i)
-    Curves {
-      this_year: add_late_bookings(booked, similar_nights(history, i + reach), i + 1),
-      last_year: history[i + reach],
+    similar = similar_nights(history, i + reach)
+    prove every lead in 0..=max_lead {
+      similar[lead] == sold_on_similar_nights(reservations, today + 1 + i, lead)
     }
+
+    Curves { this_year: add_late_bookings(booked, similar, i + 1), last_year: history[i + reach] }
   })
 }
 
