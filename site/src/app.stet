@@ -4,6 +4,7 @@ import ./breakdown { Breakdown }
 import ./days { Span }
 import ./hotels { Scope }
 import ./night_picker { NightPicker }
+import ./night_table { NightTable }
 import ./pace_panel { PacePanel }
 import ./warning_cards { WarningCards }
 import ./warnings { Warning }
@@ -28,6 +29,7 @@ view Page() {
       <PacePanel outlook={@outlook} scope={@scope} span={@span}/>
       <Breakdown outlook={@outlook} scope={@scope} span={@span} on.narrow={@scope = value}/>
     </div>
+    <NightTable outlook={@outlook} scope={@scope} span={@span}/>
     <tooltips.Tooltips/>
   </main>
 }

@@ -42,6 +42,14 @@ pub fn Outlook.pace(self, scope: Scope, span: Span) -> Pace {
   total
 }
 
+// A room that one channel doesn't sell isn't empty if another does, so this counts them all.
+pub fn Outlook.left_empty(self, scope: Scope, span: Span) -> Int {
+  claim result >= 0
+
+  whole = @pace(Scope { hotel: scope.hotel }, span)
+  whole.available - whole.projected
+}
+
 // Adds up the nights' curves, lined up by the days before each night.
 pub fn Outlook.curves(self, scope: Scope, span: Span) -> Curves {
   var this_year = List.filled(max_lead + 1, 0), last_year = List.filled(max_lead + 1, 0)

@@ -29,8 +29,6 @@ pub fn Pace.gap(self) -> Int { @sold - @sold_last_year }
 // This is negative if more cancellations than bookings are expected.
 pub fn Pace.still_to_come(self) -> Int { @projected - @sold }
 
-pub fn Pace.unsold(self) -> Int { @available - @projected }
-
 pub table Standing | label: Str {
   behind           | "Behind"
   on_pace          | "On pace"

@@ -10,9 +10,7 @@ import ./wording { percent, signed }
 pub view PacePanel(outlook: Outlook, scope: Scope, span: Span) {
   live pace = outlook.pace(scope, span)
   live matching = Span { first: days.last_year(span.first), last: days.last_year(span.last) }
-
-  // A room that one channel doesn't sell isn't empty if another does.
-  live empty = outlook.pace(Scope { hotel: scope.hotel }, span).unsold()
+  live empty = outlook.left_empty(scope, span)
 
   <section class="panel pace" id="pace">
     <header>

@@ -1,0 +1,73 @@
+// The chosen nights one by one, to sort or to download.
+import browser
+import icons { Icon }
+import extra/data_table { column }
+import ./days { Span }
+import ./hotels { Scope }
+import ./outlook { Outlook }
+import ./pace_bar { PaceBar }
+import ./pace_panel { Verdict }
+import ./report { NightRow }
+import ./wording { percent, signed }
+
+pub view NightTable(outlook: Outlook, scope: Scope, span: Span) {
+  var only_behind = false
+  live rows =
+    report.rows(outlook, scope, span).filter(row => row.standing is :behind or not @only_behind)
+  live columns = [
+    column("night", "Night"),
+    column("standing", "Pace", cell_class: "card-top"),
+    column("pace.sold", "Sold"),
+    column("pace.sold_last_year", "Last year then"),
+    column("gap", "Gap"),
+    column("still_to_come", "To come"),
+    column("pace.projected", "Projected"),
+    column("pace.final_last_year", "Last year’s end"),
+    column("empty", "Left empty"),
+  ]
+  live table = data_table.table(@rows, row => "{row.night}", @columns, default_sort: "night")
+
+  fn download() {
+    Files.download(File([report.as_csv(@table.matching_rows(), scope)], "booking-pace.csv"))
+  }
+
+  <section class="panel night-table">
+    <header>
+      <h2>"Night by night"</h2>
+      <p class="hint">{wording.scope(scope)}</p>
+      <label>
+        <input type="checkbox" role="switch" checked={edit @only_behind}/>"Only nights behind"
+      </label>
+      <button class="small" disabled={@rows.is_empty()} on.click={download()}>
+        <Icon name={icons.download}/>"Download CSV"
+      </button>
+    </header>
+    <data_table.Table
+      table={@table}
+      label="Night by night"
+      empty="None of these nights is behind."
+      cards={false}
+      class="pin-first"
+    >
+      view cell(row, field) {
+        match field {
+          "night" => "{wording.night(row.night.day_number())}"
+          "standing" => <Verdict pace={row.pace}/>
+          "gap" => <span class="toned {row.standing.name}">{signed(row.gap)}</span>
+          "still_to_come" => "{signed(row.still_to_come)}"
+          "pace.projected" => <Projection row={row}/>
+          else => "{@table.cell_text(row, field)}"
+        }
+      }
+    </data_table.Table>
+    <data_table.Footer table={@table}/>
+  </section>
+}
+
+view Projection(row: NightRow) {
+  <div class="projection">
+    <PaceBar pace={row.pace} scale={row.pace.available}/>
+    <span class="muted">"{percent(row.pace.projected, row.pace.available)}%"</span>
+    <strong>"{row.pace.projected}"</strong>
+  </div>
+}

@@ -1,0 +1,67 @@
+// A row for each of the chosen nights, for the table and for a spreadsheet.
+import csv
+import fields
+import time
+import ./days { Day, Span }
+import ./hotels { Scope }
+import ./outlook { Outlook }
+import ./pace { Pace, Standing }
+
+// The table sorts by fields, so a row also holds some figures that follow from its `pace`.
+pub data NightRow {
+  night: time.Date,
+  pace: Pace,
+  standing: Standing,
+  gap: Int,
+  still_to_come: Int,
+  empty: Int,
+}
+
+pub NightRow is fields.Fields
+
+pub fn rows(outlook: Outlook, scope: Scope, span: Span) -> List<NightRow> {
+  List.filled_by(span.size(), i => row_for(outlook, scope, span.first + i))
+}
+
+fn row_for(outlook: Outlook, scope: Scope, night: Day) -> NightRow {
+  pace = outlook.pace(scope, Span.single(night))
+  NightRow {
+    night: days.date_of(night),
+    pace,
+    standing: pace.standing(),
+    gap: pace.gap(),
+    still_to_come: pace.still_to_come(),
+    empty: outlook.left_empty(scope, Span.single(night)),
+  }
+}
+
+const headings: List<Text> = [
+  "Night", "Hotel", "Channel", "Pace", "Sold", "Last year then", "Projected", "Last year's end",
+  "Available", "Left empty",
+]
+
+pub fn as_csv(nights: [NightRow], scope: Scope) -> Text {
+  var sheet = csv.Writer.for_programs(',')
+  sheet.write_row(headings)
+  for row in nights {
+    sheet.write_cell("{row.night}")
+    sheet.write_cell(scope.hotel?.label else "All")
+    sheet.write_cell(scope.channel?.label else "All")
+    sheet.write_cell(row.standing.label)
+    pace = row.pace
+    for rooms in [
+      pace.sold,
+      pace.sold_last_year,
+      pace.projected,
+      pace.final_last_year,
+      pace.available,
+      row.empty,
+    ] {
+      sheet.write_cell("{rooms}")
+    }
+
+    sheet.end_row()
+  }
+
+  sheet.take_text()
+}
