@@ -1,8 +1,11 @@
+// What's chosen is kept in the address, so that it lasts through a reload and can be shared.
+import time
 import widgets/tooltips
 import ./bookings { Bookings }
 import ./breakdown { Breakdown }
+import ./brush
 import ./days { Span }
-import ./hotels { Scope }
+import ./hotels { Channel, Hotel, Scope }
 import ./night_picker { NightPicker }
 import ./night_table { NightTable }
 import ./pace_panel { PacePanel }
@@ -13,23 +16,51 @@ with Bookings = bookings.Invented {}
 
 var outlook = bookings.load(bookings.today())
 
-view Page() {
-  var scope = Scope {}
-  var span = Span { first: @outlook.today + 1, last: @outlook.today + 14 }
+// A dashboard is often left open overnight.
+task follow_the_date {
+  loop {
+    await sleep(1m)
+    today = bookings.today()
+    if today != @outlook.today { @outlook = bookings.load(today) }
+  }
+}
+
+view Dashboard(
+  edit hotel: Hotel? = none,
+  edit channel: Channel? = none,
+  edit from: time.Date? = none,
+  edit to: time.Date? = none,
+) at "/" {
+  live scope = Scope { hotel: @hotel, channel: @channel }
+  live span = brush.restore(@outlook.nights(), @from?.day_number(), @to?.day_number())
+
+  fn narrow(next: Scope) { (@hotel, @channel) = (next.hotel, next.channel) }
+
+  fn choose(next: Span) {
+    (@from, @to) = (days.date_of(next.first), days.date_of(next.last))
+  }
 
   fn open(warning: Warning) {
-    (@scope, @span) = (Scope { hotel: warning.hotel }, warning.span)
+    narrow(Scope { hotel: warning.hotel })
+    choose(warning.span)
     Window.scroll_into_view("pace")
   }
 
   <main>
     <WarningCards outlook={@outlook} scope={@scope} span={@span} on.open={open(value)}/>
     <div class="board">
-      <NightPicker outlook={@outlook} scope={@scope} chosen={@span} on.choose={@span = value}/>
+      <NightPicker outlook={@outlook} scope={@scope} chosen={@span} on.choose={choose(value)}/>
       <PacePanel outlook={@outlook} scope={@scope} span={@span}/>
-      <Breakdown outlook={@outlook} scope={@scope} span={@span} on.narrow={@scope = value}/>
+      <Breakdown outlook={@outlook} scope={@scope} span={@span} on.narrow={narrow(value)}/>
     </div>
     <NightTable outlook={@outlook} scope={@scope} span={@span}/>
     <tooltips.Tooltips/>
+  </main>
+}
+
+view NotFound() at else {
+  <main>
+    <h1>"There’s nothing at this address."</h1>
+    <a href="/">"See the coming nights"</a>
   </main>
 }

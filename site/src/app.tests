@@ -1,8 +1,45 @@
-import test_tabs { css, open_tab }
+import test_tabs { css, open_blank_tab, open_tab, wait }
+import ./bookings { Bookings }
+import ./samples { SmallBook, cell, choice, chosen_nights, chosen_scope, march }
 
 with test_tabs
 
 test "the page opens on the next two weeks of the invented reservations" {
   tab = open_tab("/")
   expect tab.is_visible("Tue Mar 2 – Mon Mar 15") and tab.count(css("polyline")) == 3
+}
+
+test "what's chosen is in the address, and lasts through a reload" with Bookings = SmallBook {} {
+  tab = open_tab("/")
+  for target in [cell(march(12)), choice("Harbor"), choice("Groups")] { tab.click(target) }
+  wait(1s)
+  expect tab.address() == "/?from=2027-03-12&to=2027-03-12&hotel=harbor&channel=groups"
+  tab.reload()
+  expect (chosen_scope(tab), chosen_nights(tab)) == ("Harbor · Groups", "Fri Mar 12")
+}
+
+test "an old or damaged link still shows coming nights" with Bookings = SmallBook {} {
+  for (query, nights) in [
+    ("from=2027-02-20&to=2027-03-04", "Tue Mar 2 – Thu Mar 4"),
+    ("from=9999-12-31&to=2027-05-23", "Sun May 23 – Mon May 24"),
+    ("from=2026-02-20&to=2026-03-04", "Tue Mar 2 – Mon Mar 15"),
+    ("from=2027-03-20", "Tue Mar 2 – Mon Mar 15"),
+    ("hotel=ritz&channel=7&from=soon&to=2027-02-31", "Tue Mar 2 – Mon Mar 15"),
+  ] {
+    expect chosen_nights(open_tab("/?{query}")) == nights
+  }
+}
+
+test "at midnight the page moves on a day" with Bookings = SmallBook {} {
+  tab = open_tab("/?from=2027-03-02&to=2027-03-04")
+  wait(16h)
+  expect chosen_nights(tab) == "Wed Mar 3 – Thu Mar 4" and tab.is_visible("Today: 1–2 days to go")
+  expect tab.count(cell(march(2))) == 0 and tab.count(css(".night")) == 84
+}
+
+test "today is the reader's own" with Bookings = SmallBook {} {
+  tab = open_blank_tab()
+  tab.set_time_zone("Pacific/Honolulu")
+  tab.visit("/")
+  expect chosen_nights(tab) == "Mon Mar 1 – Sun Mar 14"
 }

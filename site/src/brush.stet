@@ -15,6 +15,18 @@ pub fn stroke(shown: Span, from: Day, to: Day) -> Span {
   Span { first: nearest(shown, min(from, to)), last: nearest(shown, max(from, to)) }
 }
 
+// The nights that an address names. An old link keeps those that are still to come, and if there
+// are none, it gets the first two weeks.
+pub fn restore(shown: Span, from: Day?, to: Day?) -> Span {
+  claim shown.first <= result.first and result.last <= shown.last
+
+  if (from, to) is (some(a), some(b)) and max(a, b) >= shown.first and min(a, b) <= shown.last {
+    return stroke(shown, a, b)
+  }
+
+  stroke(shown, shown.first, shown.first + 13)
+}
+
 // The whole weeks that hold the nights.
 pub fn grid(shown: Span) -> Span {
   Span { first: days.monday_of(shown.first), last: days.monday_of(shown.last) + 6 }
