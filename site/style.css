@@ -35,4 +35,14 @@ h2 { margin: 0; font-size: 1.25rem; line-height: 1.2; letter-spacing: 0 }
 .segmented button { flex: 1; padding-inline: 0 }
 
 main { display: grid; grid-template-columns: minmax(0, 1fr); gap: 0.8rem; max-width: 105rem; margin: 0 auto; padding: 0.8rem 1rem 2rem }
-.board { display: grid; grid-template-columns: minmax(23rem, 3fr) minmax(0, 5fr) minmax(17rem, 2.3fr); gap: 0.8rem }
+.board { display: grid; grid-template-columns: minmax(23rem, 3fr) minmax(0, 5fr) minmax(17rem, 2.3fr); gap: 0.8rem; min-height: min(100vh - 12rem, 50rem) }
+
+@media (width < 75rem) {
+  .board { grid-template-columns: 23rem minmax(0, 1fr); min-height: 0 }
+}
+
+@media (width < 52rem) {
+  main { padding-inline: 0.5rem }
+  .board { grid-template-columns: minmax(0, 1fr) }
+  .panel { padding: 0.8rem 0.6rem }
+}

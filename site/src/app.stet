@@ -6,6 +6,7 @@ import ./breakdown { Breakdown }
 import ./brush
 import ./days { Span }
 import ./hotels { Channel, Hotel, Scope }
+import ./masthead { Masthead }
 import ./night_picker { NightPicker }
 import ./night_table { NightTable }
 import ./pace_panel { PacePanel }
@@ -46,6 +47,7 @@ view Dashboard(
     Window.scroll_into_view("pace")
   }
 
+  <Masthead today={@outlook.today}/>
   <main>
     <WarningCards outlook={@outlook} scope={@scope} span={@span} on.open={open(value)}/>
     <div class="board">

@@ -43,3 +43,19 @@ test "today is the reader's own" with Bookings = SmallBook {} {
   tab.visit("/")
   expect chosen_nights(tab) == "Mon Mar 1 – Sun Mar 14"
 }
+
+test "the explanation opens and closes" with Bookings = SmallBook {} {
+  tab = open_tab("/")
+  tab.click("How it works")
+  expect tab.has_text(css("dialog"), "at least 10% less, and at least 5 rooms fewer")
+  tab.click("Close")
+  expect tab.count(css("dialog")) == 0
+}
+
+test "the page fits a phone, a tablet and a laptop" with Bookings = SmallBook {} {
+  tab = open_tab("/?hotel=harbor&channel=website")
+  for width in [360, 900, 1200] {
+    tab.resize(width, 800)
+    expect not tab.overflows_horizontally(css("html, .tile, .choice, .figures div"))
+  }
+}

@@ -12,3 +12,7 @@ header { display: flex; align-items: baseline; gap: 0.4rem; padding: 0 0.5rem 0.
 .gap { display: flex; align-items: baseline; gap: 0.25rem; margin-left: auto; font-size: 0.78rem }
 .full { width: 3.7rem; text-align: right }
 .choice .full { font-weight: 600 }
+
+@media (52rem <= width < 75rem) {
+  .breakdown { grid-column: 1 / -1; display: grid; grid-template-columns: 1fr 1fr }
+}

@@ -1,0 +1,55 @@
+// The bar across the top, and the explanation that opens from it.
+import icons { Icon }
+import widgets/dialog
+import ./days { Day, Span }
+import ./pace { min_gap_percent, min_gap_rooms }
+import ./wording
+
+pub view Masthead(today: Day) {
+  var is_explaining = false
+
+  <header class="masthead">
+    <span class="logo"><Icon name={icons.moon_star}/>"Nightjar Inns"</span>
+    <h1>"Booking pace"</h1>
+    <p>"Invented reservations, as of {wording.nights_with_year(Span.single(today))}"</p>
+    <button class="small" on.click={@is_explaining = true}>"How it works"</button>
+  </header>
+  if @is_explaining { <Explanation on.close={@is_explaining = false}/> }
+}
+
+view Explanation(on.close) {
+  <dialog.Dialog class="explanation" aria-label="How the pace is worked out" on.close={on.close()}>
+    <h2 tabindex="-1" autofocus>"How the pace is worked out"</h2>
+    <dl>
+      <dt>"Rooms sold"</dt>
+      <dd>"A stay counts once for each of its nights, but not for the day of departure."</dd>
+      <dt>"Last year"</dt>
+      <dd>
+        "Each night is compared with the same weekday 52 weeks ago, at the same number of days "
+        "before it. That includes reservations that were live then and were canceled later."
+      </dd>
+      <dt>"The projection"</dt>
+      <dd>
+        "To what’s sold, we add what five like nights gained on average from this point, less "
+        "their cancellations. They are last year’s matching night and its weekday for two weeks on "
+        "each side. If a hotel would overflow, its channels share the rooms that are left."
+      </dd>
+      <dt>"Flags"</dt>
+      <dd>
+        "A night is behind when it has sold at least {min_gap_percent}% less, and at least "
+        "{min_gap_rooms} rooms fewer, than at this point last year. Totals follow the same rule."
+      </dd>
+      <dt>"The curves"</dt>
+      <dd>
+        "The line is solid as far as every chosen night has got. In the shaded band, the nearer "
+        "nights are known and the rest are projected."
+      </dd>
+      <dt>"Choosing nights"</dt>
+      <dd>
+        "Click or drag on the calendar, or use the arrow keys. Hold Shift to extend the choice. "
+        "With a finger, begin the drag sideways."
+      </dd>
+    </dl>
+    <button class="primary" on.click={on.close()}>"Close"</button>
+  </dialog.Dialog>
+}
