@@ -34,7 +34,9 @@ h2 { margin: 0; font-size: 1.25rem; line-height: 1.2; letter-spacing: 0 }
 .segmented { display: flex; width: 100% }
 .segmented button { flex: 1; padding-inline: 0 }
 
-main { display: grid; grid-template-columns: minmax(0, 1fr); gap: 0.8rem; max-width: 105rem; margin: 0 auto; padding: 0.8rem 1rem 2rem }
+/* The table's row stays a window high. If the page shrank as fewer nights were chosen, it would
+   scroll, and the calendar would slide under the pointer. */
+main { display: grid; grid-template: auto auto minmax(calc(100vh - 3rem), auto) / minmax(0, 1fr); align-items: start; gap: 0.8rem; max-width: 105rem; margin: 0 auto; padding: 0.8rem 1rem 2rem }
 .board { display: grid; grid-template-columns: minmax(23rem, 3fr) minmax(0, 5fr) minmax(17rem, 2.3fr); gap: 0.8rem; min-height: min(100vh - 12rem, 50rem) }
 
 @media (width < 75rem) {

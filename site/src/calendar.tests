@@ -1,4 +1,4 @@
-import test_tabs { BrowserTab, css, open_tab }
+import test_tabs { BrowserTab, css, open_tab, wait }
 import ./bookings { Bookings }
 import ./samples { SmallBook, cell, chosen_nights, march, steps }
 
@@ -89,4 +89,14 @@ test "the shortcuts choose whole weeks from tomorrow" {
   tab.click("12 weeks")
   expect chosen_nights(tab) == "Tue Mar 2 – Mon May 24"
   expect tab.texts(css(".segmented [aria-pressed=true]")) == ["12 weeks"]
+}
+
+test "the calendar stays under the pointer when the table below it shrinks" {
+  tab = open_tab("/")
+  tab.scroll_by(css(".pace h2"), 0.0, 450.0)
+  tab.point_at(cell(march(73)), 20.0, 15.0)
+  tab.pointer_down()
+  wait(200ms)
+  tab.pointer_up()
+  expect chosen_nights(tab) == "Wed May 12"
 }
