@@ -6,6 +6,7 @@
   --font-size: 14px;
   --font-heading: "Iowan Old Style", "Palatino Linotype", Georgia, "Liberation Serif", serif;
   --paper: light-dark(#f4f2ed, #101118);
+  --card: light-dark(#fff, #191b28);
   --night: #1a1e42;
   --this-year: light-dark(#3a49c4, #97a4ff);
   --last-year: light-dark(#8f8a80, #8a8c96);
@@ -22,7 +23,7 @@ html, body { background: var(--paper); font-variant-numeric: tabular-nums }
 
 .panel { display: flex; flex-direction: column; gap: 0.7rem; min-width: 0; padding: 1rem; border: 1px solid var(--border); border-radius: 12px; background: var(--card) }
 h2 { margin: 0; font-size: 1.25rem; line-height: 1.2; letter-spacing: 0 }
-.hint { margin: 0; font-size: 0.78rem; color: var(--muted-foreground) }
+.hint { max-width: none; margin: 0; font-size: 0.78rem; color: var(--muted-foreground) }
 
 .legend { display: flex; flex-wrap: wrap; gap: 0.2rem 0.9rem; margin: 0; padding: 0; list-style: none; font-size: 0.75rem; color: var(--muted-foreground) }
 .legend li { display: flex; align-items: center; gap: 0.35rem; margin: 0 }

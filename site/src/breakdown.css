@@ -1,9 +1,9 @@
-.breakdown { justify-content: space-between; padding-inline: 0.5rem }
-.breakdown > :global(.legend) { padding-inline: 0.5rem }
-section { outline: none }
+.breakdown { padding-inline: 0.5rem }
+footer { display: grid; gap: 0.2rem; padding-inline: 0.5rem }
+section { flex: auto; display: flex; flex-direction: column; outline: none }
 header { display: flex; align-items: baseline; gap: 0.4rem; padding: 0 0.5rem 0.3rem }
 
-.choice { display: flex; flex-wrap: wrap; align-items: baseline; gap: 0.2rem 0.4rem; width: 100%; padding: 0.35rem 0.5rem 0.5rem; border-radius: 8px; font-size: 0.85rem; line-height: 1.25 }
+.choice { flex: auto; display: flex; flex-wrap: wrap; align-content: center; align-items: baseline; gap: 0.2rem 0.4rem; width: 100%; padding: 0.35rem 0.5rem 0.5rem; border-radius: 8px; font-size: 0.85rem; line-height: 1.25 }
 .choice:hover { background: var(--paper) }
 .choice[aria-pressed=true] { background: var(--selected); box-shadow: inset 0 0 0 1.5px var(--this-year) }
 .narrowed .choice[aria-pressed=false] :global(.bar) { opacity: 0.4 }

@@ -48,7 +48,10 @@ pub view Breakdown(outlook: Outlook, scope: Scope, span: Span, on.narrow: Scope)
         />
       }
     </Choices>
-    <PaceBarKey/>
+    <footer>
+      <p class="hint">"Click a row to narrow the page to it."</p>
+      <PaceBarKey/>
+    </footer>
   </div>
 }
 

@@ -30,7 +30,12 @@ pub view Chart(curves: Curves, nearest: Int, furthest: Int, available: Int?) {
       <Dots curves={curves} axis={@axis} lead={0}/>
       <Probe curves={curves} axis={@axis} nearest={nearest} furthest={furthest}/>
     </div>
-    <figcaption>"Days before arrival"</figcaption>
+    <figcaption>
+      <strong>"Days before arrival"</strong>
+      if nearest < furthest {
+        " · In the band, nearer nights are known and later ones projected"
+      }
+    </figcaption>
   </figure>
 }
 

@@ -18,7 +18,7 @@ pub table Event | label: Str | hotel: Hotel? | channel: Channel? | week: Int | w
   concerts   | "Stadium concerts"     | :arena     | none          | 7  | 3 | 3  | 1.6
   conference | "Conference"           | :campus    | :groups       | 4  | 0 | 4  | 3.0
   festival   | "Harbor festival"      | :harbor    | none          | 0  | 4 | 3  | 1.7
-  fair       | "Trade fair"           | none       | none          | 5  | 1 | 3  | 1.35
+  fair       | "Trade fair"           | none       | none          | 5  | 1 | 3  | 1.22
   strike     | "Rail strike"          | none       | none          | 9  | 4 | 2  | 0.75
 }
 

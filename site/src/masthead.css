@@ -2,7 +2,7 @@
 .logo { display: flex; align-items: center; gap: 0.45rem; padding-right: 0.9rem; border-right: 1px solid #fff4; font-weight: 600; color: #ffd483 }
 h1 { margin: 0 auto 0 0; font: 400 1.45rem var(--font-heading); letter-spacing: 0; color: inherit }
 .masthead p { margin: 0; font-size: 0.78rem; color: #c9cdf0 }
-.masthead button { border-color: #fff5; background: none; color: inherit }
+.masthead button { border: 1px solid #fff5; background: none; color: inherit }
 .masthead button:hover { background: #fff2 }
 .masthead button:focus-visible { outline-color: #fff }
 

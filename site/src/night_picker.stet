@@ -27,7 +27,7 @@ pub view NightPicker(outlook: Outlook, scope: Scope, chosen: Span, on.choose: Sp
         if scope.channel is none {
           "% is projected occupancy"
         } else {
-          "% is this channel’s projection"
+          "% this channel should fill"
         }
       </li>
     </ul>

@@ -53,18 +53,16 @@ view Figures(pace: Pace, empty: Int, is_one_channel: Bool) {
       <dd>"Usual late bookings, less cancellations"</dd>
     </div>
     <div>
-      <dt>
-        if is_one_channel { "Projected to fill" } else { "Projected full" }
-      </dt>
+      <dt>"Projected to fill"</dt>
       <dd>"{percent(pace.projected, pace.available)}%"</dd>
-      <dd>"Last year ended at {percent(pace.final_last_year, pace.available)}%"</dd>
+      <dd>"Of the rooms. Last year ended at {percent(pace.final_last_year, pace.available)}%"</dd>
     </div>
     <div>
       <dt>"Left empty"</dt>
       <dd>{empty.with_commas()}</dd>
       <dd>
         "Of {pace.available.with_commas()} room nights"
-        if is_one_channel { ", by all channels" }
+        if is_one_channel { ", after all channels" }
       </dd>
     </div>
   </dl>

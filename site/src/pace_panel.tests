@@ -12,7 +12,7 @@ test "the figures add up the chosen nights" {
   expect tab.texts(css(".figures div")) == [
     "Sold so far 184 1 fewer than at this point last year",
     "Still to come +31 Usual late bookings, less cancellations",
-    "Projected full 3% Last year ended at 4%",
+    "Projected to fill 3% Of the rooms. Last year ended at 4%",
     "Left empty 6,785 Of 7,000 room nights",
   ]
 }
