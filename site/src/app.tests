@@ -1,6 +1,9 @@
 import test_tabs { css, open_blank_tab, open_tab, wait }
 import ./bookings { Bookings }
+import ./invented
+import ./reservations { Reservation }
 import ./samples { SmallBook, cell, choice, chosen_nights, chosen_scope, march }
+import ./wording
 
 with test_tabs
 
@@ -58,4 +61,35 @@ test "the page fits a phone, a tablet and a laptop" with Bookings = SmallBook {}
     tab.resize(width, 800)
     expect not tab.overflows_horizontally(css("html, .tile, .choice, .figures div"))
   }
+}
+
+// This counts the rooms in a way of its own, by going through each stay's nights.
+fn tally(stays: [Reservation], first: Int, last: Int, as_of: Int) -> Int {
+  var rooms = 0
+  for stay in stays {
+    if stay.booked > as_of or (stay.canceled else Int.max_value()) <= as_of { continue }
+    for night in stay.arrival..stay.departure {
+      if first <= night <= last { rooms += 1 }
+    }
+  }
+
+  rooms
+}
+
+test "at full size, the page agrees with a count of the invented reservations" {
+  set_time_limit(120s)
+  tab = open_tab("/")
+  tab.click("12 weeks")
+  expect chosen_nights(tab) == "Tue Mar 2 – Mon May 24"
+  tab.click(choice("Arena"))
+  stays = invented.reservations_on(march(1)).filter(it => it.hotel == :arena)
+  sold = tally(stays, march(2), march(85), march(1))
+  sold_last_year = tally(stays, march(2) - 364, march(85) - 364, march(1) - 364)
+  expect tab.texts(css(".figures dd"))[..2]
+    == [sold.with_commas(), "{wording.difference(sold - sold_last_year)} at this point last year"]
+}
+
+test "random use breaks nothing" with Bookings = SmallBook {} {
+  set_time_limit(180s)
+  open_tab("/").run_random_steps(40)
 }

@@ -52,3 +52,4 @@ pub fn scope(chosen: Scope) -> Text {
 expect [0, 2, 3, 498, 500].map(part => percent(part, 500)) == [0, 0, 1, 99, 100]
 expect [-1200, 0, 7].map(signed) == ["−1,200", "0", "+7"]
 expect change(20, 30) == "−33.3%" and change(30, 20) == "+50.0%" and change(3, 0) is none
+expect [-1200, 0, 7].map(difference) == ["1,200 fewer than", "The same as", "7 more than"]
