@@ -15,6 +15,7 @@ pub view Calendar(outlook: Outlook, scope: Scope, chosen: Span, on.choose: Span)
   var is_backward = false
   live shown = outlook.nights()
   live grid = brush.grid(@shown)
+  live paces = outlook.by_night(scope)
 
   // With Shift held, the anchor stays where it is and the cursor moves.
   live anchor = if @is_backward { chosen.last } else { chosen.first }
@@ -81,7 +82,7 @@ pub view Calendar(outlook: Outlook, scope: Scope, chosen: Span, on.choose: Span)
       if @shown.has(day) {
         <Night
           night={day}
-          pace={outlook.pace(scope, Span.single(day))}
+          pace={@paces[day - @shown.first]}
           chosen={chosen}
           is_first={day == @shown.first}
         />

@@ -42,6 +42,11 @@ pub fn Outlook.pace(self, scope: Scope, span: Span) -> Pace {
   total
 }
 
+// The figures for each coming night, beginning with tomorrow's.
+pub fn Outlook.by_night(self, scope: Scope) -> List<Pace> {
+  List.filled_by(nights_ahead, i => @pace(scope, Span.single(@today + 1 + i)))
+}
+
 // A room that one channel doesn't sell isn't empty if another does, so this counts them all.
 pub fn Outlook.left_empty(self, scope: Scope, span: Span) -> Int {
   claim result >= 0

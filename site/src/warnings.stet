@@ -13,10 +13,7 @@ pub fn find(outlook: Outlook) -> List<Warning> {
   nights = outlook.nights()
   var found = List<Warning>()
   for hotel in Hotel.all {
-    flags = List.filled_by(nights.size(), i => {
-      outlook.pace(Scope { hotel }, Span.single(nights.first + i)).standing() is :behind
-    })
-
+    flags = outlook.by_night(Scope { hotel }).map(pace => pace.standing() is :behind)
     for span in runs(flags, nights.first) { found.push(describe(outlook, hotel, span)) }
   }
 
