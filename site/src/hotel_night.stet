@@ -31,7 +31,7 @@ fn HotelNight.new(hotel: Hotel, days_left: Int, wanted: [Curves]) -> HotelNight 
 
   claim every lead in 0..days_left {
     result.channels.sum(curves => curves.this_year[lead])
-      == min(wanted.sum(curves => curves.this_year[lead]), hotel.rooms)
+      == min(wanted.map(curves => curves.this_year[lead]).sum(), hotel.rooms)
   }
 
   sold = wanted.map(curves => curves.this_year[days_left])
@@ -55,7 +55,34 @@ fn HotelNight.new(hotel: Hotel, days_left: Int, wanted: [Curves]) -> HotelNight 
 }
 
 fn sold_by(reservations: [Reservation], hotel: Hotel, channel: Channel) -> List<Reservation> {
+  claim every it in result { it.hotel == hotel and it.channel == channel }
+  claim result.size == reservations.count(it => it.hotel == hotel and it.channel == channel)
+
   reservations.filter(it => it.hotel == hotel and it.channel == channel)
+}
+
+spec fn all_have_history(
+  channels: [Curves],
+  reservations: [Reservation],
+  hotel: Hotel,
+  today: Int,
+  night: Int,
+) -> Bool {
+  every i, channel in Channel.all {
+    channels[i].has_history(sold_by(reservations, hotel, channel), today, night)
+  }
+}
+
+spec fn each_expected(
+  reservations: [Reservation],
+  hotel: Hotel,
+  today: Int,
+  night: Int,
+  lead: Int,
+) -> [Int] {
+  Channel.all.map(
+    channel => demand.expected(sold_by(reservations, hotel, channel), today, night, lead)
+  )
 }
 
 // Returns the hotel's coming nights, beginning with tomorrow's.
@@ -63,18 +90,38 @@ pub fn project(reservations: [Reservation], hotel: Hotel, today: Day) -> List<Ho
   claim result.size == nights_ahead
   claim every i, night in result { night.hotel == hotel and night.days_left == i + 1 }
   claim every i, night in result {
-    every channel: Channel {
-      night.channels[Int(channel)].has_history(
-        sold_by(reservations, hotel, channel),
-        today,
-        today + 1 + i,
-      )
+    all_have_history(night.channels, reservations, hotel, today, today + 1 + i)
+  }
+
+  // The hotel's projection is what its channels expect between them, or else all of its rooms.
+  claim every i, night in result {
+    every lead in 0..=i {
+      night.channels.sum(curves => curves.this_year[lead])
+        == min(each_expected(reservations, hotel, today, today + 1 + i, lead).sum(), hotel.rooms)
+    }
+  }
+
+  wanted = demand_by_night(reservations, hotel, today)
+  List.filled_by(nights_ahead, i => HotelNight(hotel, i + 1, wanted[i]))
+}
+
+// Returns each channel's demand, for each coming night.
+fn demand_by_night(reservations: [Reservation], hotel: Hotel, today: Day) -> List<List<Curves>> {
+  claim result.size == nights_ahead and result.all(wanted => wanted.size == Channel.all.size)
+  claim every i, wanted in result {
+    all_have_history(wanted, reservations, hotel, today, today + 1 + i)
+  }
+
+  claim every i, wanted in result {
+    every lead in 0..=i {
+      wanted.map(curves => curves.this_year[lead])
+        == each_expected(reservations, hotel, today, today + 1 + i, lead)
     }
   }
 
   forecasts =
     Channel.all.map(channel => demand.forecast(sold_by(reservations, hotel, channel), today))
-  List.filled_by(nights_ahead, i => HotelNight(hotel, i + 1, forecasts.map(nights => nights[i])))
+  List.filled_by(nights_ahead, i => forecasts.map(nights => nights[i]))
 }
 
 // The figures for one channel, or for the whole hotel. Either way, all its rooms are available.

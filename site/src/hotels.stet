@@ -21,6 +21,10 @@ pub table Channel | label: Str {
 pub data Scope { hotel: Hotel? = none, channel: Channel? = none }
 
 pub fn Scope.hotels(self) -> List<Hotel> {
+  claim every hotel: Hotel {
+    result.count(it => it == hotel) == if @hotel is none or @hotel == hotel { 1 } else { 0 }
+  }
+
   if @hotel is some(hotel) { [hotel] } else { Hotel.all }
 }
 
