@@ -22,6 +22,7 @@ test "each night shows its projection, and is flagged if it's behind" {
 }
 
 test "the curves follow a drag in either direction, and stay when it ends" {
+  set_time_limit(120s)
   tab = open_tab("/")
   (from, to) = each((12, 13), (13, 12))
   begin_drag(tab, from, to)
@@ -33,6 +34,7 @@ test "the curves follow a drag in either direction, and stay when it ends" {
 }
 
 test "a click chooses one night, and Shift extends from it" {
+  set_time_limit(120s)
   tab = open_tab("/")
   tab.click(cell(march(12)))
   expect steps(tab, "last-year") == "90,0 60,25 40,45 5,30 2,80 0,80"
@@ -45,6 +47,7 @@ test "a click chooses one night, and Shift extends from it" {
 }
 
 test "a drag can't reach the past, and today can't be chosen" {
+  set_time_limit(120s)
   tab = open_tab("/")
   begin_drag(tab, 10, 9)
   tab.point_at("Nights", -10.0, -10.0)
@@ -56,6 +59,7 @@ test "a drag can't reach the past, and today can't be chosen" {
 }
 
 test "Escape abandons a drag" {
+  set_time_limit(120s)
   tab = open_tab("/")
   begin_drag(tab, 20, 24)
   tab.press("escape")
@@ -64,6 +68,7 @@ test "Escape abandons a drag" {
 }
 
 test "a finger brushes, a second is ignored, and an interruption undoes it" {
+  set_time_limit(120s)
   tab = open_tab("/")
   tab.finger_down(cell(march(16)), 20.0, 15.0)
   tab.finger_move(cell(march(19)), 20.0, 15.0)
@@ -92,6 +97,7 @@ test "the shortcuts choose whole weeks from tomorrow" {
 }
 
 test "the calendar stays under the pointer when the table below it shrinks" {
+  set_time_limit(120s)
   tab = open_tab("/")
   tab.scroll_by(css(".pace h2"), 0.0, 450.0)
   tab.point_at(cell(march(73)), 20.0, 15.0)

@@ -36,3 +36,5 @@ polyline.projected { stroke-dasharray: 1 6 }
 .readout dl { display: grid; grid-template-columns: auto auto; gap: 0 1rem; margin: 0.2rem 0 0 }
 .readout dt { color: var(--muted-foreground); font: inherit }
 .readout dd { margin: 0; text-align: right; font-weight: 600 }
+
+@media (width < 34rem) { .legend .unit { width: 100% } }

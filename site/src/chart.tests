@@ -29,3 +29,24 @@ test "the pointer reads the curves until it leaves" {
   tab.hover(css("figcaption"))
   expect tab.count(css(".readout")) == 0
 }
+
+test "the shading, the axis and today's line agree with the curves" {
+  tab = open_tab("/?hotel=harbor&from=2027-03-12&to=2027-03-12")
+
+  // Twelve days before, 36 rooms were sold, against 45 last year.
+  for (shade, edges) in [("behind", "12,45 12,36"), ("ahead", "12,45 12,45")] {
+    points = tab.attribute(css("polygon.{shade}"), "points") else ""
+    expect points.words().list().filter(point => point.starts_with("12,")).join(" ") == edges
+  }
+
+  expect tab.texts(css(".rooms-tick span")) == ["0", "20", "40", "60", "80"]
+  area = tab.bounding_box(css(".plot"))
+  bottom = area.y + area.height
+  room = (bottom - tab.bounding_box(css(".rooms-tick", text: "80")).y) / 80.0
+  dot = tab.bounding_box(css(".dot.sold"))
+  full = tab.bounding_box(css(".capacity"))
+  expect (bottom - 43.0 * room - dot.y - dot.height / 2.0).abs() < 2.0
+  expect (bottom - 72.0 * room - full.y - full.height).abs() < 2.0
+  expect (bottom - 45.0 * room - tab.bounding_box(css("polygon.behind")).y).abs() < 2.0
+  expect (tab.bounding_box(css(".today")).x - area.x - area.width * 79.0 / 90.0).abs() < 2.0
+}
