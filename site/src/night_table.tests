@@ -46,3 +46,11 @@ test "the table says so when no night is behind" {
   tab.click("Only nights behind")
   expect tab.is_visible("None of these nights is behind.") and tab.is_disabled("Download CSV")
 }
+
+test "a channel's row doesn't count other channels' rooms as empty" {
+  tab = open_tab("/?hotel=harbor&channel=travel_sites&from=2027-03-12&to=2027-03-12")
+  expect tab.texts(css("tbody tr")) == ["Fri Mar 12 Behind 6 25 −19 −3 4% 3 10 29"]
+  tab.click("Download CSV")
+  expect tab.downloads()[0].text().lines()[1]
+    == "2027-03-12,Harbor,Travel sites,Behind,6,25,3,10,72,29"
+}
