@@ -2,9 +2,9 @@
 import ./capacity
 import ./days { Day, nights_ahead }
 import ./demand { Curves }
-import ./hotels { Channel, Hotel }
+import ./hotels { Channel, Hotel, Scope }
 import ./pace { Pace }
-import ./reservations { Reservation, max_lead }
+import ./reservations { Reservation, max_lead, within }
 
 pub type HotelNight {
   pub readonly hotel: Hotel,
@@ -55,8 +55,7 @@ fn HotelNight.new(hotel: Hotel, days_left: Int, wanted: [Curves]) -> HotelNight 
 }
 
 fn sold_by(reservations: [Reservation], hotel: Hotel, channel: Channel) -> List<Reservation> {
-  claim every it in result { it.hotel == hotel and it.channel == channel }
-  claim result.size == reservations.count(it => it.hotel == hotel and it.channel == channel)
+  claim identical(result, within(reservations, Scope { hotel, channel }))
 
   reservations.filter(it => it.hotel == hotel and it.channel == channel)
 }
@@ -69,7 +68,7 @@ spec fn all_have_history(
   night: Int,
 ) -> Bool {
   every i, channel in Channel.all {
-    channels[i].has_history(sold_by(reservations, hotel, channel), today, night)
+    channels[i].has_history(within(reservations, Scope { hotel, channel }), today, night)
   }
 }
 
@@ -81,7 +80,7 @@ spec fn each_expected(
   lead: Int,
 ) -> [Int] {
   Channel.all.map(
-    channel => demand.expected(sold_by(reservations, hotel, channel), today, night, lead)
+    channel => demand.expected(within(reservations, Scope { hotel, channel }), today, night, lead)
   )
 }
 

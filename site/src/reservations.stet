@@ -1,6 +1,6 @@
 // Reservations, and how they're counted as rooms sold.
 import ./days { Day }
-import ./hotels { Channel, Hotel }
+import ./hotels { Channel, Hotel, Scope }
 
 // A lead is a number of days before a night. The curves go back this far.
 pub const max_lead = 90
@@ -30,6 +30,14 @@ pub fn Reservation.is_live(self, day: Day) -> Bool {
 pub spec fn rooms_sold(reservations: [Reservation], night: Int, day: Int) -> Int {
   reservations.count(it => {
     it.arrival <= night < it.departure and it.booked <= day < (it.canceled else (day + 1))
+  })
+}
+
+// What the page means by the reservations of a hotel, of a channel or of both.
+pub spec fn within(reservations: [Reservation], scope: Scope) -> [Reservation] {
+  reservations.filter(it => {
+    (scope.hotel is none or scope.hotel == it.hotel)
+      and (scope.channel is none or scope.channel == it.channel)
   })
 }
 
