@@ -10,6 +10,9 @@ with test_tabs
 test "the page opens on the next two weeks of the invented reservations" {
   tab = open_tab("/")
   expect tab.is_visible("Tue Mar 2 – Mon Mar 15") and tab.count(css("polyline")) == 3
+
+  // Without last year's reservations that were later canceled, this would be 20 more.
+  expect tab.texts(css(".figures dd"))[1] == "193 fewer than at this point last year"
 }
 
 test "what's chosen is in the address, and lasts through a reload" with Bookings = SmallBook {} {

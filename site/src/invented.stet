@@ -3,12 +3,37 @@
 import random { Rng }
 import ./days { Day, Span }
 import ./demand
-import ./hotels { Channel, Hotel }
+import ./hotels { Channel, Hotel, Scope }
 import ./market
-import ./reservations { Reservation }
+import ./reservations { Reservation, rooms_sold, within }
+
+// All that had been booked by the end of `today`, with only the later cancellations left off.
+spec fn as_known(ever: [Reservation], today: Int) -> [Reservation] {
+  ever.filter(it => it.booked <= today).map(it => {
+    if (it.canceled else today) > today { Reservation { ..it, canceled: none } } else { it }
+  })
+}
+
+// Up to today, every count is what it was on its day, whatever has been canceled since. After
+// today, nothing is known to change.
+pub proof fn only_the_future_is_hidden(
+  ever: [Reservation],
+  today: Day,
+  scope: Scope,
+  night: Day,
+  day: Day,
+) {
+  claim rooms_sold(within(as_known(ever, today), scope), night, day)
+    == rooms_sold(within(ever, scope), night, min(day, today))
+}
 
 // The reservations that the page needs, as they're known at the end of `today`.
 pub fn reservations_on(today: Day) -> List<Reservation> {
+  claim result == as_known(
+    for_nights(demand.history_needed(today)) + for_nights(days.coming_nights(today)),
+    today,
+  )
+
   var known = for_nights(demand.history_needed(today)) + for_nights(days.coming_nights(today))
   known.retain(it => it.booked <= today)
   for edit reservation in known {

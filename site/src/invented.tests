@@ -32,6 +32,22 @@ test "a later visit finds the same past" {
   expect curves[0][..20].all(rooms => rooms == curves[0][20]) and curves[1][15] > curves[0][15]
 }
 
+// This starts from every reservation of a longer stretch, and not from those that the page is
+// given.
+test "last year's curves keep the stays that were later canceled, on every night that's read" {
+  set_time_limit(120s)
+
+  // The nights that are read begin on a Sunday in the first case, and end on a Monday in the
+  // second.
+  day = today + each(1, 3)
+  (given, ever) = (reservations_on(day), for_nights(Span { first: day - 385, last: day - 259 }))
+  for night in day + 1 - 378..=day + 84 - 350 {
+    stays = ever.filter(it => it.arrival <= night < it.departure)
+    expect stays.any(it => (it.canceled else it.booked) > it.booked)
+    expect given.filter(it => it.arrival <= night < it.departure) == stays
+  }
+}
+
 test "the projection comes close to how the nights turn out" {
   set_time_limit(120s)
   outlook = Outlook(reservations_on(today), today)
