@@ -1,8 +1,48 @@
 // A hotel's channels all sell the same rooms, so they can't each be projected on their own.
 
+// The part of `limit` that's due to the first `count` amounts between them, rounded down.
+spec fn due_to_first(amounts: [Int], count: Int, limit: Int) -> Int {
+  require 0 <= count <= amounts.size and amounts.sum() > 0
+
+  limit * amounts[..count].sum() / amounts.sum()
+}
+
+spec fn scaled(amounts: [Int], limit: Int) -> [Int] {
+  claim result.size == amounts.size
+
+  if amounts.sum() <= max(limit, 0) { return amounts }
+  range_list(0, amounts.size).map(i => {
+    due_to_first(amounts, i + 1, limit) - due_to_first(amounts, i, limit)
+  })
+}
+
+// What the page means by each channel's rooms. First come those that it has sold and expects to
+// keep, and then its share of the rest.
+pub spec fn allotted(sold: [Int], wanted: [Int], rooms: Int) -> [Int] {
+  require sold.size == wanted.size
+  claim result.size == wanted.size
+
+  channels = range_list(0, wanted.size)
+  if wanted.sum() <= rooms { return wanted }
+  kept = scaled(channels.map(i => min(sold[i], wanted[i])), rooms)
+  late = scaled(channels.map(i => wanted[i] - kept[i]), rooms - kept.sum())
+  channels.map(i => kept[i] + late[i])
+}
+
+// Rounding never gives a channel a whole room more or less than its exact share.
+pub proof fn shares_are_in_proportion(amounts: [Int], limit: Int, i: Int) {
+  require amounts.all(amount => amount >= 0)
+    and 0 <= limit < amounts.sum()
+    and 0 <= i < amounts.size
+
+  spec given = scaled(amounts, limit)[i]
+  claim (given - 1) * amounts.sum() < limit * amounts[i] < (given + 1) * amounts.sum()
+}
+
 // Scales the amounts down, in proportion, if they come to more than `limit`.
 fn share(amounts: [Int], limit: Int) -> List<Int> {
   require limit >= 0 and amounts.all(amount => amount >= 0)
+  claim result == scaled(amounts, limit)
   claim result.size == amounts.size
   claim result.sum() == min(amounts.sum(), limit)
   claim every i in 0..amounts.size { 0 <= result[i] <= amounts[i] }
@@ -15,10 +55,15 @@ fn share(amounts: [Int], limit: Int) -> List<Int> {
   var shares = List<Int>(), carry = 0
   for i, amount in amounts {
     invariant 0 <= carry < total and shares.sum() * total + carry == limit * amounts[..i].sum()
+    invariant shares.sum() == due_to_first(amounts, i, limit)
+    invariant shares.size == i and every j in 0..i { shares[j] == scaled(amounts, limit)[j] }
 
     due = limit * amount + carry
     shares.push(due / total)
     carry = due % total
+    prove shares.sum() * total + carry == limit * amounts[..i + 1].sum()
+    prove shares.sum() == due_to_first(amounts, i + 1, limit)
+    prove shares[i] == scaled(amounts, limit)[i]
   }
 
   shares
@@ -29,6 +74,7 @@ fn share(amounts: [Int], limit: Int) -> List<Int> {
 pub fn fit(sold: [Int], wanted: [Int], rooms: Size) -> List<Int> {
   require sold.size == wanted.size
   require sold.all(count => count >= 0) and wanted.all(count => count >= 0)
+  claim result == allotted(sold, wanted, rooms)
   claim result.size == wanted.size
   claim result.sum() == min(wanted.sum(), rooms)
   claim every i in 0..wanted.size { 0 <= result[i] <= wanted[i] }
@@ -57,4 +103,8 @@ test "the rooms that one channel's cancellations free go to another" {
 
 test "an overbooked hotel is still projected to be just full" {
   expect fit([60, 30], [60, 30], 60) == [40, 20]
+}
+
+test "a room that can't be split isn't lost" {
+  expect fit([0, 0, 0], [10, 10, 10], 20) == [6, 7, 7]
 }
