@@ -4,7 +4,7 @@ import ./days { Day, nights_ahead }
 import ./demand { Curves }
 import ./hotels { Channel, Hotel, Scope }
 import ./pace { Pace }
-import ./reservations { Reservation, max_lead, within }
+import ./reservations { Reservation, max_lead, rooms_sold, within }
 
 pub type HotelNight {
   pub readonly hotel: Hotel,
@@ -19,6 +19,21 @@ pub type HotelNight {
       and @channels.all(curves => curves.this_year[lead] >= 0)
   }
 
+// Each channel has its share at `lead`. Unless the hotel is overbooked, that includes every room
+// that it has sold and expects to keep.
+spec fn is_shared_out(
+  channels: [Curves],
+  lead: Int,
+  sold: [Int],
+  wanted: [Int],
+  rooms: Int,
+) -> Bool {
+  every i, curves in channels {
+    curves.this_year[lead] == capacity.allotted(sold, wanted, rooms)[i]
+      and (sold.sum() > rooms or curves.this_year[lead] >= min(sold[i], wanted[i]))
+  }
+}
+
 fn HotelNight.new(hotel: Hotel, days_left: Int, wanted: [Curves]) -> HotelNight {
   require 1 <= days_left <= max_lead and wanted.size == Channel.all.size
   claim result.hotel == hotel and result.days_left == days_left
@@ -32,6 +47,18 @@ fn HotelNight.new(hotel: Hotel, days_left: Int, wanted: [Curves]) -> HotelNight 
   claim every lead in 0..days_left {
     result.channels.sum(curves => curves.this_year[lead])
       == min(wanted.map(curves => curves.this_year[lead]).sum(), hotel.rooms)
+  }
+
+  // The rooms are shared out by what's sold today, and guests who have one keep it.
+  spec held = wanted.map(curves => curves.this_year[days_left])
+  claim every lead in 0..days_left {
+    is_shared_out(
+      result.channels,
+      lead,
+      held,
+      wanted.map(curves => curves.this_year[lead]),
+      hotel.rooms,
+    )
   }
 
   sold = wanted.map(curves => curves.this_year[days_left])
@@ -72,6 +99,12 @@ spec fn all_have_history(
   }
 }
 
+spec fn each_sold(reservations: [Reservation], hotel: Hotel, today: Int, night: Int) -> [Int] {
+  Channel.all.map(
+    channel => rooms_sold(within(reservations, Scope { hotel, channel }), night, today)
+  )
+}
+
 spec fn each_expected(
   reservations: [Reservation],
   hotel: Hotel,
@@ -100,6 +133,18 @@ pub fn project(reservations: [Reservation], hotel: Hotel, today: Day) -> List<Ho
     }
   }
 
+  claim every i, night in result {
+    every lead in 0..=i {
+      is_shared_out(
+        night.channels,
+        lead,
+        each_sold(reservations, hotel, today, today + 1 + i),
+        each_expected(reservations, hotel, today, today + 1 + i, lead),
+        hotel.rooms,
+      )
+    }
+  }
+
   wanted = demand_by_night(reservations, hotel, today)
   List.filled_by(nights_ahead, i => HotelNight(hotel, i + 1, wanted[i]))
 }
@@ -116,6 +161,11 @@ fn demand_by_night(reservations: [Reservation], hotel: Hotel, today: Day) -> Lis
       wanted.map(curves => curves.this_year[lead])
         == each_expected(reservations, hotel, today, today + 1 + i, lead)
     }
+  }
+
+  claim every i, wanted in result {
+    wanted.map(curves => curves.this_year[i + 1])
+      == each_sold(reservations, hotel, today, today + 1 + i)
   }
 
   forecasts =

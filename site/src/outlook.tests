@@ -12,6 +12,15 @@ test "a full hotel's late bookings don't spill into an empty one" {
   expect outlook.pace(Scope { channel: :front_desk }, Span.single(night)).projected == 12
 }
 
+test "guests who booked today keep their rooms in a full hotel" {
+  outlook = Outlook(stays(60, night, 10) + stays(200, matching, 2, channel: :front_desk), today)
+  projected = [Channel.website, :front_desk].map(channel => {
+    outlook.pace(Scope { hotel: :harbor, channel }, Span.single(night)).projected
+  })
+
+  expect projected == [60, 12]
+}
+
 test "an overbooked night shows what's sold, and is projected to be just full" {
   pace = Outlook(stays(80, night, 20), today).pace(Scope { hotel: :harbor }, Span.single(night))
   expect (pace.sold, pace.projected, pace.available) == (80, 72, 72)
