@@ -3,6 +3,7 @@ import ./capacity
 import ./days { Day, nights_ahead }
 import ./demand { Curves }
 import ./hotels { Channel, Hotel, Scope }
+import ./meaning { each_expected, each_sold }
 import ./pace { Pace }
 import ./reservations { Reservation, max_lead, rooms_sold, within }
 
@@ -99,51 +100,25 @@ spec fn all_have_history(
   }
 }
 
-spec fn each_sold(reservations: [Reservation], hotel: Hotel, today: Int, night: Int) -> [Int] {
-  Channel.all.map(
-    channel => rooms_sold(within(reservations, Scope { hotel, channel }), night, today)
-  )
-}
+// What has happened is counted, and the rest is projected. The hotel's projection is what its
+// channels expect between them, or else all of its rooms.
+pub spec fn HotelNight.follows(self, reservations: [Reservation], today: Int) -> Bool {
+  opaque
 
-spec fn each_expected(
-  reservations: [Reservation],
-  hotel: Hotel,
-  today: Int,
-  night: Int,
-  lead: Int,
-) -> [Int] {
-  Channel.all.map(
-    channel => demand.expected(within(reservations, Scope { hotel, channel }), today, night, lead)
-  )
+  night = today + @days_left
+  all_have_history(@channels, reservations, @hotel, today, night) and every lead in 0..@days_left {
+    sold = each_sold(reservations, @hotel, today, night)
+    expected = each_expected(reservations, @hotel, today, night, lead)
+    @channels.sum(curves => curves.this_year[lead]) == min(expected.sum(), @hotel.rooms)
+      and is_shared_out(@channels, lead, sold, expected, @hotel.rooms)
+  }
 }
 
 // Returns the hotel's coming nights, beginning with tomorrow's.
 pub fn project(reservations: [Reservation], hotel: Hotel, today: Day) -> List<HotelNight> {
   claim result.size == nights_ahead
   claim every i, night in result { night.hotel == hotel and night.days_left == i + 1 }
-  claim every i, night in result {
-    all_have_history(night.channels, reservations, hotel, today, today + 1 + i)
-  }
-
-  // The hotel's projection is what its channels expect between them, or else all of its rooms.
-  claim every i, night in result {
-    every lead in 0..=i {
-      night.channels.sum(curves => curves.this_year[lead])
-        == min(each_expected(reservations, hotel, today, today + 1 + i, lead).sum(), hotel.rooms)
-    }
-  }
-
-  claim every i, night in result {
-    every lead in 0..=i {
-      is_shared_out(
-        night.channels,
-        lead,
-        each_sold(reservations, hotel, today, today + 1 + i),
-        each_expected(reservations, hotel, today, today + 1 + i, lead),
-        hotel.rooms,
-      )
-    }
-  }
+  claim every night in result { night.follows(reservations, today) }
 
   wanted = demand_by_night(reservations, hotel, today)
   List.filled_by(nights_ahead, i => HotelNight(hotel, i + 1, wanted[i]))
@@ -189,4 +164,35 @@ pub fn HotelNight.pace(self, channel: Channel?) -> Pace {
 
 pub fn HotelNight.curves(self, channel: Channel?) -> [Curves] {
   if channel is some(one) { @channels[Int(one)..=Int(one)] } else { @channels[..] }
+}
+
+// The curves of one channel, or of all of them, add up to what the reservations give.
+pub proof fn curves_add_up(
+  night: HotelNight,
+  book: [Reservation],
+  today: Int,
+  channel: Channel?,
+  lead: Int,
+) {
+  require night.follows(book, today) and 0 <= lead <= max_lead
+
+  spec scope = Scope { hotel: night.hotel, channel }
+  spec date = today + night.days_left
+  claim night.curves(channel).sum(curves => curves.this_year[lead])
+    == meaning.this_year(book, scope, today, date, lead)
+  claim night.curves(channel).sum(curves => curves.last_year[lead])
+    == meaning.last_year(book, scope, date, lead)
+
+  if channel is some(one) {
+    prove night.channels[Int(one)].has_history(within(book, scope), today, date)
+  } else {
+    prove night.channels.map(curves => curves.last_year[lead])
+      == each_sold(book, night.hotel, date - 364 - lead, date - 364)
+    meaning.channels_add_up(book, night.hotel, date - 364, date - 364 - lead)
+    if lead >= night.days_left {
+      prove night.channels.map(curves => curves.this_year[lead])
+        == each_sold(book, night.hotel, date - lead, date)
+      meaning.channels_add_up(book, night.hotel, date, date - lead)
+    }
+  }
 }

@@ -1,0 +1,64 @@
+// What the page's figures and curves mean, in terms of the reservations alone. None of this is
+// built. The code works them out in its own way, and is proved to agree.
+import ./capacity
+import ./demand
+import ./hotels { Channel, Hotel, Scope }
+import ./pace { Pace }
+import ./reservations { Reservation, rooms_sold, within }
+
+// These two have a number for each channel, in the order of `Channel.all`.
+pub spec fn each_sold(book: [Reservation], hotel: Hotel, today: Int, night: Int) -> [Int] {
+  Channel.all.map(channel => rooms_sold(within(book, Scope { hotel, channel }), night, today))
+}
+
+pub spec fn each_expected(
+  book: [Reservation],
+  hotel: Hotel,
+  today: Int,
+  night: Int,
+  lead: Int,
+) -> [Int] {
+  Channel.all.map(
+    channel => demand.expected(within(book, Scope { hotel, channel }), today, night, lead)
+  )
+}
+
+// A hotel's projection is what its channels expect between them, or else all of its rooms. One
+// channel's is its share of that.
+pub spec fn projected_in(
+  book: [Reservation],
+  hotel: Hotel,
+  channel: Channel?,
+  today: Int,
+  night: Int,
+  lead: Int,
+) -> Int {
+  expected = each_expected(book, hotel, today, night, lead)
+  one = channel else return min(expected.sum(), hotel.rooms)
+  capacity.allotted(each_sold(book, hotel, today, night), expected, hotel.rooms)[Int(one)]
+}
+
+// A point on one night's curve is a count if its day has come, and is otherwise projected.
+pub spec fn this_year(book: [Reservation], scope: Scope, today: Int, night: Int, lead: Int) -> Int {
+  if night - lead <= today { return rooms_sold(within(book, scope), night, night - lead) }
+  if scope.hotel is some(hotel) {
+    return projected_in(book, hotel, scope.channel, today, night, lead)
+  }
+
+  Hotel.all.sum(hotel => projected_in(book, hotel, scope.channel, today, night, lead))
+}
+
+pub spec fn last_year(book: [Reservation], scope: Scope, night: Int, lead: Int) -> Int {
+  rooms_sold(within(book, scope), night - 364, night - 364 - lead)
+}
+
+// No reservation is lost or counted twice when the page is split by channel, or by hotel.
+pub proof fn channels_add_up(book: [Reservation], hotel: Hotel?, night: Int, day: Int) {
+  claim rooms_sold(within(book, Scope { hotel }), night, day)
+    == Channel.all.sum(channel => rooms_sold(within(book, Scope { hotel, channel }), night, day))
+}
+
+pub proof fn hotels_add_up(book: [Reservation], channel: Channel?, night: Int, day: Int) {
+  claim rooms_sold(within(book, Scope { channel }), night, day)
+    == Hotel.all.sum(hotel => rooms_sold(within(book, Scope { hotel, channel }), night, day))
+}
