@@ -22,4 +22,9 @@ pub fn today() -> Day {
   (locale.local_date(now) else time.date(now)).day_number()
 }
 
-pub fn load(day: Day) -> Outlook { Outlook(Bookings.known_on(day), day) }
+pub fn load(day: Day) -> Outlook {
+  claim result.today == day
+  claim any Bookings.known_on(asked) returned book { asked == day and book == result.book }
+
+  Outlook(Bookings.known_on(day), day)
+}

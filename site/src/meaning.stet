@@ -52,6 +52,29 @@ pub spec fn last_year(book: [Reservation], scope: Scope, night: Int, lead: Int) 
   rooms_sold(within(book, scope), night - 364, night - 364 - lead)
 }
 
+pub spec fn hotels_in(scope: Scope) -> [Hotel] {
+  if scope.hotel is some(hotel) { [hotel] } else { Hotel.all }
+}
+
+pub spec fn rooms(scope: Scope) -> Int { hotels_in(scope).sum(hotel => hotel.rooms) }
+
+// Whether these are the figures for the nights from `first` to `last`.
+pub spec fn is_pace_of(
+  figures: Pace,
+  book: [Reservation],
+  today: Int,
+  scope: Scope,
+  first: Int,
+  last: Int,
+) -> Bool {
+  (nights, own) = (range_list(first, last + 1), within(book, scope))
+  figures.available == nights.size * rooms(scope)
+    and figures.sold == nights.sum(night => rooms_sold(own, night, today))
+    and figures.sold_last_year == nights.sum(night => rooms_sold(own, night - 364, today - 364))
+    and figures.projected == nights.sum(night => this_year(book, scope, today, night, 0))
+    and figures.final_last_year == nights.sum(night => rooms_sold(own, night - 364, night - 364))
+}
+
 // No reservation is lost or counted twice when the page is split by channel, or by hotel.
 pub proof fn channels_add_up(book: [Reservation], hotel: Hotel?, night: Int, day: Int) {
   claim rooms_sold(within(book, Scope { hotel }), night, day)
@@ -61,4 +84,25 @@ pub proof fn channels_add_up(book: [Reservation], hotel: Hotel?, night: Int, day
 pub proof fn hotels_add_up(book: [Reservation], channel: Channel?, night: Int, day: Int) {
   claim rooms_sold(within(book, Scope { channel }), night, day)
     == Hotel.all.sum(hotel => rooms_sold(within(book, Scope { hotel, channel }), night, day))
+}
+
+pub proof fn hotels_curves_add_up(
+  book: [Reservation],
+  scope: Scope,
+  today: Int,
+  night: Int,
+  lead: Int,
+) {
+  claim this_year(book, scope, today, night, lead)
+    == hotels_in(scope).sum(hotel => this_year(book, Scope { ..scope, hotel }, today, night, lead))
+  claim last_year(book, scope, night, lead)
+    == hotels_in(scope).sum(hotel => last_year(book, Scope { ..scope, hotel }, night, lead))
+
+  if scope.hotel is some(hotel) {
+    prove identical(scope, Scope { ..scope, hotel })
+  } else {
+    prove identical(scope, Scope { channel: scope.channel })
+    hotels_add_up(book, scope.channel, night, night - lead)
+    hotels_add_up(book, scope.channel, night - 364, night - 364 - lead)
+  }
 }

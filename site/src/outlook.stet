@@ -3,53 +3,116 @@ import ./days { Day, Span, nights_ahead }
 import ./demand { Curves }
 import ./hotel_night { HotelNight }
 import ./hotels { Hotel, Scope }
+import ./meaning
 import ./pace { Pace }
-import ./reservations { Reservation, max_lead }
+import ./reservations { Reservation, max_lead, rooms_sold, within }
 
-pub type Outlook { pub readonly today: Day, hotels: List<List<HotelNight>> }
+pub type Outlook {
+  pub readonly today: Day,
+  // The reservations that it was worked out from. Only proofs read them, so they aren't stored.
+  pub readonly book: ProofOnly<List<Reservation>>,
+  hotels: List<List<HotelNight>>,
+}
   claim @hotels.size == Hotel.all.size
   claim every i, nights in @hotels {
     nights.size == nights_ahead and nights.all(night => night.hotel == Hotel.all[i])
   }
+  claim every nights in @hotels {
+    every i, night in nights { night.days_left == i + 1 and night.follows(@book, @today) }
+  }
 
 pub fn Outlook.new(reservations: [Reservation], today: Day) -> Outlook {
-  Outlook { today, hotels: Hotel.all.map(hotel => hotel_night.project(reservations, hotel, today)) }
+  claim result.today == today and result.book == reservations
+
+  Outlook {
+    today,
+    book: proof_only(reservations),
+    hotels: Hotel.all.map(hotel => hotel_night.project(reservations, hotel, today)),
+  }
 }
 
-pub fn Outlook.nights(self) -> Span { days.coming_nights(@today) }
+pub fn Outlook.nights(self) -> Span {
+  claim result.first == @today + 1 and result.last == @today + 84
+
+  days.coming_nights(@today)
+}
 
 fn Outlook.at(self, hotel: Hotel, night: Day) -> read HotelNight {
+  claim result.hotel == hotel and result.days_left == night - @today
+  claim result.follows(@book, @today)
+
   @hotels[Int(hotel)][night - @today - 1]
 }
 
 pub fn Outlook.pace(self, scope: Scope, span: Span) -> Pace {
+  claim meaning.is_pace_of(result, @book, @today, scope, span.first, span.last)
   claim 0 <= result.projected <= result.available
   claim result.available == (span.last - span.first + 1) * scope.hotels().sum(hotel => hotel.rooms)
 
-  chosen = scope.hotels()
   var total = Pace {}
-  for i, hotel in chosen {
-    invariant total.available == (span.last - span.first + 1) * chosen[..i].sum(it => it.rooms)
+  for night in span.first..=span.last {
+    invariant meaning.is_pace_of(total, @book, @today, scope, span.first, night - 1)
 
-    spec earlier = total.available
-    for night in span.first..=span.last {
-      invariant total.available == earlier + (night - span.first) * hotel.rooms
-
-      total = total.plus(@at(hotel, night).pace(scope.channel))
-    }
+    total = total.plus(@pace_on(scope, night))
   }
 
   total
 }
 
+fn Outlook.pace_on(self, scope: Scope, night: Day) -> Pace {
+  require @nights().has(night)
+  spec days_left = night - @today
+  claim 0 <= result.projected <= result.available and result.available == meaning.rooms(scope)
+  claim result.sold == meaning.this_year(@book, scope, @today, night, days_left)
+  claim result.sold_last_year == meaning.last_year(@book, scope, night, days_left)
+  claim result.projected == meaning.this_year(@book, scope, @today, night, 0)
+  claim result.final_last_year == meaning.last_year(@book, scope, night, 0)
+
+  chosen = scope.hotels()
+  var total = Pace {}
+  for i, hotel in chosen {
+    spec done = chosen[..i]
+
+    invariant total.available == done.sum(it => it.rooms)
+    invariant total.sold == done.sum(
+      it => meaning.this_year(@book, Scope { ..scope, hotel: it }, @today, night, days_left)
+    )
+    invariant total.sold_last_year
+      == done.sum(it => meaning.last_year(@book, Scope { ..scope, hotel: it }, night, days_left))
+    invariant total.projected
+      == done.sum(it => meaning.this_year(@book, Scope { ..scope, hotel: it }, @today, night, 0))
+    invariant total.final_last_year
+      == done.sum(it => meaning.last_year(@book, Scope { ..scope, hotel: it }, night, 0))
+
+    at = @at(hotel, night)
+    proof hotel_night.curves_add_up(at, @book, @today, scope.channel, 0)
+    proof hotel_night.curves_add_up(at, @book, @today, scope.channel, days_left)
+    total = total.plus(at.pace(scope.channel))
+  }
+
+  prove identical(chosen[..], meaning.hotels_in(scope))
+  proof meaning.hotels_curves_add_up(@book, scope, @today, night, 0)
+  proof meaning.hotels_curves_add_up(@book, scope, @today, night, days_left)
+  total
+}
+
 // The figures for each coming night, beginning with tomorrow's.
 pub fn Outlook.by_night(self, scope: Scope) -> List<Pace> {
+  claim result.size == nights_ahead
+  claim every i, pace in result {
+    meaning.is_pace_of(pace, @book, @today, scope, @today + 1 + i, @today + 1 + i)
+  }
+
   List.filled_by(nights_ahead, i => @pace(scope, Span.single(@today + 1 + i)))
 }
 
 // A room that one channel doesn't sell isn't empty if another does, so this counts them all.
 pub fn Outlook.left_empty(self, scope: Scope, span: Span) -> Int {
   claim result >= 0
+  claim result
+    == span.size() * meaning.rooms(scope) - range_list(span.first, span.last + 1).sum(night => {
+      meaning.this_year(@book, Scope { hotel: scope.hotel }, @today, night, 0)
+    })
 
   whole = @pace(Scope { hotel: scope.hotel }, span)
   whole.available - whole.projected
