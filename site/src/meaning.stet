@@ -1,10 +1,10 @@
 // What the page's figures and curves mean, in terms of the reservations alone. None of this is
 // built. The code works them out in its own way, and is proved to agree.
 import ./capacity
-import ./demand
+import ./demand { Curves }
 import ./hotels { Channel, Hotel, Scope }
 import ./pace { Pace }
-import ./reservations { Reservation, rooms_sold, within }
+import ./reservations { Reservation, max_lead, rooms_sold, within }
 
 // These two have a number for each channel, in the order of `Channel.all`.
 pub spec fn each_sold(book: [Reservation], hotel: Hotel, today: Int, night: Int) -> [Int] {
@@ -73,6 +73,22 @@ pub spec fn is_pace_of(
     and figures.sold_last_year == nights.sum(night => rooms_sold(own, night - 364, today - 364))
     and figures.projected == nights.sum(night => this_year(book, scope, today, night, 0))
     and figures.final_last_year == nights.sum(night => rooms_sold(own, night - 364, night - 364))
+}
+
+// Whether these are the curves for those nights, lined up by the days before each.
+pub spec fn are_curves_of(
+  curves: Curves,
+  book: [Reservation],
+  today: Int,
+  scope: Scope,
+  first: Int,
+  last: Int,
+) -> Bool {
+  nights = range_list(first, last + 1)
+  every lead in 0..=max_lead {
+    curves.this_year[lead] == nights.sum(night => this_year(book, scope, today, night, lead))
+      and curves.last_year[lead] == nights.sum(night => last_year(book, scope, night, lead))
+  }
 }
 
 // No reservation is lost or counted twice when the page is split by channel, or by hotel.

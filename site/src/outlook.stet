@@ -120,19 +120,98 @@ pub fn Outlook.left_empty(self, scope: Scope, span: Span) -> Int {
 
 // Adds up the nights' curves, lined up by the days before each night.
 pub fn Outlook.curves(self, scope: Scope, span: Span) -> Curves {
-  var this_year = List.filled(max_lead + 1, 0), last_year = List.filled(max_lead + 1, 0)
-  for night in span.first..=span.last {
-    for hotel in scope.hotels() {
-      for curves in @at(hotel, night).curves(scope.channel) {
-        add(edit this_year, curves.this_year)
-        add(edit last_year, curves.last_year)
-      }
-    }
+  claim meaning.are_curves_of(result, @book, @today, scope, span.first, span.last)
+
+  // Where all of the nights are projected, the curve never goes above their rooms.
+  claim every lead in 0..=max_lead {
+    lead >= span.first - @today
+      or result.this_year[lead] <= (span.last - span.first + 1) * meaning.rooms(scope)
   }
 
-  Curves { this_year, last_year }
+  var total = Curves {
+    this_year: List.filled(max_lead + 1, 0),
+    last_year: List.filled(max_lead + 1, 0),
+  }
+
+  for night in span.first..=span.last {
+    invariant meaning.are_curves_of(total, @book, @today, scope, span.first, night - 1)
+    invariant every lead in 0..=max_lead {
+      lead >= span.first - @today
+        or total.this_year[lead] <= (night - span.first) * meaning.rooms(scope)
+    }
+
+    @add_night(edit total, scope, night)
+  }
+
+  total
+}
+
+fn Outlook.add_night(self, edit total: Curves, scope: Scope, night: Day) {
+  claim every lead in 0..=max_lead {
+    lead >= night - @today
+      or total.this_year[lead] <= (old total).this_year[lead] + meaning.rooms(scope)
+  }
+
+  claim every lead in 0..=max_lead {
+    total.this_year[lead]
+        == (old total).this_year[lead] + meaning.this_year(@book, scope, @today, night, lead)
+      and total.last_year[lead]
+        == (old total).last_year[lead] + meaning.last_year(@book, scope, night, lead)
+  } by {
+    meaning.hotels_curves_add_up(@book, scope, @today, night, lead)
+  }
+
+  chosen = scope.hotels()
+  for i, hotel in chosen {
+    invariant every lead in 0..=max_lead {
+      lead >= night - @today
+        or total.this_year[lead] <= (old total).this_year[lead] + chosen[..i].sum(it => it.rooms)
+    }
+
+    invariant every lead in 0..=max_lead {
+      total.this_year[lead]
+          == (old total).this_year[lead] + chosen[..i].sum(
+            it => meaning.this_year(@book, Scope { ..scope, hotel: it }, @today, night, lead)
+          )
+        and total.last_year[lead]
+          == (old total).last_year[lead] + chosen[..i].sum(
+            it => meaning.last_year(@book, Scope { ..scope, hotel: it }, night, lead)
+          )
+    }
+
+    at = @at(hotel, night)
+    prove every lead in 0..=max_lead {
+      at.curves(scope.channel).sum(curves => curves.this_year[lead])
+          == meaning.this_year(@book, Scope { ..scope, hotel }, @today, night, lead)
+        and at.curves(scope.channel).sum(curves => curves.last_year[lead])
+          == meaning.last_year(@book, Scope { ..scope, hotel }, night, lead)
+    } by {
+      hotel_night.curves_add_up(at, @book, @today, scope.channel, lead)
+    }
+
+    add_all(edit total, at.curves(scope.channel))
+  }
+
+  prove identical(chosen[..], meaning.hotels_in(scope))
+}
+
+fn add_all(edit total: Curves, parts: [Curves]) {
+  claim every lead in 0..=max_lead {
+    total.this_year[lead]
+        == (old total).this_year[lead] + parts.sum(curves => curves.this_year[lead])
+      and total.last_year[lead]
+        == (old total).last_year[lead] + parts.sum(curves => curves.last_year[lead])
+  }
+
+  for curves in parts {
+    add(edit total.this_year, curves.this_year)
+    add(edit total.last_year, curves.last_year)
+  }
 }
 
 fn add(edit total: [Int], curve: [Int]) {
+  require total.size == curve.size
+  claim every lead, rooms in curve { total[lead] == (old total)[lead] + rooms }
+
   for lead, rooms in curve { total[lead] += rooms }
 }
