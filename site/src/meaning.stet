@@ -5,6 +5,7 @@ import ./demand { Curves }
 import ./hotels { Channel, Hotel, Scope }
 import ./pace { Pace }
 import ./reservations { Reservation, max_lead, rooms_sold, within }
+import ./days
 
 // These two have a number for each channel, in the order of `Channel.all`.
 pub spec fn each_sold(book: [Reservation], hotel: Hotel, today: Int, night: Int) -> [Int] {
@@ -89,6 +90,20 @@ pub spec fn are_curves_of(
     curves.this_year[lead] == nights.sum(night => this_year(book, scope, today, night, lead))
       and curves.last_year[lead] == nights.sum(night => last_year(book, scope, night, lead))
   }
+}
+
+// How many fewer rooms those nights have sold than at this point last year.
+pub spec fn shortfall(book: [Reservation], today: Int, scope: Scope, span: days.Span) -> Int {
+  (nights, own) = (range_list(span.first, span.last + 1), within(book, scope))
+  nights.sum(night => rooms_sold(own, night - 364, today - 364))
+    - nights.sum(night => rooms_sold(own, night, today))
+}
+
+// Whether it's a coming night that should be flagged.
+pub spec fn is_behind(book: [Reservation], today: Int, scope: Scope, night: Int) -> Bool {
+  now = rooms_sold(within(book, scope), night, today)
+  then = rooms_sold(within(book, scope), night - 364, today - 364)
+  today < night <= today + 84 and now <= then - 5 and 10 * now <= 9 * then
 }
 
 // No reservation is lost or counted twice when the page is split by channel, or by hotel.
