@@ -19,6 +19,13 @@ pub fn stroke(shown: Span, from: Day, to: Day) -> Span {
 // are none, it gets the first two weeks.
 pub fn restore(shown: Span, from: Day?, to: Day?) -> Span {
   claim shown.first <= result.first and result.last <= shown.last
+  spec first = max(min(from else 0, to else 0), shown.first)
+  spec last = min(max(from else 0, to else 0), shown.last)
+  claim if from is none or to is none or first > last {
+    result.first == shown.first and result.last == min(shown.first + 13, shown.last)
+  } else {
+    result.first == first and result.last == last
+  }
 
   if (from, to) is (some(a), some(b)) and max(a, b) >= shown.first and min(a, b) <= shown.last {
     return stroke(shown, a, b)

@@ -45,6 +45,7 @@ fn Outlook.at(self, hotel: Hotel, night: Day) -> read HotelNight {
 }
 
 pub fn Outlook.pace(self, scope: Scope, span: Span) -> Pace {
+  require @nights().has(span.first) and @nights().has(span.last)
   claim meaning.is_pace_of(result, @book, @today, scope, span.first, span.last)
   claim 0 <= result.projected <= result.available
   claim result.available == (span.last - span.first + 1) * scope.hotels().sum(hotel => hotel.rooms)

@@ -4,6 +4,7 @@ import fields
 import time
 import ./days { Day, Span }
 import ./hotels { Scope }
+import ./meaning
 import ./outlook { Outlook }
 import ./pace { Pace, Standing }
 
@@ -19,11 +20,27 @@ pub data NightRow {
 
 pub NightRow is fields.Fields
 
+spec fn NightRow.is_true_of(self, outlook: Outlook, scope: Scope, night: Int) -> Bool {
+  (book, today) = (outlook.book, outlook.today)
+  meaning.is_pace_of(@pace, book, today, scope, night, night)
+    and (@standing is :behind) == meaning.is_behind(book, today, scope, night)
+    and @gap == @pace.sold - @pace.sold_last_year
+    and @still_to_come == @pace.projected - @pace.sold
+    and @empty
+      == meaning.rooms(scope)
+        - meaning.this_year(book, Scope { hotel: scope.hotel }, today, night, 0)
+}
+
 pub fn rows(outlook: Outlook, scope: Scope, span: Span) -> List<NightRow> {
+  claim result.size == span.last - span.first + 1
+  claim every i, row in result { row.is_true_of(outlook, scope, span.first + i) }
+
   List.filled_by(span.size(), i => row_for(outlook, scope, span.first + i))
 }
 
 fn row_for(outlook: Outlook, scope: Scope, night: Day) -> NightRow {
+  claim result.is_true_of(outlook, scope, night)
+
   pace = outlook.pace(scope, Span.single(night))
   NightRow {
     night: days.date_of(night),

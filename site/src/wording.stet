@@ -7,6 +7,10 @@ import ./hotels { Scope }
 pub fn percent(part: Int, whole: Int) -> Int {
   require whole > 0
   claim if 0 <= part <= whole { 0 <= result <= 100 and (result == 100) == (part == whole) }
+  claim if part >= 0 {
+    2 * (result * whole - 100 * part).abs() <= whole
+      or (result == 99 and 99 * whole < 100 * part < 100 * whole)
+  }
 
   nearest = (200 * part + whole) / (2 * whole)
   if part < whole { min(nearest, 99) } else { nearest }
