@@ -38,7 +38,12 @@ test "an old or damaged link still shows coming nights" with Bookings = SmallBoo
 
 test "at midnight the page moves on a day" with Bookings = SmallBook {} {
   tab = open_tab("/?from=2027-03-02&to=2027-03-04")
-  wait(16h)
+
+  // The clock starts just after nine in the morning.
+  wait(14h + 58m)
+  expect tab.is_visible("Invented reservations, as of Mon Mar 1, 2027")
+  wait(3m)
+  expect tab.is_visible("Invented reservations, as of Tue Mar 2, 2027")
   expect chosen_nights(tab) == "Wed Mar 3 – Thu Mar 4" and tab.is_visible("Today: 1–2 days to go")
   expect tab.count(cell(march(2))) == 0 and tab.count(css(".night")) == 84
 }

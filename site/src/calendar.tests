@@ -1,6 +1,6 @@
 import test_tabs { BrowserTab, css, open_tab, wait }
 import ./bookings { Bookings }
-import ./samples { SmallBook, cell, chosen_nights, march, steps }
+import ./samples { SmallBook, cell, chosen_nights, march, steps, style_percent }
 
 with test_tabs, Bookings = SmallBook {}
 
@@ -19,6 +19,22 @@ test "each night shows its projection, and is flagged if it's behind" {
   expect tab.texts(css(".night.ahead")) == ["13 14%"]
   expect tab.name_of(cell(march(12)))
     == "Fri Mar 12: Behind. 36 sold, against 45 at this point last year. Projected to fill 9%."
+}
+
+test "a channel narrows each night's flag and projection" {
+  tab = open_tab("/?channel=corporate")
+  expect tab.texts(css(".night:has(svg)")) == ["10 8%", "11 8%"]
+  expect tab.texts(cell(march(13))) == ["13 0%"] and tab.is_visible("% this channel should fill")
+  expect style_percent(tab, "#night-{march(10)} .tile > i", "width") == 8
+}
+
+// The other tests begin on a Monday, which is also where the grid begins.
+test "on a Tuesday, each night is still under its weekday" {
+  tab = open_tab("/")
+  wait(16h)
+  expect tab.texts(css(".weekdays span")) == ["Mon", "Tue", "Wed", "Thu", "Fri", "Sat", "Sun"]
+  expect tab.texts(css(".nights > :nth-child(2)")) == ["Today"]
+  expect tab.name_of(css(".nights > :nth-child(12)")).starts_with("Fri Mar 12: Behind. 36 sold")
 }
 
 test "the curves follow a drag in either direction, and stay when it ends" {
@@ -87,6 +103,12 @@ test "the keys move and extend the choice, and stop at the ends" {
   expect chosen_nights(tab) == "Tue Mar 9 – Wed Mar 17"
   for key in ["end", "right", "shift+left", "shift+left"] { tab.press(key) }
   expect chosen_nights(tab) == "Sat May 22 – Mon May 24"
+}
+
+test "the browser's own shortcuts leave the choice alone" {
+  tab = open_tab("/")
+  for key in ["alt+down", "ctrl+end", "meta+down"] { tab.press_in("Nights", key) }
+  expect chosen_nights(tab) == at_first
 }
 
 test "the shortcuts choose whole weeks from tomorrow" {

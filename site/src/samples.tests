@@ -91,3 +91,10 @@ pub fn chosen_nights(tab: BrowserTab) -> Text { tab.texts(css(".pace h2")).join(
 pub fn choice(label: Str) -> Text { css(".choice", showing: label) }
 
 pub fn chosen_scope(tab: BrowserTab) -> Text { tab.texts(css(".pace header strong")).join("") }
+
+// Reads a length from an element's own style, to the nearest percent.
+pub fn style_percent(tab: BrowserTab, selector: Str, property: Str) -> Int? {
+  style = try tab.attribute(css(selector), "style")
+  rest = try style.cut_text("{property}:").1
+  (try rest.cut('%').0.trim().to_float()).round().to_int()
+}
