@@ -1,6 +1,6 @@
 import test_tabs { css, open_tab }
 import ./bookings { Bookings }
-import ./samples { SmallBook, steps }
+import ./samples { SmallBook, steps, style_percent }
 
 with test_tabs, Bookings = SmallBook {}
 
@@ -49,4 +49,33 @@ test "the shading, the axis and today's line agree with the curves" {
   expect (bottom - 72.0 * room - full.y - full.height).abs() < 2.0
   expect (bottom - 45.0 * room - tab.bounding_box(css("polygon.behind")).y).abs() < 2.0
   expect (tab.bounding_box(css(".today")).x - area.x - area.width * 79.0 / 90.0).abs() < 2.0
+}
+
+test "today's point is known, and tomorrow's is projected" {
+  tab = open_tab("/?hotel=harbor&from=2027-03-12&to=2027-03-12")
+  tab.press_in("Read the curves", "right")
+  expect tab.texts(css(".readout")) == ["10 days before Projected 36 Last year 45 Gap −9"]
+  tab.press("left")
+  expect tab.texts(css(".readout")) == ["11 days before This year 36 Last year 45 Gap −9"]
+  expect tab.attribute("Read the curves", "aria-valuetext")
+    == "11 days before. This year: 36. Last year: 45."
+}
+
+test "the band covers the chosen nights' places on the axis" {
+  // These nights are from 45 to 9 days away.
+  tab = open_tab("/?from=2027-03-10&to=2027-04-15")
+  expect ["left", "right"].map(side => style_percent(tab, ".today", side)) == [50, 10]
+  expect tab.texts(css(".lead-tick")) == ["0", "15", "30", "45", "60", "75", "90"]
+  expect style_percent(tab, ".lead-tick:first-of-type", "left") == 100
+}
+
+test "the axis reaches a full house, unless the curves are one channel's" {
+  whole = open_tab("/")
+  expect whole.texts(css(".rooms-tick span")) == ["0", "2,000", "4,000", "6,000"]
+  expect whole.count(css(".capacity")) == 1
+
+  // Last year peaked at 25, so the top is 28. The curves end at 3 and at 10.
+  one = open_tab("/?hotel=harbor&channel=travel_sites&from=2027-03-12&to=2027-03-12")
+  expect one.count(css(".capacity")) == 0
+  expect [".dot.sold", ".dot.last-year"].map(dot => style_percent(one, dot, "bottom")) == [11, 36]
 }

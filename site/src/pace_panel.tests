@@ -22,3 +22,21 @@ test "a night with nothing sold in either year is level" {
   tab.click(cell(march(30)))
   expect tab.texts(css(".figures div"))[0] == "Sold so far 0 The same as at this point last year"
 }
+
+test "the verdict is for what's chosen, and has a flag only when that's behind" {
+  for (query, verdict, tone, flags) in [
+    ("hotel=airport", "Behind", "behind", 1),
+    ("hotel=harbor", "Ahead", "ahead", 0),
+    ("hotel=harbor&channel=travel_sites", "Behind", "behind", 1),
+  ] {
+    tab = open_tab("/?{query}")
+    expect tab.texts(css(".pace .verdict.{tone}")) == [verdict]
+    expect tab.count(css(".pace .verdict svg")) == flags and tab.count(css(".figures .{tone}")) == 1
+  }
+}
+
+test "one channel's empty rooms are said to be those that all channels leave" {
+  tab = open_tab("/?channel=corporate")
+  expect tab.texts(css(".figures div"))[3]
+    == "Left empty 6,785 Of 7,000 room nights, after all channels"
+}

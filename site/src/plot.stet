@@ -49,6 +49,10 @@ fn points(curve: [Int], from: Int, to: Int) -> List<Text> {
 }
 
 pub fn peak(curves: Curves) -> Int {
+  claim every lead in 0..=max_lead {
+    curves.this_year[lead] <= result and curves.last_year[lead] <= result
+  }
+
   max(curves.this_year.max() else 0, curves.last_year.max() else 0)
 }
 
