@@ -1,6 +1,6 @@
 import test_tabs { BrowserTab, css, open_tab }
 import ./bookings { Bookings }
-import ./samples { SmallBook, cell, choice, chosen_scope, march, steps }
+import ./samples { SmallBook, cell, choice, chosen_scope, march, steps, style_percent }
 
 with test_tabs, Bookings = SmallBook {}
 
@@ -72,4 +72,16 @@ test "a hotel's bar is drawn against its rooms" {
     box = tab.bounding_box(css("{harbor} .{part}"))
     expect (box.x + box.width - bar.x - bar.width * rooms / (72.0 * 14.0)).abs() < 1.5
   }
+}
+
+test "a channel's row says what it compares, and its bar shows the cancellations to come" {
+  tab = open_tab("/?hotel=harbor&channel=travel_sites&from=2027-03-12&to=2027-03-12")
+  row = "[aria-label=Channels] [aria-pressed=true]"
+  expect tab.texts(css("{row} .name")) == ["Travel sites"]
+  expect tab.attribute(css("{row} .gap"), "data-tip")
+    == "6 sold, against 25 at this point last year"
+
+  // These are 3, 6 and 10 rooms, against the 70 at which the website ended last year.
+  widths = [".sold", ".falling"].map(part => style_percent(tab, "{row} {part}", "width"))
+  expect widths == [4, 9] and style_percent(tab, "{row} .mark", "left") == 14
 }

@@ -1,6 +1,6 @@
 import test_tabs { css, open_tab, role }
 import ./bookings { Bookings }
-import ./samples { SmallBook, choice }
+import ./samples { SmallBook, choice, style_percent }
 
 with test_tabs, Bookings = SmallBook {}
 
@@ -53,4 +53,9 @@ test "a channel's row doesn't count other channels' rooms as empty" {
   tab.click("Download CSV")
   expect tab.downloads()[0].text().lines()[1]
     == "2027-03-12,Harbor,Travel sites,Behind,6,25,3,10,72,29"
+}
+
+test "a night's bar is drawn against the rooms available" {
+  tab = open_tab("/?hotel=harbor&from=2027-03-12&to=2027-03-12")
+  expect [".sold", ".changing"].map(part => style_percent(tab, "tbody {part}", "width")) == [50, 60]
 }

@@ -1,4 +1,4 @@
-import test_tabs { css, open_tab }
+import test_tabs { becomes_true, css, open_tab }
 import ./bookings { Bookings }
 import ./days { Day }
 import ./reservations { Reservation }
@@ -20,13 +20,26 @@ test "a warning opens on its hotel and nights, with every channel" with Bookings
   expect chosen_nights(tab) == "Wed Mar 10 – Thu Mar 11"
   expect chosen_scope(tab) == "Airport · All channels"
   expect tab.texts(css("[aria-current=true] .hotel")) == ["Airport"]
+  tab.click("1 week")
+  expect tab.count(css("[aria-current=true] .hotel")) == 0
+}
+
+test "on a phone, a warning brings its curves into view" with Bookings = SmallBook {} {
+  set_time_limit(120s)
+  tab = open_tab("/")
+  tab.resize(390, 700)
+  expect tab.bounding_box(css(".pace")).y > 700.0
+  tab.click(css(".warning-card", showing: "Airport"))
+  expect becomes_true(10s, () => tab.bounding_box(css(".pace")).y < 350.0)
 }
 
 test "the worst four show until all are asked for, with the diary's notes" {
   tab = open_tab("/")
   expect tab.count(css(".warning-card")) == 4
+  worst = tab.texts(css(".warning-card"))
   label = tab.texts(css(".warnings .link"))[0]
   tab.click(label)
+  expect tab.texts(css(".warning-card"))[..4] == worst
   expect label == "Show all {tab.count(css(".warning-card"))}"
   expect tab.texts(css(".warning-card", showing: "Rival's price cut"))[0].starts_with("Ring Road")
   expect tab.texts(css(".warning-card", showing: "concerts last year"))[0].starts_with("Arena")
