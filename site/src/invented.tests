@@ -19,6 +19,16 @@ test "the hotels sometimes sell out, and are never overbooked" {
   expect sellouts > 0
 }
 
+// A u16 reaches from 1970 to 2149.
+test "whatever the date, each hotel has guests and none is overbooked" (night: u16) {
+  set_time_limit(120s)
+  all = for_nights(Span.single(night))
+  for hotel in Hotel.all {
+    curve = reservations.booking_curve(all.filter(it => it.hotel == hotel), night)
+    expect curve[0] > 0 and curve.all(rooms => rooms <= hotel.rooms)
+  }
+}
+
 test "some stays are long and some are canceled, between booking and arrival" {
   all = for_nights(Span.single(today))
   expect all.any(it => it.departure - it.arrival > 3) and all.any(it => it.canceled is not none)
