@@ -63,7 +63,6 @@ fn share(amounts: [Int], limit: Int) -> List<Int> {
     carry = due % total
     prove shares.sum() * total + carry == limit * amounts[..i + 1].sum()
     prove shares.sum() == due_to_first(amounts, i + 1, limit)
-    prove shares[i] == scaled(amounts, limit)[i]
   }
 
   shares

@@ -5,7 +5,7 @@ import ./demand { Curves }
 import ./hotels { Channel, Hotel, Scope }
 import ./meaning { each_expected, each_sold }
 import ./pace { Pace }
-import ./reservations { Reservation, max_lead, rooms_sold, within }
+import ./reservations { Reservation, max_lead, within }
 
 pub type HotelNight {
   pub readonly hotel: Hotel,

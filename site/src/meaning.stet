@@ -1,11 +1,11 @@
 // What the page's figures and curves mean, in terms of the reservations alone. None of this is
 // built. The code works them out in its own way, and is proved to agree.
 import ./capacity
+import ./days { Span }
 import ./demand { Curves }
 import ./hotels { Channel, Hotel, Scope }
 import ./pace { Pace }
 import ./reservations { Reservation, max_lead, rooms_sold, within }
-import ./days
 
 // These two have a number for each channel, in the order of `Channel.all`.
 pub spec fn each_sold(book: [Reservation], hotel: Hotel, today: Int, night: Int) -> [Int] {
@@ -93,7 +93,7 @@ pub spec fn are_curves_of(
 }
 
 // How many fewer rooms those nights have sold than at this point last year.
-pub spec fn shortfall(book: [Reservation], today: Int, scope: Scope, span: days.Span) -> Int {
+pub spec fn shortfall(book: [Reservation], today: Int, scope: Scope, span: Span) -> Int {
   (nights, own) = (range_list(span.first, span.last + 1), within(book, scope))
   nights.sum(night => rooms_sold(own, night - 364, today - 364))
     - nights.sum(night => rooms_sold(own, night, today))

@@ -5,7 +5,7 @@ import ./hotel_night { HotelNight }
 import ./hotels { Hotel, Scope }
 import ./meaning
 import ./pace { Pace }
-import ./reservations { Reservation, max_lead, rooms_sold, within }
+import ./reservations { Reservation, max_lead }
 
 pub type Outlook {
   pub readonly today: Day,
@@ -170,14 +170,15 @@ fn Outlook.add_night(self, edit total: Curves, scope: Scope, night: Day) {
     }
 
     invariant every lead in 0..=max_lead {
-      total.this_year[lead]
-          == (old total).this_year[lead] + chosen[..i].sum(
-            it => meaning.this_year(@book, Scope { ..scope, hotel: it }, @today, night, lead)
-          )
-        and total.last_year[lead]
-          == (old total).last_year[lead] + chosen[..i].sum(
-            it => meaning.last_year(@book, Scope { ..scope, hotel: it }, night, lead)
-          )
+      total.this_year[lead] - (old total).this_year[lead] == chosen[..i].sum(it => {
+        meaning.this_year(@book, Scope { ..scope, hotel: it }, @today, night, lead)
+      })
+    }
+
+    invariant every lead in 0..=max_lead {
+      total.last_year[lead] - (old total).last_year[lead] == chosen[..i].sum(it => {
+        meaning.last_year(@book, Scope { ..scope, hotel: it }, night, lead)
+      })
     }
 
     at = @at(hotel, night)
