@@ -24,23 +24,31 @@ The nights, hotel and channel are in the address, so a view can be shared.
 2. A point on a curve counts the reservations that were live at the end of that day, even if they were canceled later.
 3. Last year is 52 weeks ago, so the weekdays match. Holidays that move aren't lined up.
 4. The projection is what's sold, plus what five like nights gained on average from the same point, less their cancellations. They are last year's matching night, and its weekday for two weeks on each side. It's worked out for each channel of each hotel.
-5. Projected occupancy never exceeds the rooms available, in any hotel on any night. If a hotel would overflow, the guests who have rooms keep them, and late bookings share the rest in proportion.
+5. Projected occupancy never exceeds the rooms available, in any hotel on any night. If a hotel would overflow, the guests who have rooms keep them, and late bookings share the rest in proportion. A part of a room is carried on to the next channel in the list. A hotel that's already overbooked shows all that it has sold, but is projected to be at most full.
 6. A night is flagged when it has sold at least 10% less, and at least 5 rooms fewer, than at this point last year. Totals follow the same rule.
+7. A warning is one hotel's whole run of flagged nights. The largest shortfall comes first, and of two that are equal, the one that begins sooner. Other ties go by the order in which hotels and channels are listed.
 
 Today's bookings count as complete, so the first coming night is tomorrow's. Several nights are each at a different point on their curves today. So the line is solid only as far as all of them have got, and "Sold so far" is usually more than where it ends.
 
 ## What's proved, and what's only tested
 
-These are proved for all inputs, short of a calculation that panics, as on a number too large to hold.
+These are proved for any reservations, and any choice of coming nights, hotel and channel, short of a calculation that panics, as on a number too large to hold. meaning.stet says what each figure means in terms of the reservations, and calls none of the code that works it out.
 
-- For each hotel, channel and coming night, last year's curve and the past part of this year's follow rules 1 to 3.
-- Each hotel's projection for a night is what rule 4 gives for its channels together, or else all of its rooms if that's fewer.
-- The projected total for any choice of nights, hotel and channel is between nothing and those hotels' rooms.
-- The function that shares out a hotel's rooms gives no channel more than it would sell. Unless the hotel is overbooked, it takes from none a room that it has sold and expects to keep.
-- Given a night's figures, it's flagged just when rule 6 says. Given a hotel's flags, the runs that become warnings hold every flagged night and no other.
-- A brush or a link can only choose coming nights.
+- **The figures.** What's sold, last year's count at this point and at the end, the projection, the rooms available and those left empty are what rules 1 to 5 give. So are the figures for each night of the calendar and each row of the table, and they're flagged just when rule 6 says.
+- **The curves.** Every point of both follows the same rules, so last year's has the reservations that were canceled later.
+- **The cap.** The projected total is between nothing and the chosen hotels' rooms. Wherever all the chosen nights are projected, the curve is no higher than those rooms either.
+- **A full hotel.** No channel gets more than it would sell. Unless the hotel is overbooked, none loses a room that it has sold by today and expects to keep. Its share of the rest is less than a room from its exact proportion.
+- **The warnings.** Each coming night on which a hotel is behind is in exactly one, and no other night is in any. Each is a whole run, has that run's figures, and names a channel that has lost at least as much as any other. They're in order of shortfall, and then of first night.
+- **The supply.** The figures come from the very reservations that were loaded for the day. Of those invented for the weeks that the page asks for, only the bookings and cancellations after today are hidden.
+- **Smaller things.** A stroke of the brush or a link chooses just the coming nights between its ends, and a link with none gets the first two weeks. A percent of the rooms is the nearest one, but is never rounded up to 100.
 
-The rest is only tested: picking out and adding up the figures and curves for what's chosen, the shares that channels get in a full hotel, the order and wording of the warnings, the invented reservations, and all that the page draws and does. Page tests read it back against a small book that was worked out by hand (samples.tests). One test plays the invented future out from a fixed day, and checks that the projection misses a hotel's night by under 6% of its rooms on average. That says nothing about real hotels.
+The proofs stop at the values that the views ask for. These are only tested:
+
+- All that the page draws and does. That includes asking for the right day, nights, hotel and channel, putting each figure under the right label and date, and writing the CSV. Page tests read it back against a small book that was worked out by hand (samples.tests).
+- The warnings' wording and notes, and rule 7's other ties.
+- Inventing the reservations: that they cover every night of last year that's read, include cancellations, and never overbook a hotel. One test plays the invented future out from a fixed day, and checks that the projection misses a hotel's night by under 6% of its rooms on average. That says nothing about real hotels.
+
+That a view asks only for coming nights is checked at run time. Nothing checks that the page follows a clock that's put back a day.
 
 ## The code
 
@@ -49,6 +57,7 @@ It's all in site/src.
 | Part | Files |
 |-|-|
 | The rules, in reading order | days, hotels, reservations, demand, capacity, hotel_night, pace, outlook, warnings |
+| What the figures mean, for the proofs | meaning |
 | The invented world | market, diary, invented, and bookings, which is the port that supplies the page |
 | Plain helpers for the views | brush, plot, report, wording |
 | The views | app, masthead, warning_cards, night_picker, calendar, pace_panel, chart, breakdown, pace_bar, night_table |
