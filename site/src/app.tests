@@ -37,10 +37,12 @@ test "an old or damaged link still shows coming nights" with Bookings = SmallBoo
 }
 
 test "at midnight the page moves on a day" with Bookings = SmallBook {} {
-  tab = open_tab("/?from=2027-03-02&to=2027-03-04")
-
-  // The clock starts just after nine in the morning.
-  wait(14h + 58m)
+  // The clock starts just after nine. The page is opened then, or two minutes before midnight.
+  opened_after = each(0m, 14h + 58m)
+  tab = open_blank_tab()
+  wait(opened_after)
+  tab.visit("/?from=2027-03-02&to=2027-03-04")
+  wait(14h + 58m - opened_after)
   expect tab.is_visible("Invented reservations, as of Mon Mar 1, 2027")
   wait(3m)
   expect tab.is_visible("Invented reservations, as of Tue Mar 2, 2027")
