@@ -96,6 +96,16 @@ test "a finger brushes, a second is ignored, and an interruption undoes it" {
   expect chosen_nights(tab) == "Tue Mar 23"
 }
 
+test "scrolling past the calendar with a finger leaves the page on the next two weeks" {
+  set_time_limit(120s)
+  tab = open_tab("/")
+  tab.finger_down(cell(march(30)), 20.0, 15.0)
+  tab.finger_move(cell(march(30)), 20.0, -150.0)
+  tab.finger_up()
+  wait(16h)
+  expect chosen_nights(tab) == "Wed Mar 3 – Tue Mar 16"
+}
+
 test "the keys move and extend the choice, and stop at the ends" {
   tab = open_tab("/")
   tab.press_in("Nights", "home")
