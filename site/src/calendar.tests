@@ -106,6 +106,47 @@ test "scrolling past the calendar with a finger leaves the page on the next two 
   expect chosen_nights(tab) == "Wed Mar 3 – Tue Mar 16"
 }
 
+type Interruption = escape | scroll | incoming_call
+
+fn abandon_a_drag(tab: BrowserTab, interruption: Interruption) {
+  match interruption {
+    :escape => {
+      begin_drag(tab, 24, 20)
+      tab.press("escape")
+      tab.pointer_up()
+    }
+    :scroll => {
+      tab.finger_down(cell(march(24)), 20.0, 15.0)
+      tab.finger_move(cell(march(24)), 20.0, -150.0)
+      tab.finger_up()
+    }
+    :incoming_call => {
+      tab.finger_down(cell(march(24)), 20.0, 15.0)
+      tab.finger_move(cell(march(27)), 20.0, 15.0)
+      tab.cancel_touch()
+    }
+  }
+}
+
+test "an abandoned drag leaves the address as it was, whatever it named" {
+  set_time_limit(180s)
+  address = each(
+    "/",
+    "/?from=2027-03-10&to=2027-03-12",
+    "/?from=2027-03-12&to=2027-03-10",
+    "/?from=2027-05-01&to=2027-05-31",
+    "/?from=2026-02-20&to=2026-03-04",
+    "/?from=2027-03-20",
+  )
+
+  tab = open_tab(address)
+  for interruption in Interruption.all {
+    abandon_a_drag(tab, interruption)
+    wait(1s)
+    expect tab.address() == address
+  }
+}
+
 test "the keys move and extend the choice, and stop at the ends" {
   tab = open_tab("/")
   tab.press_in("Nights", "home")
