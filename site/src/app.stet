@@ -3,8 +3,8 @@ import time
 import widgets/tooltips
 import ./bookings { Bookings }
 import ./breakdown { Breakdown }
-import ./brush
-import ./days { Span }
+import ./brush { Choice }
+import ./days
 import ./hotels { Channel, Hotel, Scope }
 import ./masthead { Masthead }
 import ./night_picker { NightPicker }
@@ -33,17 +33,18 @@ view Dashboard(
   edit to: time.Date? = none,
 ) at "/" {
   live scope = Scope { hotel: @hotel, channel: @channel }
-  live span = brush.restore(@outlook.nights(), @from?.day_number(), @to?.day_number())
+  live choice = Choice { from: @from?.day_number(), to: @to?.day_number() }
+  live span = brush.restore(@outlook.nights(), @choice)
 
   fn narrow(next: Scope) { (@hotel, @channel) = (next.hotel, next.channel) }
 
-  fn choose(next: Span) {
-    (@from, @to) = (days.date_of(next.first), days.date_of(next.last))
+  fn choose(next: Choice) {
+    (@from, @to) = (next.from.map(days.date_of), next.to.map(days.date_of))
   }
 
   fn open(warning: Warning) {
     narrow(Scope { hotel: warning.hotel })
-    choose(warning.span)
+    choose(Choice.covering(warning.span))
     Window.scroll_into_view("pace")
   }
 
@@ -51,7 +52,7 @@ view Dashboard(
   <main>
     <WarningCards outlook={@outlook} scope={@scope} span={@span} on.open={open(value)}/>
     <div class="board">
-      <NightPicker outlook={@outlook} scope={@scope} chosen={@span} on.choose={choose(value)}/>
+      <NightPicker outlook={@outlook} scope={@scope} choice={@choice} on.choose={choose(value)}/>
       <PacePanel outlook={@outlook} scope={@scope} span={@span}/>
       <Breakdown outlook={@outlook} scope={@scope} span={@span} on.narrow={narrow(value)}/>
     </div>

@@ -1,6 +1,12 @@
 // Choosing nights on the calendar, whose rows are weeks that begin on Monday.
 import ./days { Day, Span }
 
+// What the address holds. The nights that it stands for change with the day, and with no ends it
+// stands for the next two weeks.
+pub data Choice { from: Day? = none, to: Day? = none }
+
+pub fn Choice.covering(span: Span) -> Choice { Choice { from: span.first, to: span.last } }
+
 pub fn nearest(shown: Span, day: Day) -> Day { day.clamp(shown.first, shown.last) }
 
 // The nights from one end of a stroke to the other, whichever way it went.
@@ -17,17 +23,17 @@ pub fn stroke(shown: Span, from: Day, to: Day) -> Span {
 
 // The nights that an address names. An old link keeps those that are still to come, and if there
 // are none, it gets the first two weeks.
-pub fn restore(shown: Span, from: Day?, to: Day?) -> Span {
+pub fn restore(shown: Span, choice: Choice) -> Span {
   claim shown.first <= result.first and result.last <= shown.last
-  spec first = max(min(from else 0, to else 0), shown.first)
-  spec last = min(max(from else 0, to else 0), shown.last)
-  claim if from is none or to is none or first > last {
+  spec first = max(min(choice.from else 0, choice.to else 0), shown.first)
+  spec last = min(max(choice.from else 0, choice.to else 0), shown.last)
+  claim if choice.from is none or choice.to is none or first > last {
     result.first == shown.first and result.last == min(shown.first + 13, shown.last)
   } else {
     result.first == first and result.last == last
   }
 
-  if (from, to) is (some(a), some(b)) and max(a, b) >= shown.first and min(a, b) <= shown.last {
+  if (choice.from, choice.to) is (some(a), some(b)) and max(a, b) >= shown.first and min(a, b) <= shown.last {
     return stroke(shown, a, b)
   }
 

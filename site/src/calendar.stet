@@ -1,6 +1,6 @@
 // The coming nights, to brush with a mouse, a finger or the keys.
 import icons { Icon }
-import ./brush
+import ./brush { Choice }
 import ./days { Day, Span }
 import ./hotels { Scope }
 import ./outlook { Outlook }
@@ -8,22 +8,23 @@ import ./pace { Pace }
 import ./wording
 
 // `before` is put back if the drag is interrupted.
-data Drag { pointer: Int, from: Day, before: Span }
+data Drag { pointer: Int, from: Day, before: Choice }
 
-pub view Calendar(outlook: Outlook, scope: Scope, chosen: Span, on.choose: Span) {
+pub view Calendar(outlook: Outlook, scope: Scope, choice: Choice, on.choose: Choice) {
   var drag: Drag? = none
   var is_backward = false
   live shown = outlook.nights()
   live grid = brush.grid(@shown)
+  live chosen = brush.restore(@shown, choice)
   live paces = outlook.by_night(scope)
 
   // With Shift held, the anchor stays where it is and the cursor moves.
-  live anchor = if @is_backward { chosen.last } else { chosen.first }
-  live cursor = if @is_backward { chosen.first } else { chosen.last }
+  live anchor = if @is_backward { @chosen.last } else { @chosen.first }
+  live cursor = if @is_backward { @chosen.first } else { @chosen.last }
 
   fn choose(from: Day, to: Day) {
     @is_backward = to < from
-    on.choose(brush.stroke(@shown, from, to))
+    on.choose(Choice.covering(brush.stroke(@shown, from, to)))
   }
 
   fn day_under(event: PointerEvent) -> Day {
@@ -35,7 +36,7 @@ pub view Calendar(outlook: Outlook, scope: Scope, chosen: Span, on.choose: Span)
     if event.button != 0 or not @shown.has(day) { return }
     if @drag is some(held) and held.pointer != event.id { return }
     from = if event.shift { @anchor } else { day }
-    @drag = Drag { pointer: event.id, from, before: chosen }
+    @drag = Drag { pointer: event.id, from, before: choice }
 
     // A finger may only be about to scroll the page.
     if not event.touch { choose(from, day) }
@@ -83,7 +84,7 @@ pub view Calendar(outlook: Outlook, scope: Scope, chosen: Span, on.choose: Span)
         <Night
           night={day}
           pace={@paces[day - @shown.first]}
-          chosen={chosen}
+          chosen={@chosen}
           is_first={day == @shown.first}
         />
       } else {

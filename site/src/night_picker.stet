@@ -1,11 +1,14 @@
 // The calendar, with its shortcuts and its key.
 import icons { Icon }
+import ./brush { Choice }
 import ./calendar { Calendar }
 import ./days { Span }
 import ./hotels { Scope }
 import ./outlook { Outlook }
 
-pub view NightPicker(outlook: Outlook, scope: Scope, chosen: Span, on.choose: Span) {
+pub view NightPicker(outlook: Outlook, scope: Scope, choice: Choice, on.choose: Choice) {
+  live chosen = brush.restore(outlook.nights(), choice)
+
   <section class="panel night-picker">
     <header>
       <h2>"Coming nights"</h2>
@@ -14,12 +17,12 @@ pub view NightPicker(outlook: Outlook, scope: Scope, chosen: Span, on.choose: Sp
     <div class="segmented" role="group" aria-label="From tomorrow">
       for weeks in [1, 2, 4, 12] {
         span = Span { first: outlook.today + 1, last: outlook.today + 7 * weeks }
-        <button class="small" aria-pressed={span == chosen} on.click={on.choose(span)}>
+        <button class="small" aria-pressed={span == @chosen} on.click={on.choose(Choice.covering(span))}>
           {weeks.with_noun("week", "weeks")}
         </button>
       }
     </div>
-    <Calendar outlook={outlook} scope={scope} chosen={chosen} on.choose={on.choose(value)}/>
+    <Calendar outlook={outlook} scope={scope} choice={choice} on.choose={on.choose(value)}/>
     <ul class="legend">
       <li class="behind toned"><Icon name={icons.flag}/>"Behind"</li>
       <li class="ahead toned"><i class="swatch"></i>"Ahead"</li>
