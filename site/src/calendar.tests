@@ -156,6 +156,14 @@ test "the keys move and extend the choice, and stop at the ends" {
   expect chosen_nights(tab) == "Sat May 22 – Mon May 24"
 }
 
+test "a backward drag that's abandoned doesn't change which end Shift moves" {
+  set_time_limit(120s)
+  tab = open_tab("/")
+  abandon_a_drag(tab, :escape)
+  tab.press("shift+right")
+  expect chosen_nights(tab) == "Tue Mar 2 – Tue Mar 16"
+}
+
 test "the browser's own shortcuts leave the choice alone" {
   tab = open_tab("/")
   for key in ["alt+down", "ctrl+end", "meta+down"] { tab.press_in("Nights", key) }
