@@ -164,6 +164,49 @@ test "a backward drag that's abandoned doesn't change which end Shift moves" {
   expect chosen_nights(tab) == "Tue Mar 2 – Tue Mar 16"
 }
 
+table Arrow | nights: Int {
+  left      | -1
+  right     | 1
+  up        | -7
+  down      | 7
+}
+
+type Move = go(Arrow) | extend(Arrow) | two_weeks | warning
+
+// Opening a page is slow, so this is one long walk in which each move follows every other.
+fn every_pair_of_moves() -> List<Move> {
+  var moves: List<Move> = [:two_weeks, :warning]
+  for arrow in Arrow.all { moves.extend([:go(arrow), :extend(arrow)]) }
+  moves.flat_map(first => moves.flat_map(second => [first, second]))
+}
+
+test "Shift keeps the end that a choice began at, however it was made" {
+  set_time_limit(180s)
+  tab = open_tab("/")
+  var anchor = march(2), cursor = march(15)
+  for move in every_pair_of_moves() {
+    match move {
+      :go(arrow) | :extend(arrow) => {
+        tab.press_in("Nights", "{if move is :extend(_) { "shift+" } else { "" }}{arrow.name}")
+        if march(2) <= cursor + arrow.nights <= march(85) { cursor += arrow.nights }
+        if move is :go(_) { anchor = cursor }
+      }
+      :two_weeks => {
+        tab.click("2 weeks")
+        (anchor, cursor) = (march(2), march(15))
+      }
+      :warning => {
+        tab.click(css(".warning-card", showing: "Airport"))
+        (anchor, cursor) = (march(10), march(11))
+      }
+    }
+
+    expect tab.attribute(css(".night.first"), "id") == "night-{min(anchor, cursor)}"
+    expect tab.attribute(css(".night.last"), "id") == "night-{max(anchor, cursor)}"
+    expect tab.attribute("Nights", "aria-activedescendant") == "night-{cursor}"
+  }
+}
+
 test "the browser's own shortcuts leave the choice alone" {
   tab = open_tab("/")
   for key in ["alt+down", "ctrl+end", "meta+down"] { tab.press_in("Nights", key) }
