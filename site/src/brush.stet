@@ -1,8 +1,8 @@
 // Choosing nights on the calendar, whose rows are weeks that begin on Monday.
 import ./days { Day, Span }
 
-// What the address holds. The nights that it stands for change with the day, and with no ends it
-// stands for the next two weeks.
+// What the address holds. `from` is where the stroke began, so it may be the later end. The nights
+// that it stands for change with the day, and with no ends it stands for the next two weeks.
 pub data Choice { from: Day? = none, to: Day? = none }
 
 pub fn Choice.covering(span: Span) -> Choice { Choice { from: span.first, to: span.last } }
@@ -10,15 +10,15 @@ pub fn Choice.covering(span: Span) -> Choice { Choice { from: span.first, to: sp
 pub fn nearest(shown: Span, day: Day) -> Day { day.clamp(shown.first, shown.last) }
 
 // The nights from one end of a stroke to the other, whichever way it went.
-pub fn stroke(shown: Span, from: Day, to: Day) -> Span {
-  claim shown.first <= result.first and result.last <= shown.last
-  claim if shown.has(from) or shown.has(to) {
+pub fn stroke(shown: Span, from: Day, to: Day) -> Choice {
+  claim if shown.has(from) and shown.has(to) { ends(shown, result) == (from, to) }
+  claim if min(from, to) <= shown.last and max(from, to) >= shown.first {
     every night in shown.first..=shown.last {
-      result.has(night) == (from <= night <= to or to <= night <= from)
+      restore(shown, result).has(night) == (from <= night <= to or to <= night <= from)
     }
   }
 
-  Span { first: nearest(shown, min(from, to)), last: nearest(shown, max(from, to)) }
+  Choice { from: nearest(shown, from), to: nearest(shown, to) }
 }
 
 // The nights that an address names. An old link keeps those that are still to come, and if there
@@ -33,11 +33,19 @@ pub fn restore(shown: Span, choice: Choice) -> Span {
     result.first == first and result.last == last
   }
 
-  if (choice.from, choice.to) is (some(a), some(b)) and max(a, b) >= shown.first and min(a, b) <= shown.last {
-    return stroke(shown, a, b)
+  (from, to) = ends(shown, choice)
+  Span { first: min(from, to), last: max(from, to) }
+}
+
+// The ends of those nights, beginning with the one that was chosen first.
+pub fn ends(shown: Span, choice: Choice) -> (Day, Day) {
+  if (choice.from, choice.to) is (some(from), some(to))
+    and max(from, to) >= shown.first
+    and min(from, to) <= shown.last {
+    return (nearest(shown, from), nearest(shown, to))
   }
 
-  stroke(shown, shown.first, shown.first + 13)
+  (shown.first, nearest(shown, shown.first + 13))
 }
 
 // The whole weeks that hold the nights.

@@ -12,20 +12,16 @@ data Drag { pointer: Int, from: Day, before: Choice }
 
 pub view Calendar(outlook: Outlook, scope: Scope, choice: Choice, on.choose: Choice) {
   var drag: Drag? = none
-  var is_backward = false
   live shown = outlook.nights()
   live grid = brush.grid(@shown)
   live chosen = brush.restore(@shown, choice)
   live paces = outlook.by_night(scope)
 
   // With Shift held, the anchor stays where it is and the cursor moves.
-  live anchor = if @is_backward { @chosen.last } else { @chosen.first }
-  live cursor = if @is_backward { @chosen.first } else { @chosen.last }
+  live anchor = brush.ends(@shown, choice).0
+  live cursor = brush.ends(@shown, choice).1
 
-  fn choose(from: Day, to: Day) {
-    @is_backward = to < from
-    on.choose(Choice.covering(brush.stroke(@shown, from, to)))
-  }
+  fn choose(from: Day, to: Day) { on.choose(brush.stroke(@shown, from, to)) }
 
   fn day_under(event: PointerEvent) -> Day {
     brush.day_at(@shown, event.x / event.width, event.y / event.height)
