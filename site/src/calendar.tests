@@ -1,4 +1,4 @@
-import test_tabs { BrowserTab, css, open_tab, wait }
+import test_tabs { BrowserTab, becomes_true, css, open_tab, wait }
 import ./bookings { Bookings }
 import ./samples { SmallBook, cell, chosen_nights, march, steps, style_percent }
 
@@ -205,6 +205,23 @@ test "Shift keeps the end that a choice began at, however it was made" {
     expect tab.attribute(css(".night.last"), "id") == "night-{max(anchor, cursor)}"
     expect tab.attribute("Nights", "aria-activedescendant") == "night-{cursor}"
   }
+}
+
+// This is a laptop's window, zoomed to 200%.
+const short_window = 360
+
+fn is_cursor_in_sight(tab: BrowserTab) -> Bool {
+  id = tab.attribute("Nights", "aria-activedescendant") else panic("there's always a cursor")
+  box = tab.bounding_box(css("#{id}"))
+  box.y > -1.0 and box.y + box.height < F64(short_window) + 1.0
+}
+
+test "in a short window, End brings the last night into sight" {
+  set_time_limit(120s)
+  tab = open_tab("/")
+  tab.resize(640, short_window)
+  tab.press_in("Nights", "end")
+  expect becomes_true(2s, () => is_cursor_in_sight(tab))
 }
 
 test "the browser's own shortcuts leave the choice alone" {
