@@ -224,6 +224,24 @@ test "in a short window, End brings the last night into sight" {
   expect becomes_true(2s, () => is_cursor_in_sight(tab))
 }
 
+test "every key keeps the cursor in sight, from one end of the calendar to the other" {
+  set_time_limit(180s)
+  held = each("", "shift+")
+  tab = open_tab("/")
+  tab.resize(640, short_window)
+  tab.focus("Nights")
+
+  // Left and Right come last in each direction, where they cross into a week that's out of sight.
+  for (key, times) in [
+    ("home", 1), ("down", 10), ("right", 7), ("end", 1), ("up", 10), ("left", 7),
+  ] {
+    for _ in 0..times {
+      tab.press("{held}{key}")
+      expect becomes_true(2s, () => is_cursor_in_sight(tab))
+    }
+  }
+}
+
 test "the browser's own shortcuts leave the choice alone" {
   tab = open_tab("/")
   for key in ["alt+down", "ctrl+end", "meta+down"] { tab.press_in("Nights", key) }
