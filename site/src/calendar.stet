@@ -57,6 +57,7 @@ pub view Calendar(outlook: Outlook, scope: Scope, choice: Choice, on.choose: Cho
     night = brush.after_key(@shown, @cursor, event.key) else return
     event.prevent_default()
     choose(if event.shift { @anchor } else { night }, night)
+    Window.scroll_into_view("night-{night}")
   }
 
   <div class="weekdays" aria-hidden="true">
