@@ -1,6 +1,8 @@
 import test_tabs { BrowserTab, css, open_tab }
 import ./bookings { Bookings }
-import ./samples { SmallBook, cell, choice, chosen_scope, march, steps, style_percent }
+import ./days { Day }
+import ./reservations { Reservation }
+import ./samples { SmallBook, cell, choice, chosen_scope, march, stays, steps, style_percent }
 
 with test_tabs, Bookings = SmallBook {}
 
@@ -84,4 +86,21 @@ test "a channel's row says what it compares, and its bar shows the cancellations
   // These are 3, 6 and 10 rooms, against the 70 at which the website ended last year.
   widths = [".sold", ".falling"].map(part => style_percent(tab, "{row} {part}", "width"))
   expect widths == [4, 9] and style_percent(tab, "{row} .mark", "left") == 14
+}
+
+// Over three nights, this has sold 181 rooms against 201, which is 9.95% less.
+data NearlyBehind {}
+
+NearlyBehind is Bookings {
+  fn known_on(self, _today: Day) -> List<Reservation> {
+    [(10, 60), (11, 60), (12, 61)].flat_map(((date, sold)) => {
+      stays(sold, march(date), 30) + stays(67, march(date) - 364, 30)
+    })
+  }
+}
+
+test "a hotel that's not quite 10% behind isn't said to be" with Bookings = NearlyBehind {} {
+  tab = open_tab("/")
+  expect tab.count(css(".choice svg")) == 0
+  expect tab.texts(choice("Harbor")) == ["Harbor −9.9% 18%"]
 }
