@@ -2,6 +2,7 @@
 import locale
 import ./days { Day, Span }
 import ./hotels { Scope }
+import ./pace { Pace }
 
 // To the nearest percent, except that only a full house is 100.
 pub fn percent(part: Int, whole: Int) -> Int {
@@ -25,7 +26,25 @@ fn sign(number: Int) -> Str {
 // There's no percentage of nothing, so that gives none.
 pub fn change(now: Int, before: Int) -> Text? {
   if before == 0 { return none }
-  "{sign(now - before)}{(100.0 * F64((now - before).abs()) / F64(before)).to_fixed(1)}%"
+  tenths = change_in_tenths(now, before)
+  "{sign(now - before)}{tenths / 10}.{tenths % 10}%"
+}
+
+// The size of a change, in tenths of a percent.
+fn change_in_tenths(now: Int, before: Int) -> Int {
+  require before > 0
+  spec gap = (now - before).abs()
+
+  // If a gap has enough rooms to count, it reads as 10.0% or more just when it's behind or ahead.
+  claim if gap >= 5 {
+    (result < 100) == (Pace { sold: now, sold_last_year: before }.standing() is :on_pace)
+  }
+
+  // It's the nearest tenth, except just short of 10%.
+  claim 2 * (result * before - 1000 * gap).abs() <= before
+    or (result == 99 and 99 * before < 1000 * gap < 100 * before)
+
+  (2000 * (now - before).abs() + before) / (2 * before)
 }
 
 pub fn difference(gap: Int) -> Text {
