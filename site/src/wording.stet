@@ -2,7 +2,7 @@
 import locale
 import ./days { Day, Span }
 import ./hotels { Scope }
-import ./pace { Pace }
+import ./pace { Pace, min_gap_percent }
 
 // To the nearest percent, except that only a full house is 100.
 pub fn percent(part: Int, whole: Int) -> Int {
@@ -44,7 +44,10 @@ fn change_in_tenths(now: Int, before: Int) -> Int {
   claim 2 * (result * before - 1000 * gap).abs() <= before
     or (result == 99 and 99 * before < 1000 * gap < 100 * before)
 
-  (2000 * (now - before).abs() + before) / (2 * before)
+  rooms = (now - before).abs()
+  nearest = (2000 * rooms + before) / (2 * before)
+  if 100 * rooms >= min_gap_percent * before { return nearest }
+  min(nearest, 10 * min_gap_percent - 1)
 }
 
 pub fn difference(gap: Int) -> Text {
