@@ -73,6 +73,15 @@ test "the page fits a phone, a tablet and a laptop" with Bookings = SmallBook {}
   }
 }
 
+test "on a small phone, the readout of all twelve weeks stays on the screen" {
+  set_time_limit(120s)
+  tab = open_tab("/?from=2027-03-02&to=2027-05-24")
+  tab.resize(320, 800)
+  tab.tap("Read the curves")
+  readout = tab.bounding_box(css(".readout"))
+  expect readout.x + readout.width <= 320.0
+}
+
 // This counts the rooms in a way of its own, by going through each stay's nights.
 fn tally(stays: [Reservation], first: Int, last: Int, as_of: Int) -> Int {
   var rooms = 0
