@@ -1,5 +1,6 @@
-import test_tabs { css, open_blank_tab, open_tab, wait }
+import test_tabs { BrowserTab, css, open_blank_tab, open_tab, wait }
 import ./bookings { Bookings }
+import ./days
 import ./invented
 import ./reservations { Reservation }
 import ./samples { SmallBook, cell, choice, chosen_nights, chosen_scope, march }
@@ -80,6 +81,29 @@ test "on a small phone, the readout of all twelve weeks stays on the screen" {
   tab.tap("Read the curves")
   readout = tab.bounding_box(css(".readout"))
   expect readout.x + readout.width <= 320.0
+}
+
+test "the labels that move along the chart stay inside its panel" {
+  set_time_limit(180s)
+  tab = open_blank_tab()
+
+  // Each layout is tried at its narrowest, and each label on both sides of where it turns round.
+  tab.resize(each(320, 544, 832, 1200), 800)
+  for (nearest, furthest) in [(1, 1), (44, 46), (45, 46), (84, 84), (1, 84)] {
+    tab.visit("/?from={days.date_of(march(1) + nearest)}&to={days.date_of(march(1) + furthest)}")
+    expect is_inside_panel(tab, ".today span")
+  }
+
+  width = tab.bounding_box("Read the curves").width
+  for lead in [89.8, 45.0, 44.0, 0.2] {
+    tab.point_at("Read the curves", width * (1.0 - lead / 90.0), 50.0)
+    expect is_inside_panel(tab, ".readout")
+  }
+}
+
+fn is_inside_panel(tab: BrowserTab, selector: Str) -> Bool {
+  (box, panel) = (tab.bounding_box(css(selector)), tab.bounding_box(css(".pace")))
+  panel.x <= box.x and box.x + box.width <= panel.x + panel.width
 }
 
 // This counts the rooms in a way of its own, by going through each stay's nights.
