@@ -87,11 +87,11 @@ test "the labels that move along the chart stay inside its panel" {
   set_time_limit(180s)
   tab = open_blank_tab()
 
-  // Each layout is tried at its narrowest, and each label on both sides of where it turns round.
+  // Each layout is tried at its narrowest, and each label at the ends and around the middle.
   tab.resize(each(320, 544, 832, 1200), 800)
   for (nearest, furthest) in [(1, 1), (44, 46), (45, 46), (84, 84), (1, 84)] {
     tab.visit("/?from={days.date_of(march(1) + nearest)}&to={days.date_of(march(1) + furthest)}")
-    expect is_inside_panel(tab, ".today span")
+    expect is_inside_panel(tab, ".today-label")
   }
 
   width = tab.bounding_box("Read the curves").width

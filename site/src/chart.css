@@ -16,8 +16,7 @@ figcaption { margin: 0; text-align: center; font-size: inherit }
 .capacity { padding-left: 0.3rem; border-color: var(--foreground); color: var(--foreground) }
 
 .today { top: 0; bottom: 0; border-left: 1px solid var(--this-year); background: color-mix(in srgb, var(--this-year) 8%, transparent) }
-.today span { right: 0; bottom: calc(100% + 0.15rem); color: var(--this-year); font-weight: 600 }
-.today.early span { right: auto; left: 0 }
+.today-label { bottom: calc(100% + 0.15rem); color: var(--this-year); font-weight: 600 }
 
 svg { width: 100%; height: 100%; overflow: visible }
 polygon { fill: var(--tone); opacity: 0.2 }
@@ -28,7 +27,7 @@ polyline.projected { stroke-dasharray: 1 6 }
 
 .probe { inset: 0; cursor: crosshair; touch-action: pan-y; user-select: none }
 .probe * { pointer-events: none }
-.crosshair { top: 0; bottom: 0; border-left: 1px solid var(--muted-foreground) }
+.crosshair { height: 100%; border-left: 1px solid var(--muted-foreground) }
 
 /* The curves rise to the right, so the readout keeps to the two corners that they leave free. */
 .readout { position: absolute; top: 0.5rem; left: 0.6rem; padding: 0.5rem 0.7rem; border: 1px solid var(--border); border-radius: 8px; background: var(--popover); color: var(--foreground); box-shadow: 0 4px 16px #0002 }
@@ -37,4 +36,9 @@ polyline.projected { stroke-dasharray: 1 6 }
 .readout dt { color: var(--muted-foreground); font: inherit }
 .readout dd { margin: 0; text-align: right; font-weight: 600 }
 
-@media (width < 34rem) { .legend .unit { width: 100% } }
+@media (width < 34rem) {
+  .legend .unit { width: 100% }
+
+  /* There's no room beside the crosshair, so the readout goes in the plot's own corners. */
+  .crosshair { position: static }
+}

@@ -41,19 +41,21 @@ pub view Chart(curves: Curves, nearest: Int, furthest: Int, available: Int?) {
 
 // One night is at one point on its curve today, and several are spread over a band.
 view Today(nearest: Int, furthest: Int) {
+  middle = (plot.across(nearest) + plot.across(furthest)) / 2.0
+
   <div
     class="today"
-    class.early={nearest + furthest > max_lead}
     style.left="{plot.across(furthest)}%"
     style.right="{100.0 - plot.across(nearest)}%"
-  >
-    <span>
-      if nearest == furthest {
-        "Today: {nearest.with_noun("day", "days")} to go"
-      } else {
-        "Today: {nearest}–{furthest} days to go"
-      }
-    </span>
+  ></div>
+
+  // Moving back by the same share of its own width keeps the label inside the plot.
+  <div class="today-label" style.left="{middle}%" style.translate="{-middle}%">
+    if nearest == furthest {
+      "Today: {nearest.with_noun("day", "days")} to go"
+    } else {
+      "Today: {nearest}–{furthest} days to go"
+    }
   </div>
 }
 
@@ -131,7 +133,11 @@ view Probe(curves: Curves, axis: Axis, nearest: Int, furthest: Int) {
   >
     if @probed is not none {
       <Dots curves={curves} axis={axis} lead={@lead}/>
-      <div class="crosshair" class.late={2 * @lead < max_lead} style.left="{plot.across(@lead)}%">
+      <div
+        class="crosshair"
+        class.late={2 * @lead < max_lead}
+        style.margin-left="{plot.across(@lead)}%"
+      >
         <div class="readout">
           <strong>{wording.lead(@lead)}</strong>
           <dl>
