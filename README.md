@@ -48,7 +48,7 @@ The proofs stop at the values that the views ask for. These are only tested:
 - The warnings' wording and notes, and rule 7's other ties.
 - Inventing the reservations: that they cover every night of last year that's read, include cancellations, and never overbook a hotel. One test plays the invented future out from a fixed day, and checks that the projection misses a hotel's night by under 6% of its rooms on average. That says nothing about real hotels.
 
-That a view asks only for coming nights is checked at run time. Nothing checks that the page follows a clock that's put back a day.
+That a view asks only for coming nights is checked at run time.
 
 ## The code
 

@@ -1,3 +1,4 @@
+import clock { FakeClock }
 import test_tabs { BrowserTab, css, open_blank_tab, open_tab, wait }
 import ./bookings { Bookings }
 import ./days
@@ -49,6 +50,22 @@ test "at midnight the page moves on a day" with Bookings = SmallBook {} {
   expect tab.is_visible("Invented reservations, as of Tue Mar 2, 2027")
   expect chosen_nights(tab) == "Wed Mar 3 – Thu Mar 4" and tab.is_visible("Today: 1–2 days to go")
   expect tab.count(cell(march(2))) == 0 and tab.count(css(".night")) == 84
+}
+
+// A test can't move an open page's clock, but Newfoundland used to end its summer time at a minute
+// past midnight, and so go back to Saturday. This is half a minute before it last did.
+const newfoundland_ms = 1_289_097_030_000
+
+test "the page follows a clock that's put back a day"
+    with Bookings = SmallBook {}, Clock = FakeClock { ms: newfoundland_ms } {
+  tab = open_blank_tab()
+  tab.set_time_zone("America/St_Johns")
+  tab.visit("/?from=2011-01-28&to=2011-01-30")
+  expect tab.is_visible("Invented reservations, as of Sun Nov 7, 2010")
+  expect chosen_nights(tab) == "Fri Jan 28 – Sun Jan 30"
+  wait(2m)
+  expect tab.is_visible("Invented reservations, as of Sat Nov 6, 2010")
+  expect chosen_nights(tab) == "Fri Jan 28 – Sat Jan 29"
 }
 
 test "today is the reader's own" with Bookings = SmallBook {} {
