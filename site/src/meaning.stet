@@ -106,6 +106,27 @@ pub spec fn is_behind(book: [Reservation], today: Int, scope: Scope, night: Int)
   today < night <= today + 84 and now <= then - 5 and 10 * now <= 9 * then
 }
 
+// Whether a hotel has, on some day up to today, had more sold for `night` than it has rooms.
+pub spec fn was_overbooked(book: [Reservation], hotel: Hotel, today: Int, night: Int) -> Bool {
+  any day: Int {
+    day <= today and rooms_sold(within(book, Scope { hotel }), night, day) > hotel.rooms
+  }
+}
+
+// Only rooms that were really sold can take a night's curve above a full house.
+pub proof fn only_overbooking_passes_full(
+  book: [Reservation],
+  hotel: Hotel?,
+  today: Int,
+  night: Int,
+  lead: Int,
+) {
+  require every one in hotels_in(Scope { hotel }) { not was_overbooked(book, one, today, night) }
+  claim this_year(book, Scope { hotel }, today, night, lead) <= rooms(Scope { hotel })
+
+  hotels_curves_add_up(book, Scope { hotel }, today, night, lead)
+}
+
 // No reservation is lost or counted twice when the page is split by channel, or by hotel.
 pub proof fn channels_add_up(book: [Reservation], hotel: Hotel?, night: Int, day: Int) {
   claim rooms_sold(within(book, Scope { hotel }), night, day)

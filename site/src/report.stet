@@ -24,6 +24,8 @@ spec fn NightRow.is_true_of(self, outlook: Outlook, scope: Scope, night: Int) ->
   (book, today) = (outlook.book, outlook.today)
   meaning.is_pace_of(@pace, book, today, scope, night, night)
     and (@standing is :behind) == meaning.is_behind(book, today, scope, night)
+    and @standing == @pace.standing()
+    and @night.day_number() == night
     and @gap == @pace.sold - @pace.sold_last_year
     and @still_to_come == @pace.projected - @pace.sold
     and @empty
