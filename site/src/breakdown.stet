@@ -11,8 +11,8 @@ pub view Breakdown(outlook: Outlook, scope: Scope, span: Span, on.narrow: Scope)
   live by_channel = Channel.all.map(channel => outlook.pace(Scope { ..scope, channel }, span))
 
   // No channel comes near to filling a hotel, so their bars are scaled to the longest.
-  live longest =
-    @by_channel.map(it => max(it.sold, max(it.projected, it.final_last_year))).max() else 0
+  live longest = @by_channel.map(it => max(it.sold, max(it.projected, it.final_last_year))).max()
+    else panic("there are channels")
 
   <div class="panel breakdown">
     <Choices

@@ -40,8 +40,8 @@ pub fn restore(shown: Span, choice: Choice) -> Span {
 // The ends of those nights, beginning with the one that was chosen first.
 pub fn ends(shown: Span, choice: Choice) -> (Day, Day) {
   if (choice.from, choice.to) is (some(from), some(to))
-    and max(from, to) >= shown.first
-    and min(from, to) <= shown.last {
+      and max(from, to) >= shown.first
+      and min(from, to) <= shown.last {
     return (nearest(shown, from), nearest(shown, to))
   }
 

@@ -17,7 +17,11 @@ pub view NightPicker(outlook: Outlook, scope: Scope, choice: Choice, on.choose: 
     <div class="segmented" role="group" aria-label="From tomorrow">
       for weeks in [1, 2, 4, 12] {
         span = Span { first: outlook.today + 1, last: outlook.today + 7 * weeks }
-        <button class="small" aria-pressed={span == @chosen} on.click={on.choose(Choice.covering(span))}>
+        <button
+          class="small"
+          aria-pressed={span == @chosen}
+          on.click={on.choose(Choice.covering(span))}
+        >
           {weeks.with_noun("week", "weeks")}
         </button>
       }

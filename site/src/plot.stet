@@ -53,7 +53,7 @@ pub fn peak(curves: Curves) -> Int {
     curves.this_year[lead] <= result and curves.last_year[lead] <= result
   }
 
-  max(curves.this_year.max() else 0, curves.last_year.max() else 0)
+  (curves.this_year + curves.last_year).max() else panic("a curve has points")
 }
 
 expect Axis.reaching(0).ticks() == [0, 1, 2, 3, 4, 5]
