@@ -1,6 +1,8 @@
 import test_tabs { BrowserTab, becomes_true, css, open_tab, wait }
 import ./bookings { Bookings }
-import ./samples { SmallBook, cell, chosen_nights, march, steps, style_percent }
+import ./days { Day }
+import ./reservations { Reservation }
+import ./samples { SmallBook, cell, chosen_nights, march, stays, steps, style_percent }
 
 with test_tabs, Bookings = SmallBook {}
 
@@ -264,4 +266,23 @@ test "the calendar stays under the pointer when the table below it shrinks" {
   wait(200ms)
   tab.pointer_up()
   expect chosen_nights(tab) == "Wed May 12"
+}
+
+// Tomorrow's tile is as crowded as one can be, with a month, a flag and 100%.
+data BehindButFilling {}
+
+BehindButFilling is Bookings {
+  fn known_on(self, _today: Day) -> List<Reservation> {
+    stays(60, march(2), 30) + stays(70, march(2) - 364, 30) + stays(70, march(2) - 357, 0)
+  }
+}
+
+test "a phone shows the flag of a night that's projected to fill"
+    with Bookings = BehindButFilling {} {
+  set_time_limit(120s)
+  tab = open_tab("/?hotel=harbor")
+  expect tab.texts(css(".night.behind")) == ["Mar 2 100%"]
+  tab.resize(320, 800)
+  expect tab.bounding_box(css(".behind > .tile svg")).x
+    >= tab.bounding_box(css(".behind > .tile")).x
 }
