@@ -1,3 +1,4 @@
+import clock { FakeClock }
 import test_tabs { BrowserTab, becomes_true, css, open_tab, wait }
 import ./bookings { Bookings }
 import ./days { Day }
@@ -272,17 +273,25 @@ test "the calendar stays under the pointer when the table below it shrinks" {
 data BehindButFilling {}
 
 BehindButFilling is Bookings {
-  fn known_on(self, _today: Day) -> List<Reservation> {
-    stays(60, march(2), 30) + stays(70, march(2) - 364, 30) + stays(70, march(2) - 357, 0)
+  fn known_on(self, today: Day) -> List<Reservation> {
+    night = today + 1
+    stays(60, night, 30) + stays(70, night - 364, 30) + stays(70, night - 357, 0)
   }
 }
 
-test "a phone shows the flag of a night that's projected to fill"
-    with Bookings = BehindButFilling {} {
+test "nothing is cut off the most crowded tile, in any layout"
+    with Bookings = BehindButFilling {}, Clock = FakeClock { ms: march(88) * 24h.ms() } {
   set_time_limit(120s)
   tab = open_tab("/?hotel=harbor")
-  expect tab.texts(css(".night.behind")) == ["Mar 2 100%"]
-  tab.resize(320, 800)
-  expect tab.bounding_box(css(".behind > .tile svg")).x
-    >= tab.bounding_box(css(".behind > .tile")).x
+  expect tab.texts(css(".night.behind")) == ["May 28 100%"]
+  for width in [320, 340, 360, 375, 390, 416, 832, 1200] {
+    tab.resize(width, 800)
+    tile = tab.bounding_box(css(".behind > .tile"))
+    for part in tab.bounding_boxes(css(".behind > .tile :is(span, svg)")) {
+      expect tile.x <= part.x and part.x + part.width <= tile.x + tile.width
+      expect tile.y <= part.y and part.y + part.height <= tile.y + tile.height
+    }
+
+    expect not tab.overflows_horizontally(css(".tile"))
+  }
 }
