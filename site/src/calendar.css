@@ -21,3 +21,11 @@
 .full :global(svg) { flex: none; width: 10px; height: 10px; margin-right: auto; fill: currentColor }
 
 @media (pointer: coarse) { .night { min-height: 44px } }
+
+/* On a small phone, a flag that doesn't fit beside its percent goes above it. */
+@media (width < 24rem) {
+  .tile { padding-inline: 0 }
+  .date { align-self: center }
+  .full { flex-wrap: wrap; justify-content: center }
+  .full :global(svg) { margin-right: 0 }
+}
