@@ -30,6 +30,21 @@ test "the pointer reads the curves until it leaves" {
   expect tab.count(css(".readout")) == 0
 }
 
+test "the crosshair and its dots mark the point that's read, and the label is over today" {
+  set_time_limit(120s)
+  tab = open_tab("/?hotel=harbor&from=2027-03-12&to=2027-03-12")
+  tab.resize(each(360, 1280), 800)
+  tab.press_in("Read the curves", "left")
+
+  // Twelve days before, the curves are at 36 and 45, and the top is 89.
+  heights = [".sold", ".last-year"].map(dot => style_percent(tab, ".probe {dot}", "bottom"))
+  expect heights == [40, 51] and style_percent(tab, ".probe .sold", "left") == 87
+  area = tab.bounding_box(css(".plot"))
+  expect (tab.bounding_box(css(".crosshair")).x - area.x - area.width * 78.0 / 90.0).abs() < 1.0
+  label = tab.bounding_box(css(".today-label"))
+  expect label.x < tab.bounding_box(css(".today")).x < label.x + label.width
+}
+
 test "the shading, the axis and today's line agree with the curves" {
   tab = open_tab("/?hotel=harbor&from=2027-03-12&to=2027-03-12")
 
