@@ -1,6 +1,6 @@
 # Hotel Booking Pace
 
-A dashboard that gives the managers of six budget hotels early warning of empty nights. It compares the rooms sold for the next twelve weeks with the same point last year, and projects how full each hotel will be. The reservations are invented in the browser, for whatever day you open it.
+A dashboard that gives the managers of six budget hotels early warning of empty nights. It compares the rooms sold for the next twelve weeks with the same point last year, and projects how full each hotel will be. The reservations are invented in the browser, for whatever day you open it. No invented stay has both a Sunday night and the Monday after it.
 
 It's written in Stet, whose pages are experimental, and it has only been tried in Chromium.
 
@@ -9,6 +9,16 @@ It's written in Stet, whose pages are experimental, and it has only been tried i
     stet prove          # proves the claims
     stet release        # writes the site to site/dist
 
+## Questions for the owner
+
+The spec leaves these open. The first three can mislead a manager, so settle them before a release.
+
+1. **Should a long, shallow shortfall be a warning?** It isn't, unless one of its nights is flagged (rules 6 and 7). On April 4, 2027, the Campus is 36 room nights and 10.3% behind for April 30 to May 12, with no flag on the calendar and no warning. The alternative is to warn of whole weeks too.
+2. **In a full hotel, should earlier late bookings keep their rooms?** Each point of the projection is shared out afresh (rule 5), so a channel's curve can fall with no cancellations. On February 24, 2027, the Harbor's website goes from 30 down to 27 for March 27. The hotel's total is unaffected. The alternative is first come, first served.
+3. **May an overbooked hotel's dotted curve pass "Full"?** It does where it's partly made of real sales. Two nights with 80 sold of 72 read "Partly projected 152", against 144. The invented hotels are never overbooked, but real ones are. The alternative is to cap those points, which hides the overbooking.
+4. **Are "days before arrival" counted from each night, or from check-in?** They're counted from each night (rule 1). Counting from check-in would put the later nights of a stay further along the curve.
+5. **Should Easter and other moving holidays be lined up?** They aren't (rule 3), so real reservations would bring false warnings around them.
+
 ## Using it
 
 - **Pick a warning** to see a run of nights on which a hotel is behind, and the channel that lost most.
@@ -16,7 +26,7 @@ It's written in Stet, whose pages are experimental, and it has only been tried i
 - **Click a hotel or a channel** to narrow the page to it, and again to widen it.
 - **Point at the curves** to read them. The table below has each night, to sort or download.
 
-The nights, hotel and channel are in the address, so a view can be shared.
+The nights, hotel and channel are in the address, so a view can be shared. Until nights are chosen, it shows the next two weeks, whatever the day. Chosen nights keep their dates.
 
 ## Its rules
 
@@ -40,7 +50,7 @@ These are proved for any reservations, and any choice of coming nights, hotel an
 - **A full hotel.** No channel gets more than it would sell. Unless the hotel is overbooked, none loses a room that it has sold by today and expects to keep. Its share of the rest is less than a room from its exact proportion.
 - **The warnings.** Each coming night on which a hotel is behind is in exactly one, and no other night is in any. Each is a whole run, has that run's figures, and names a channel that has lost at least as much as any other. They're in order of shortfall, and then of first night.
 - **The supply.** The figures come from the very reservations that were loaded for the day. Of those invented for the weeks that the page asks for, only the bookings and cancellations after today are hidden.
-- **Smaller things.** A stroke of the brush or a link chooses just the coming nights between its ends, and a link with none gets the first two weeks. A percent of the rooms is the nearest one, but is never rounded up to 100. A change on last year is to the nearest tenth of a percent, but is never rounded up to the 10% of rule 6.
+- **Smaller things.** A stroke of the brush or a link chooses just the coming nights between its ends, if there are any, and a link with none gets the first two weeks. A percent of the rooms is the nearest one, but is never rounded up to 100. A change on last year is to the nearest tenth of a percent, but is never rounded up to the 10% of rule 6.
 
 The proofs stop at the values that the views ask for. These are only tested:
 
