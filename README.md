@@ -9,16 +9,6 @@ It's written in Stet, whose pages are experimental, and it has only been tried i
     stet prove          # proves the claims
     stet release        # writes the site to site/dist
 
-## Questions for the owner
-
-The spec leaves these open. The first three can mislead a manager, so settle them before a release.
-
-1. **Should a long, shallow shortfall be a warning?** It isn't, unless one of its nights is flagged (rules 6 and 7). On April 4, 2027, the Campus is 36 room nights and 10.3% behind for April 30 to May 12, with no flag on the calendar and no warning. The alternative is to warn of whole weeks too.
-2. **In a full hotel, should earlier late bookings keep their rooms?** Each point of the projection is shared out afresh (rule 5), so a channel's curve can fall with no cancellations. On February 24, 2027, the Harbor's website goes from 30 down to 27 for March 27. The hotel's total is unaffected. The alternative is first come, first served.
-3. **May an overbooked hotel's dotted curve pass "Full"?** It does where it's partly made of real sales. Two nights with 80 sold of 72 read "Partly projected 152", against 144. The invented hotels are never overbooked, but real ones are. The alternative is to cap those points, which hides the overbooking.
-4. **Are "days before arrival" counted from each night, or from check-in?** They're counted from each night (rule 1). Counting from check-in would put the later nights of a stay further along the curve.
-5. **Should Easter and other moving holidays be lined up?** They aren't (rule 3), so real reservations would bring false warnings around them.
-
 ## Using it
 
 - **Pick a warning** to see a run of nights on which a hotel is behind, and the channel that lost most.
@@ -30,15 +20,18 @@ The nights, hotel and channel are in the address, so a view can be shared. Until
 
 ## Its rules
 
-1. A stay counts once for each night, but not for the day of departure. Each reservation is for one room, and "days before arrival" are counted back from each of its nights.
+1. A stay counts once for each night, but not for the day of departure. Each reservation is for one room, and "days before arrival" are counted back from each of its nights. So for the later nights of a stay, they aren't the days before check-in.
 2. A point on a curve counts the reservations that were live at the end of that day, even if they were canceled later.
-3. Last year is 52 weeks ago, so the weekdays match. Holidays that move aren't lined up.
+3. Last year is 52 weeks ago, so the weekdays match. Holidays that move, such as Easter, aren't lined up, so real reservations would bring false warnings around them.
 4. The projection is what's sold, plus what five like nights gained on average from the same point, less their cancellations. They are last year's matching night, and its weekday for two weeks on each side. It's worked out for each channel of each hotel.
-5. Projected occupancy never exceeds the rooms available, in any hotel on any night. If a hotel would overflow, the guests who have rooms keep them, and late bookings share the rest in proportion. A part of a room is carried on to the next channel in the list. A hotel that's already overbooked shows all that it has sold, but is projected to be at most full.
+5. Projected occupancy never exceeds the rooms available, in any hotel on any night. If a hotel would overflow, the guests who have rooms keep them, and late bookings share the rest in proportion. A part of a room is carried on to the next channel in the list. A hotel that's already overbooked shows all that it has sold, but is projected to be at most full. In a full hotel, each point is shared out afresh, so a channel's projected curve may dip with no cancellations.
 6. A night is flagged when it has sold at least 10% less, and at least 5 rooms fewer, than at this point last year. Totals follow the same rule.
-7. A warning is one hotel's whole run of flagged nights. The largest shortfall comes first, and of two that are equal, the one that begins sooner. Other ties go by the order in which hotels and channels are listed.
+7. A warning is one hotel's whole run of flagged nights. The largest shortfall comes first, and of two that are equal, the one that begins sooner. Other ties go by the order in which hotels and channels are listed. A long, shallow shortfall with no flagged night gets no warning.
+8. The Pace column of hotels and channels gives the gap in rooms if it's under 5 either way, or if last year had none. Otherwise it gives the percent.
 
-Today's bookings count as complete, so the first coming night is tomorrow's. Several nights are each at a different point on their curves today. So the line is solid only as far as all of them have got, and "Sold so far" is usually more than where it ends.
+Today's bookings count as complete, so the first coming night is tomorrow's. Several nights are each at a different point on their curves today. So the line is solid only as far as all of them have got, and "Sold so far" is usually more than where it ends. When several nights are chosen, the chart marks that figure's height. Its label and "Full" stay readable and apart at every width.
+
+From 1000 pixels wide, every column of the table fits. From 320, each night's date, whether it's behind, its projected percent and its rooms left empty show without scrolling sideways.
 
 ## What's proved, and what's only tested
 
