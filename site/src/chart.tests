@@ -1,6 +1,9 @@
-import test_tabs { css, open_tab }
+import test_tabs { BrowserTab, css, open_tab }
 import ./bookings { Bookings }
-import ./samples { SmallBook, steps, style_percent }
+import ./days { Day }
+import ./hotels { Channel, Hotel }
+import ./reservations { Reservation }
+import ./samples { SmallBook, march, stays, steps, style_percent }
 
 with test_tabs, Bookings = SmallBook {}
 
@@ -93,4 +96,45 @@ test "the axis reaches a full house, unless the curves are one channel's" {
   one = open_tab("/?hotel=harbor&channel=travel_sites&from=2027-03-12&to=2027-03-12")
   expect one.count(css(".capacity")) == 0
   expect [".dot.sold", ".dot.last-year"].map(dot => style_percent(one, dot, "bottom")) == [11, 36]
+}
+
+// The rooms that were sold on February 1, for Friday, March 12 and for the Saturday after it.
+data Sale { hotel: Hotel = :harbor, channel: Channel = :website, friday: Size, saturday: Size }
+data Weekend { sales: List<Sale> }
+
+Weekend is Bookings {
+  fn known_on(self, _today: Day) -> List<Reservation> {
+    @sales.flat_map(it => {
+      stays(it.friday, march(12), 39, hotel: it.hotel, channel: it.channel)
+        + stays(it.saturday, march(13), 40, hotel: it.hotel, channel: it.channel)
+    })
+  }
+}
+
+const weekend = "/?from=2027-03-12&to=2027-03-13"
+
+// Reads this year's curve at the end of the solid line, and on the two days after it.
+fn readings(tab: BrowserTab) -> List<Text> {
+  tab.focus("Read the curves")
+  var found = List<Text>()
+  for _ in 0..3 {
+    found.push(tab.texts(css(".readout"))[0].cut_text(" Last year").0)
+    tab.press("right")
+  }
+
+  found
+}
+
+test "an overbooked hotel's dotted curve stops at Full, and the real counts still show"
+    with Bookings = Weekend { sales: [Sale { friday: 80, saturday: 80 }] } {
+  tab = open_tab("{weekend}&hotel=harbor")
+  expect readings(tab) == [
+    "12 days before This year 160",
+    "11 days before Partly projected 144",
+    "10 days before Projected 144",
+  ]
+  expect tab.is_visible("Full: 144") and tab.texts(css(".figures dd"))[0] == "160"
+  expect steps(tab, "sold") == "90,0 40,80 39,160 12,160"
+  expect steps(tab, "projected") == "12,160 11,144 0,144"
+  expect tab.texts(css("tbody tr"))[0] == "Fri Mar 12 Ahead 80 0 +80 −8 100% 72 0 0"
 }
