@@ -123,9 +123,9 @@ pub fn Outlook.left_empty(self, scope: Scope, span: Span) -> Int {
 pub fn Outlook.curves(self, scope: Scope, span: Span) -> Curves {
   claim meaning.are_curves_of(result, @book, @today, scope, span.first, span.last)
 
-  // Where all of the nights are projected, the curve never goes above their rooms.
+  // Where any of the nights is projected, the curve never goes above their rooms.
   claim every lead in 0..=max_lead {
-    lead >= span.first - @today
+    lead >= span.last - @today
       or result.this_year[lead] <= (span.last - span.first + 1) * meaning.rooms(scope)
   }
 

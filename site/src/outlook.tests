@@ -72,3 +72,59 @@ test "the totals match a count of each stay's nights" (sketches: List<Sketch>, s
   expect (pace.sold, pace.sold_last_year) == (sold, sold_last_year)
   expect (curves.this_year[0], curves.last_year[0]) == (pace.projected, pace.final_last_year)
 }
+
+// Blocks of rooms crowd into two hotels and three nights, so that they're often overbooked.
+type BlockSize = Int where 20 <= it <= 90
+type Third = Int where 0 <= it <= 2
+
+data Block {
+  is_harbor: Bool,
+  channel: Channel,
+  rooms: BlockSize,
+  later: Third,
+  lead: Few,
+  canceled_after: Few?,
+}
+
+fn Block.reservations(self) -> List<Reservation> {
+  (lead, hotel) = (10 + @lead, if @is_harbor { Hotel.harbor } else { :campus })
+  canceled = @canceled_after.map(after => lead - after)
+  stays(@rooms, night + @later, lead, canceled: canceled, hotel: hotel, channel: @channel)
+}
+
+// What a hotel's channels count for at the end of `day`, if it can take no more than `limit`.
+fn counted(book: [Reservation], hotel: Hotel, stayed: Day, day: Day, limit: Int) -> List<Int> {
+  held = book.filter(it => {
+    it.hotel == hotel and it.arrival == stayed and it.booked <= day < (it.canceled else 9999)
+  })
+
+  running = List.filled_by(6, first => {
+    held.count(it => Int(it.channel) < first) * min(limit, held.size) / max(held.size, 1)
+  })
+
+  List.filled_by(5, i => running[i + 1] - running[i])
+}
+
+// There's no last year here, so a night is expected to keep just what it has today.
+test "while any night is projected, each counts only guests with a room" (blocks: List<Block>) {
+  book = blocks.flat_map(block => block.reservations())
+  outlook = Outlook(book, today)
+  for last in night..=night + 2 {
+    span = Span { first: night, last }
+    whole = outlook.curves(Scope {}, span)
+    parts = Channel.all.map(channel => outlook.curves(Scope { channel }, span))
+    for lead in 9..=13 {
+      var wanted = List.filled(5, 0)
+      for hotel in [Hotel.harbor, :campus] {
+        limit = if last - lead > today { hotel.rooms } else { book.size }
+        for stayed in night..=last {
+          day = min(stayed - lead, today)
+          for i, rooms in counted(book, hotel, stayed, day, limit) { wanted[i] += rooms }
+        }
+      }
+
+      expect whole.this_year[lead] == wanted.sum()
+      expect parts.map(curves => curves.this_year[lead]) == wanted
+    }
+  }
+}
