@@ -7,7 +7,7 @@ spec fn due_to_first(amounts: [Int], count: Int, limit: Int) -> Int {
   limit * amounts[..count].sum() / amounts.sum()
 }
 
-spec fn scaled(amounts: [Int], limit: Int) -> [Int] {
+pub spec fn scaled(amounts: [Int], limit: Int) -> [Int] {
   claim result.size == amounts.size
 
   if amounts.sum() <= max(limit, 0) { return amounts }
@@ -40,7 +40,7 @@ pub proof fn shares_are_in_proportion(amounts: [Int], limit: Int, i: Int) {
 }
 
 // Scales the amounts down, in proportion, if they come to more than `limit`.
-fn share(amounts: [Int], limit: Int) -> List<Int> {
+pub fn share(amounts: [Int], limit: Int) -> List<Int> {
   require limit >= 0 and amounts.all(amount => amount >= 0)
   claim result == scaled(amounts, limit)
   claim result.size == amounts.size

@@ -138,3 +138,33 @@ test "an overbooked hotel's dotted curve stops at Full, and the real counts stil
   expect steps(tab, "projected") == "12,160 11,144 0,144"
   expect tab.texts(css("tbody tr"))[0] == "Fri Mar 12 Ahead 80 0 +80 −8 100% 72 0 0"
 }
+
+test "another night's spare rooms don't absorb the excess"
+    with Bookings = Weekend { sales: [Sale { friday: 80, saturday: 40 }] } {
+  expect readings(open_tab("{weekend}&hotel=harbor"))[..2]
+    == ["12 days before This year 120", "11 days before Partly projected 112"]
+}
+
+const two_channels: List<Sale> = [
+  Sale { friday: 60, saturday: 60 },
+  Sale { channel: :travel_sites, friday: 20, saturday: 20 },
+]
+
+test "an overbooked night's channels share its rooms in proportion"
+    with Bookings = Weekend { sales: two_channels } {
+  for (channel, sold, housed) in [("website", 120, 108), ("travel_sites", 40, 36)] {
+    expect readings(open_tab("{weekend}&hotel=harbor&channel={channel}"))[..2]
+      == ["12 days before This year {sold}", "11 days before Partly projected {housed}"]
+  }
+}
+
+const two_hotels: List<Sale> = [
+  Sale { friday: 80, saturday: 80 },
+  Sale { hotel: :airport, channel: :corporate, friday: 50, saturday: 50 },
+]
+
+test "another hotel's spare rooms don't absorb the excess"
+    with Bookings = Weekend { sales: two_hotels } {
+  expect readings(open_tab(weekend))[..2]
+    == ["12 days before This year 260", "11 days before Partly projected 244"]
+}

@@ -166,6 +166,35 @@ pub fn HotelNight.curves(self, channel: Channel?) -> [Curves] {
   if channel is some(one) { @channels[Int(one)..=Int(one)] } else { @channels[..] }
 }
 
+// How many of the rooms sold at `lead` the hotel doesn't have, or one channel's part of them.
+pub fn HotelNight.excess(self, channel: Channel?, lead: Int) -> Int {
+  spec counts = @channels.map(curves => curves.this_year[lead])
+  proved require 0 <= lead <= max_lead and counts.all(count => count >= 0)
+
+  spec housed = @curves(channel).sum(curves => curves.this_year[lead]) - result
+  claim housed <= @hotel.rooms
+  claim if channel is some(one) {
+    housed == capacity.scaled(counts, @hotel.rooms)[Int(one)]
+  } else {
+    housed == min(counts.sum(), @hotel.rooms)
+  }
+
+  over = @channels.sum(curves => curves.this_year[lead]) - @hotel.rooms
+  if over <= 0 { return 0 }
+  one = channel else return over
+  sold = @channels.map(curves => curves.this_year[lead])
+  sold[Int(one)] - capacity.share(sold, @hotel.rooms)[Int(one)]
+}
+
+// At a point that's known, each channel has what the reservations give.
+pub proof fn known_point_is_counted(night: HotelNight, book: [Reservation], today: Int, lead: Int) {
+  require night.follows(book, today) and night.days_left <= lead <= max_lead
+
+  spec date = today + night.days_left
+  claim night.channels.map(curves => curves.this_year[lead])
+    == each_sold(book, night.hotel, date - lead, date)
+}
+
 // The curves of one channel, or of all of them, add up to what the reservations give.
 pub proof fn curves_add_up(
   night: HotelNight,

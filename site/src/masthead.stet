@@ -42,7 +42,8 @@ view Explanation(on.close) {
       <dt>"The curves"</dt>
       <dd>
         "The line is solid as far as every chosen night has got. In the shaded band, the nearer "
-        "nights are known and the rest are projected."
+        "nights are known and the rest are projected. The dotted line counts an overbooked night "
+        "as no more than full."
       </dd>
       <dt>"Choosing nights"</dt>
       <dd>

@@ -49,6 +49,37 @@ pub spec fn this_year(book: [Reservation], scope: Scope, today: Int, night: Int,
   Hotel.all.sum(hotel => projected_in(book, hotel, scope.channel, today, night, lead))
 }
 
+// What a hotel had sold for `night` at the end of `day`, or else all of its rooms. One channel's is
+// its share of that, in proportion to what it had sold.
+pub spec fn housed_in(
+  book: [Reservation],
+  hotel: Hotel,
+  channel: Channel?,
+  night: Int,
+  day: Int,
+) -> Int {
+  sold = each_sold(book, hotel, day, night)
+  one = channel else return min(sold.sum(), hotel.rooms)
+  capacity.scaled(sold, hotel.rooms)[Int(one)]
+}
+
+// What one night counts for on the curve of chosen nights that end with `last`. Where that one is
+// still projected, a night that's known counts only the guests who have a room.
+pub spec fn plotted(
+  book: [Reservation],
+  scope: Scope,
+  today: Int,
+  last: Int,
+  night: Int,
+  lead: Int,
+) -> Int {
+  if night - lead <= today < last - lead {
+    return hotels_in(scope).sum(hotel => housed_in(book, hotel, scope.channel, night, night - lead))
+  }
+
+  this_year(book, scope, today, night, lead)
+}
+
 pub spec fn last_year(book: [Reservation], scope: Scope, night: Int, lead: Int) -> Int {
   rooms_sold(within(book, scope), night - 364, night - 364 - lead)
 }
@@ -87,7 +118,7 @@ pub spec fn are_curves_of(
 ) -> Bool {
   nights = range_list(first, last + 1)
   every lead in 0..=max_lead {
-    curves.this_year[lead] == nights.sum(night => this_year(book, scope, today, night, lead))
+    curves.this_year[lead] == nights.sum(night => plotted(book, scope, today, last, night, lead))
       and curves.last_year[lead] == nights.sum(night => last_year(book, scope, night, lead))
   }
 }
@@ -157,4 +188,19 @@ pub proof fn hotels_curves_add_up(
     hotels_add_up(book, scope.channel, night, night - lead)
     hotels_add_up(book, scope.channel, night - 364, night - 364 - lead)
   }
+}
+
+pub proof fn plotted_hotels_add_up(
+  book: [Reservation],
+  scope: Scope,
+  today: Int,
+  last: Int,
+  night: Int,
+  lead: Int,
+) {
+  claim plotted(book, scope, today, last, night, lead) == hotels_in(scope).sum(hotel => {
+    plotted(book, Scope { ..scope, hotel }, today, last, night, lead)
+  })
+
+  hotels_curves_add_up(book, scope, today, night, lead)
 }

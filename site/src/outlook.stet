@@ -2,7 +2,7 @@
 import ./days { Day, Span, nights_ahead }
 import ./demand { Curves }
 import ./hotel_night { HotelNight }
-import ./hotels { Hotel, Scope }
+import ./hotels { Channel, Hotel, Scope }
 import ./meaning
 import ./pace { Pace }
 import ./reservations { Reservation, max_lead }
@@ -135,43 +135,52 @@ pub fn Outlook.curves(self, scope: Scope, span: Span) -> Curves {
   }
 
   for night in span.first..=span.last {
-    invariant meaning.are_curves_of(total, @book, @today, scope, span.first, night - 1)
+    spec done = range_list(span.first, night)
+
     invariant every lead in 0..=max_lead {
-      lead >= span.first - @today
+      total.this_year[lead]
+          == done.sum(it => meaning.plotted(@book, scope, @today, span.last, it, lead))
+        and total.last_year[lead] == done.sum(it => meaning.last_year(@book, scope, it, lead))
+    }
+
+    invariant every lead in 0..=max_lead {
+      lead >= span.last - @today
         or total.this_year[lead] <= (night - span.first) * meaning.rooms(scope)
     }
 
-    @add_night(edit total, scope, night)
+    @add_night(edit total, scope, night, span.last)
   }
 
   total
 }
 
-fn Outlook.add_night(self, edit total: Curves, scope: Scope, night: Day) {
+// `last` is the last of the chosen nights.
+fn Outlook.add_night(self, edit total: Curves, scope: Scope, night: Day, last: Day) {
   claim every lead in 0..=max_lead {
-    lead >= night - @today
+    lead >= last - @today
       or total.this_year[lead] <= (old total).this_year[lead] + meaning.rooms(scope)
   }
 
   claim every lead in 0..=max_lead {
     total.this_year[lead]
-        == (old total).this_year[lead] + meaning.this_year(@book, scope, @today, night, lead)
+        == (old total).this_year[lead] + meaning.plotted(@book, scope, @today, last, night, lead)
       and total.last_year[lead]
         == (old total).last_year[lead] + meaning.last_year(@book, scope, night, lead)
   } by {
     meaning.hotels_curves_add_up(@book, scope, @today, night, lead)
+    meaning.plotted_hotels_add_up(@book, scope, @today, last, night, lead)
   }
 
   chosen = scope.hotels()
   for i, hotel in chosen {
     invariant every lead in 0..=max_lead {
-      lead >= night - @today
+      lead >= last - @today
         or total.this_year[lead] <= (old total).this_year[lead] + chosen[..i].sum(it => it.rooms)
     }
 
     invariant every lead in 0..=max_lead {
       total.this_year[lead] - (old total).this_year[lead] == chosen[..i].sum(it => {
-        meaning.this_year(@book, Scope { ..scope, hotel: it }, @today, night, lead)
+        meaning.plotted(@book, Scope { ..scope, hotel: it }, @today, last, night, lead)
       })
     }
 
@@ -181,20 +190,52 @@ fn Outlook.add_night(self, edit total: Curves, scope: Scope, night: Day) {
       })
     }
 
-    at = @at(hotel, night)
-    prove every lead in 0..=max_lead {
-      at.curves(scope.channel).sum(curves => curves.this_year[lead])
-          == meaning.this_year(@book, Scope { ..scope, hotel }, @today, night, lead)
-        and at.curves(scope.channel).sum(curves => curves.last_year[lead])
-          == meaning.last_year(@book, Scope { ..scope, hotel }, night, lead)
-    } by {
-      hotel_night.curves_add_up(at, @book, @today, scope.channel, lead)
-    }
-
-    add_all(edit total, at.curves(scope.channel))
+    @add_hotel(edit total, hotel, scope.channel, night, last)
   }
 
   prove identical(chosen[..], meaning.hotels_in(scope))
+}
+
+fn Outlook.add_hotel(
+  self,
+  edit total: Curves,
+  hotel: Hotel,
+  channel: Channel?,
+  night: Day,
+  last: Day,
+) {
+  require @nights().has(last)
+
+  // Where any chosen night is projected, no hotel's night counts for more than its own rooms.
+  claim every lead in 0..=max_lead {
+    lead >= last - @today or total.this_year[lead] <= (old total).this_year[lead] + hotel.rooms
+  }
+
+  spec scope = Scope { hotel, channel }
+  claim every lead in 0..=max_lead {
+    total.this_year[lead]
+        == (old total).this_year[lead] + meaning.plotted(@book, scope, @today, last, night, lead)
+      and total.last_year[lead]
+        == (old total).last_year[lead] + meaning.last_year(@book, scope, night, lead)
+  }
+
+  at = @at(hotel, night)
+  prove every lead in 0..=max_lead {
+    at.curves(channel).sum(curves => curves.this_year[lead])
+        == meaning.this_year(@book, scope, @today, night, lead)
+      and at.curves(channel).sum(curves => curves.last_year[lead])
+        == meaning.last_year(@book, scope, night, lead)
+  } by {
+    hotel_night.curves_add_up(at, @book, @today, channel, lead)
+  }
+
+  add_all(edit total, at.curves(channel))
+
+  // At these leads the night is known, but it's part of a point that's still projected.
+  for lead in at.days_left..last - @today {
+    proof hotel_night.known_point_is_counted(at, @book, @today, lead)
+    total.this_year[lead] -= at.excess(channel, lead)
+  }
 }
 
 fn add_all(edit total: Curves, parts: [Curves]) {

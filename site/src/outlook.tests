@@ -26,6 +26,20 @@ test "an overbooked night shows what's sold, and is projected to be just full" {
   expect (pace.sold, pace.projected, pace.available) == (80, 72, 72)
 }
 
+test "an overbooking that was later canceled is capped at its own points, and last year's isn't" {
+  book = stays(50, night, 20)
+    + stays(25, night, 14, canceled: 11, channel: :groups)
+    + stays(80, matching, 20)
+  (outlook, span) = (Outlook(book, today), Span { first: night, last: night + 3 })
+  points = [none, some(Channel.website), :groups].map(channel => {
+    curve = outlook.curves(Scope { hotel: :harbor, channel }, span).this_year
+    [13, 12, 11].map(lead => curve[lead])
+  })
+
+  expect points == [[75, 72, 50], [50, 48, 50], [25, 24, 0]]
+  expect outlook.curves(Scope { hotel: :harbor }, span).last_year[12] == 80
+}
+
 test "with no reservations, every room is empty" {
   outlook = Outlook([], today)
   expect outlook.pace(Scope {}, outlook.nights()) == Pace { available: 42_000 }
