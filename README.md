@@ -39,8 +39,8 @@ From 1000 pixels wide, every column of the table fits. From 320, each night's da
 These are proved for any reservations, and any choice of coming nights, hotel and channel, short of a calculation that panics, as on a number too large to hold. meaning.stet says what each figure means in terms of the reservations, and calls none of the code that works it out.
 
 - **The figures.** What's sold, last year's count at this point and at the end, the projection, the rooms available and those left empty are what rules 1 to 5 give. So are the figures for each night of the calendar and each row of the table, and they're flagged just when rule 6 says. Each row has its own night's date.
-- **The curves.** Every point of both follows the same rules, so last year's has the reservations that were canceled later.
-- **The cap.** The projected total is between nothing and the chosen hotels' rooms. Wherever all the chosen nights are projected, the curve is no higher than those rooms either. Elsewhere, a night's curve for all channels passes them only if a hotel has really been overbooked.
+- **The curves.** Every point of both follows the same rules and rule 8, so last year's has the reservations that were canceled later. For each night at each point, the channels add up to their hotel, and the hotels to the group. Rule 8 changes nothing for a night on which none of the chosen hotels has been overbooked.
+- **The cap.** The projected total is between nothing and the chosen hotels' rooms. Wherever any chosen night is projected, no hotel's night counts for more than its own rooms, so the curve is no higher than their total. On the solid line, a night's curve for all channels passes them only if a hotel has really been overbooked.
 - **A full hotel.** No channel gets more than it would sell. Unless the hotel is overbooked, none loses a room that it has sold by today and expects to keep. Its share of the rest is less than a room from its exact proportion.
 - **The warnings.** Each coming night on which a hotel is behind is in exactly one, and no other night is in any. Each is a whole run, has that run's figures, and names a channel that has lost at least as much as any other. They're in order of shortfall, and then of first night.
 - **The supply.** The figures come from the very reservations that were loaded for the day. Of those invented for the weeks that the page asks for, only the bookings and cancellations after today are hidden.

@@ -39,6 +39,39 @@ pub proof fn shares_are_in_proportion(amounts: [Int], limit: Int, i: Int) {
   claim (given - 1) * amounts.sum() < limit * amounts[i] < (given + 1) * amounts.sum()
 }
 
+// A lemma's plain list holds only numbers that fit an Int. These may be of any size.
+pub spec data Counts { each: [Int] } where each.size <= Int.max_value()
+
+// Sharing rooms out never loses one, and never makes one up.
+pub proof fn scaled_adds_up(amounts: Counts, limit: Size) {
+  claim scaled(amounts.each, limit).sum() == min(amounts.each.sum(), limit)
+
+  if amounts.each.sum() > limit { first_shares_add_up(amounts, amounts.each.size, limit) }
+}
+
+proof fn first_shares_add_up(amounts: Counts, count: Int, limit: Size) {
+  require 0 <= count <= amounts.each.size and limit < amounts.each.sum()
+  claim scaled(amounts.each, limit)[..count].sum() == due_to_first(amounts.each, count, limit)
+
+  if count > 0 { first_shares_add_up(amounts, count - 1, limit) }
+}
+
+pub proof fn allotted_adds_up(sold: Counts, wanted: Counts, rooms: Size) {
+  require sold.each.size == wanted.each.size
+  require sold.each.all(count => count >= 0) and wanted.each.all(count => count >= 0)
+  claim allotted(sold.each, wanted.each, rooms).sum() == min(wanted.each.sum(), rooms)
+
+  channels = range_list(0, wanted.each.size)
+  held = channels.map(i => min(sold.each[i], wanted.each[i]))
+  kept = scaled(held, rooms)
+  scaled_adds_up(Counts { each: held }, rooms)
+  rest = channels.map(i => wanted.each[i] - kept[i])
+  prove rest.sum() == wanted.each.sum() - kept.sum()
+  late = scaled(rest, rooms - kept.sum())
+  scaled_adds_up(Counts { each: rest }, rooms - kept.sum())
+  prove channels.map(i => kept[i] + late[i]).sum() == kept.sum() + late.sum()
+}
+
 // Scales the amounts down, in proportion, if they come to more than `limit`.
 pub fn share(amounts: [Int], limit: Int) -> List<Int> {
   require limit >= 0 and amounts.all(amount => amount >= 0)

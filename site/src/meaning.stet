@@ -1,6 +1,6 @@
 // What the page's figures and curves mean, in terms of the reservations alone. None of this is
 // built. The code works them out in its own way, and is proved to agree.
-import ./capacity
+import ./capacity { Counts }
 import ./days { Span }
 import ./demand { Curves }
 import ./hotels { Channel, Hotel, Scope }
@@ -190,6 +190,7 @@ pub proof fn hotels_curves_add_up(
   }
 }
 
+// At every point of the curves, the hotels add up to the group, and the channels to their hotel.
 pub proof fn plotted_hotels_add_up(
   book: [Reservation],
   scope: Scope,
@@ -203,4 +204,57 @@ pub proof fn plotted_hotels_add_up(
   })
 
   hotels_curves_add_up(book, scope, today, night, lead)
+}
+
+pub proof fn plotted_channels_add_up(
+  book: [Reservation],
+  hotel: Hotel,
+  today: Int,
+  last: Int,
+  night: Int,
+  lead: Int,
+) {
+  spec parts =
+    Channel.all.map(channel => plotted(book, Scope { hotel, channel }, today, last, night, lead))
+  claim plotted(book, Scope { hotel }, today, last, night, lead) == parts.sum()
+  claim last_year(book, Scope { hotel }, night, lead)
+    == Channel.all.sum(channel => last_year(book, Scope { hotel, channel }, night, lead))
+
+  channels_add_up(book, hotel, night - 364, night - 364 - lead)
+  if night - lead > today {
+    sold = each_sold(book, hotel, today, night)
+    expected = each_expected(book, hotel, today, night, lead)
+    prove parts == capacity.allotted(sold, expected, hotel.rooms)
+    capacity.allotted_adds_up(Counts { each: sold }, Counts { each: expected }, hotel.rooms)
+  } else if last - lead > today {
+    sold = each_sold(book, hotel, night - lead, night)
+    prove parts == capacity.scaled(sold, hotel.rooms)
+    capacity.scaled_adds_up(Counts { each: sold }, hotel.rooms)
+  } else {
+    channels_add_up(book, hotel, night, night - lead)
+  }
+}
+
+// Unless a hotel has been overbooked, a night counts the same whichever others are chosen with it.
+pub proof fn only_overbooking_is_cut(
+  book: [Reservation],
+  scope: Scope,
+  today: Int,
+  last: Int,
+  night: Int,
+  lead: Int,
+) {
+  require every hotel in hotels_in(scope) { not was_overbooked(book, hotel, today, night) }
+  claim plotted(book, scope, today, last, night, lead) == this_year(book, scope, today, night, lead)
+
+  if night - lead <= today {
+    prove every hotel in hotels_in(scope) {
+      housed_in(book, hotel, scope.channel, night, night - lead)
+        == this_year(book, Scope { ..scope, hotel }, today, night, lead)
+    } by {
+      channels_add_up(book, hotel, night, night - lead)
+    }
+
+    hotels_curves_add_up(book, scope, today, night, lead)
+  }
 }
