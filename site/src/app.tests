@@ -26,6 +26,13 @@ test "what's chosen is in the address, and lasts through a reload" with Bookings
   expect (chosen_scope(tab), chosen_nights(tab)) == ("Harbor · Groups", "Fri Mar 12")
 }
 
+test "a link to /index.html shows its nights, hotel and channel" {
+  tab = open_tab("/index.html?from=2027-03-18&to=2027-03-21&hotel=arena&channel=travel_sites")
+  expect chosen_scope(tab) == "Arena · Travel sites"
+  expect chosen_nights(tab) == "Thu Mar 18 – Sun Mar 21"
+  expect tab.texts(css(".figures dd"))[0] == "59"
+}
+
 test "an old or damaged link still shows coming nights" with Bookings = SmallBook {} {
   for (query, nights) in [
     ("from=2027-02-20&to=2027-03-04", "Tue Mar 2 – Thu Mar 4"),
