@@ -33,6 +33,25 @@ test "a link to /index.html shows its nights, hotel and channel" {
   expect tab.texts(css(".figures dd"))[0] == "59"
 }
 
+test "whatever a link holds, /index.html shows and does what / does" with Bookings = SmallBook {} {
+  nights = each("", "from=2027-03-13&to=2027-03-10&", "from=soon&")
+  query = "{nights}{each("", "hotel=harbor&", "hotel=ritz&")}{each("", "channel=website")}"
+  tabs = [open_tab("/?{query}"), open_tab("/index.html?{query}")]
+  expect tabs[1].texts(css("main")) == tabs[0].texts(css("main"))
+  for tab in tabs {
+    tab.click(choice("Airport"))
+    wait(1s)
+    tab.reload()
+  }
+
+  expect tabs[1].texts(css("main")) == tabs[0].texts(css("main"))
+}
+
+test "there's nothing at any other address" with Bookings = SmallBook {} {
+  tab = open_tab(each("/nowhere", "/index.htm", "/nowhere/index.html", "/index.html/more"))
+  expect tab.texts(css("h1")) == ["There’s nothing at this address."]
+}
+
 test "an old or damaged link still shows coming nights" with Bookings = SmallBook {} {
   for (query, nights) in [
     ("from=2027-02-20&to=2027-03-04", "Tue Mar 2 – Thu Mar 4"),
