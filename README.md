@@ -16,7 +16,7 @@ It's written in Stet, whose pages are experimental, and it has only been tried i
 - **Click a hotel or a channel** to narrow the page to it, and again to widen it.
 - **Point at the curves** to read them. The table below has each night, to sort or download.
 
-The nights, hotel and channel are in the address, so a view can be shared. Until nights are chosen, it shows the next two weeks, whatever the day. Chosen nights keep their dates.
+The nights, hotel and channel are in the address, so a view can be shared. Until nights are chosen, it shows the next two weeks, whatever the day. Chosen nights keep their dates. A link to /index.html leads to the same view at /.
 
 ## Its rules
 

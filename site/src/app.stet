@@ -1,4 +1,5 @@
 // What's chosen is kept in the address, so that it lasts through a reload and can be shared.
+import router
 import time
 import widgets/tooltips
 import ./bookings { Bookings }
@@ -59,6 +60,11 @@ view Dashboard(
     <NightTable outlook={@outlook} scope={@scope} span={@span}/>
     <tooltips.Tooltips/>
   </main>
+}
+
+// A host also serves the page under the name of its file.
+view IndexFile() at "/index.html" {
+  task show_dashboard { router.replace(router.with_current_query("/")) }
 }
 
 view NotFound() at else {
