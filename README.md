@@ -44,7 +44,7 @@ These are proved for any reservations, and any choice of coming nights, hotel an
 - **A full hotel.** No channel gets more than it would sell. Unless the hotel is overbooked, none loses a room that it has sold by today and expects to keep. Its share of the rest is less than a room from its exact proportion.
 - **The warnings.** Each coming night on which a hotel is behind is in exactly one, and no other night is in any. Each is a whole run, has that run's figures, and names a channel that has lost at least as much as any other. They're in order of shortfall, and then of first night.
 - **The supply.** The figures come from the very reservations that were loaded for the day. Of those invented for the weeks that the page asks for, only the bookings and cancellations after today are hidden.
-- **Smaller things.** A stroke of the brush or a link chooses just the coming nights between its ends, if there are any, and a link with none gets the first two weeks. A percent of the rooms is the nearest one, but is never rounded up to 100. A change on last year is to the nearest tenth of a percent, but is never rounded up to the 10% of rule 6.
+- **Smaller things.** A stroke of the brush or a link chooses just the coming nights between its ends, if there are any, and a link with none gets the first two weeks. A percent of the rooms is the nearest one, but is never rounded up to 100. A change on last year is a percent just when rule 9 says. It's to the nearest tenth of a percent, but is never rounded up to the 10% of rule 6.
 
 The proofs stop at the values that the views ask for. These are only tested:
 

@@ -180,6 +180,23 @@ test "at full size, the page agrees with a count of the invented reservations" {
     == [sold.with_commas(), "{wording.difference(sold - sold_last_year)} at this point last year"]
 }
 
+fn gap_of(tab: BrowserTab, label: Str) -> Text {
+  row = tab.texts(css(".choice .name")).find(label) else panic("there's no such row")
+  tab.texts(css(".choice .gap"))[row]
+}
+
+test "a gap of a few rooms is given in rooms" {
+  tab = open_tab("/?from=2027-05-24&to=2027-05-24&hotel=harbor")
+  expect ["Harbor", "Old Town", "Ring Road", "Travel sites", "Corporate"].map(it => gap_of(tab, it))
+    == ["−1 room", "0 rooms", "+2 rooms", "−1 room", "0 rooms"]
+}
+
+test "a larger gap keeps its percent and its flag" {
+  tab = open_tab("/")
+  expect ["Airport", "Harbor"].map(it => gap_of(tab, it)) == ["−4 rooms", "−12.7%"]
+  expect tab.texts(css(".choice:has(svg) .name")) == ["Harbor", "Ring Road"]
+}
+
 test "random use breaks nothing" with Bookings = SmallBook {} {
   set_time_limit(180s)
   open_tab("/").run_random_steps(40)

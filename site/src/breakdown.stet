@@ -77,7 +77,7 @@ view Choice(label: Str, pace: Pace, scale: Int, is_chosen: Bool, on.toggle) {
       data-tip="{pace.sold.with_commas()} sold, against {pace.sold_last_year.with_commas()} at this point last year"
     >
       if pace.standing() is :behind { <Icon name={icons.flag}/> }
-      {wording.change(pace.sold, pace.sold_last_year) else wording.signed(pace.gap())}
+      {wording.change(pace.sold, pace.sold_last_year)}
     </span>
     <span class="full">"{wording.percent(pace.projected, pace.available)}%"</span>
     <PaceBar pace={pace} scale={scale}/>

@@ -10,7 +10,7 @@ fn figures(tab: BrowserTab) -> List<Text> { tab.texts(css(".figures dt + dd")) }
 
 // This leaves out the rows that have nothing in either year.
 fn busy_rows(tab: BrowserTab) -> List<Text> {
-  tab.texts(css(".choice")).filter(row => not row.ends_with(" 0 0%"))
+  tab.texts(css(".choice")).filter(row => not row.ends_with(" 0 rooms 0%"))
 }
 
 test "each hotel and channel shows its pace and its projection" {

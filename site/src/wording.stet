@@ -2,7 +2,7 @@
 import locale
 import ./days { Day, Span }
 import ./hotels { Scope }
-import ./pace { Pace, min_gap_percent }
+import ./pace { Pace, min_gap_percent, min_gap_rooms }
 
 // To the nearest percent, except that only a full house is 100.
 pub fn percent(part: Int, whole: Int) -> Int {
@@ -23,11 +23,17 @@ fn sign(number: Int) -> Str {
   if number > 0 { "+" } else if number < 0 { "−" } else { "" }
 }
 
-// There's no percentage of nothing, so that gives none.
-pub fn change(now: Int, before: Int) -> Text? {
-  if before == 0 { return none }
+// A percent would exaggerate a gap of a few rooms, and there's no percentage of nothing.
+pub fn change(now: Int, before: Int) -> Text {
+  claim result.ends_with("%") == (before != 0 and (now <= before - 5 or now >= before + 5))
+
+  gap = now - before
+  if gap.abs() < min_gap_rooms or before == 0 {
+    return "{signed(gap)} {if gap.abs() == 1 { "room" } else { "rooms" }}"
+  }
+
   tenths = change_in_tenths(now, before)
-  "{sign(now - before)}{tenths / 10}.{tenths % 10}%"
+  "{sign(gap)}{tenths / 10}.{tenths % 10}%"
 }
 
 // The size of a change, in tenths of a percent.
@@ -77,5 +83,12 @@ pub fn scope(chosen: Scope) -> Text {
 
 expect [0, 2, 3, 498, 500].map(part => percent(part, 500)) == [0, 0, 1, 99, 100]
 expect [-1200, 0, 7].map(signed) == ["−1,200", "0", "+7"]
-expect change(20, 30) == "−33.3%" and change(30, 20) == "+50.0%" and change(3, 0) is none
+expect change(20, 30) == "−33.3%" and change(30, 20) == "+50.0%"
+
+expect [15, 16, 19, 20, 21, 24, 25].map(now => change(now, 20))
+  == ["−25.0%", "−4 rooms", "−1 room", "0 rooms", "+1 room", "+4 rooms", "+25.0%"]
+
+expect [0, 1, 5, 1200].map(now => change(now, 0))
+  == ["0 rooms", "+1 room", "+5 rooms", "+1,200 rooms"]
+
 expect [-1200, 0, 7].map(difference) == ["1,200 fewer than", "The same as", "7 more than"]
