@@ -32,7 +32,7 @@ The nights, hotel and channel are in the address, so a view can be shared. Until
 
 Today's bookings count as complete, so the first coming night is tomorrow's. Several nights are each at a different point on their curves today. So the line is solid only as far as all of them have got, and "Sold so far" is usually more than where it ends. When several nights are chosen, the chart marks that figure's height. Its label and "Full" stay readable and apart at every width.
 
-From 1000 pixels wide, every column of the table fits. From 320, each night's date, whether it's behind, its projected percent and its rooms left empty show without scrolling sideways.
+From 1000 pixels wide, every column of the table fits. From 320, each night's date, whether it's behind, its projected percent and its rooms left empty show without scrolling sideways. So under 1000 pixels those columns come first, and the table scrolls to the rest.
 
 ## What's proved, and what's only tested
 
@@ -68,6 +68,7 @@ It's all in site/src.
 
 It uses Stet's look, data_table, dialog, tooltips and icons. Stet has no part for a chart. These parts might have fitted, and were left out:
 
+- data_table's cards for phones, since only three nights fit on a screen, and can't be compared down a column.
 - range_slider, since nights are brushed on a calendar.
 - combobox and tabs, since the hotel and channel rows show figures side by side, and none need be chosen.
 - list_keys and shortcuts, since the calendar's keys move in two directions, and no key applies to the whole page.

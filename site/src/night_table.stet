@@ -1,6 +1,7 @@
 // The chosen nights one by one, to sort or to download.
 import browser
 import icons { Icon }
+import viewport
 import extra/data_table { column }
 import ./days { Span }
 import ./hotels { Scope }
@@ -10,8 +11,12 @@ import ./pace_panel { Verdict }
 import ./report { NightRow }
 import ./wording { percent, signed }
 
+// On a screen that's too narrow for every column, these come first.
+const main_fields: List<Text> = ["night", "standing", "pace.projected", "empty"]
+
 pub view NightTable(outlook: Outlook, scope: Scope, span: Span) {
   var only_behind = false
+  live is_narrow = viewport.width < 1000
   live rows =
     report.rows(outlook, scope, span).filter(row => row.standing is :behind or not @only_behind)
   live columns = [
@@ -24,7 +29,7 @@ pub view NightTable(outlook: Outlook, scope: Scope, span: Span) {
     column("pace.projected", "Projected"),
     column("pace.final_last_year", "Last year’s end"),
     column("empty", "Left empty"),
-  ]
+  ].sorted_by(it => @is_narrow and not main_fields.has(it.field))
   live table = data_table.table(@rows, row => "{row.night}", @columns, default_sort: "night")
 
   fn download() {

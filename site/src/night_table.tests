@@ -1,4 +1,4 @@
-import test_tabs { css, open_tab, role }
+import test_tabs { BrowserTab, css, open_tab, role }
 import ./bookings { Bookings }
 import ./samples { SmallBook, choice, style_percent }
 
@@ -58,4 +58,60 @@ test "a channel's row doesn't count other channels' rooms as empty" {
 test "a night's bar is drawn against the rooms available" {
   tab = open_tab("/?hotel=harbor&from=2027-03-12&to=2027-03-12")
   expect [".sold", ".changing"].map(part => style_percent(tab, "tbody {part}", "width")) == [50, 60]
+}
+
+// Whether all the matches are inside the table's panel, from side to side.
+fn are_in_sight(tab: BrowserTab, selector: Str) -> Bool {
+  panel = tab.bounding_box(css(".night-table"))
+  boxes = tab.bounding_boxes(css(".night-table {selector}"))
+  boxes.all(box => panel.x <= box.x and box.x + box.width <= panel.x + panel.width)
+}
+
+test "from 1000 pixels up, every column fits" {
+  set_time_limit(120s)
+  tab = open_tab("/?hotel=harbor")
+  for width in [1000, 1060, 1120, 1170, 1280, 1920] {
+    tab.resize(width, 800)
+    expect are_in_sight(tab, "tr > *") and tab.count(css("thead th")) == 9
+    expect not tab.overflows_horizontally(css("html, .night-table :has(> table)"))
+  }
+}
+
+test "on a narrower screen, the four main columns come first and fit, however they're sorted" {
+  set_time_limit(120s)
+
+  // These nights have the widest date, a flag and a night at 100%.
+  tab = open_tab("/?hotel=harbor")
+  tab.click(role(:button, each("Pace", "Projected", "Left empty")))
+  for width in [320, 390, 448, 704, 999] {
+    tab.resize(width, 800)
+    expect tab.texts(css("thead th"))[..4] == ["Night", "Pace", "Projected", "Left empty"]
+    expect are_in_sight(tab, "tr > :nth-child(-n+4)")
+      and not tab.overflows_horizontally(css("html"))
+  }
+}
+
+test "on a phone, the other figures can be scrolled to and sorted, and the download is the same" {
+  set_time_limit(120s)
+  tab = open_tab("/?hotel=harbor&from=2027-03-12&to=2027-03-13")
+  tab.resize(320, 800)
+  tab.scroll_by(css("tbody tr:first-child .verdict"), 1000.0, 0.0)
+  expect are_in_sight(tab, "tr > :last-child button")
+  tab.click(role(:button, "Last year’s end"))
+  expect tab.texts(css("tbody tr"))
+    == ["Sat Mar 13 Ahead 100% 72 0 68 20 +48 +4 70", "Fri Mar 12 Behind 60% 43 29 36 45 −9 +7 80"]
+  tab.click("Download CSV")
+  expect tab.downloads()[0].text().lines()[2] == "2027-03-12,Harbor,All,Behind,36,45,43,80,72,29"
+}
+
+test "the first invented night shows without scrolling sideways"
+    with Bookings = bookings.Invented {} {
+  set_time_limit(120s)
+  tab = open_tab("/")
+  for (width, places) in [(320, [1, 2, 3, 4]), (390, [1, 2, 3, 4]), (1000, [1, 2, 7, 9])] {
+    tab.resize(width, 800)
+    cells = places.map(place => "tbody tr:first-child > :nth-child({place})")
+    expect cells.flat_map(it => tab.texts(css(it))) == ["Tue Mar 2", "Behind", "76% 382", "118"]
+    for it in cells { expect are_in_sight(tab, it) }
+  }
 }
