@@ -30,7 +30,7 @@ The nights, hotel and channel are in the address, so a view can be shared. Until
 8. At each point of this year's curve where any chosen night is still projected, each hotel's night counts for at most that hotel's rooms, even if its sales at that point are known. Spare rooms on another night, or in another hotel, don't absorb the excess. Such a night's channels share its rooms in proportion to what they had sold at that point, rounded as in rule 5. The solid line, last year's line, "Sold so far", the table and the flags keep the real counts, and the dotted line starts from the solid line's end.
 9. The Pace column of hotels and channels gives the gap in rooms if it's under 5 either way, or if last year had none. Otherwise it gives the percent.
 
-Today's bookings count as complete, so the first coming night is tomorrow's. Several nights are each at a different point on their curves today. So the line is solid only as far as all of them have got, and "Sold so far" is usually more than where it ends. When several nights are chosen, the chart marks that figure's height. Its label and "Full" stay readable and apart at every width.
+Today's bookings count as complete, so the first coming night is tomorrow's. Several nights are each at a different point on their curves today. So the line is solid only as far as all of them have got, and "Sold so far" is usually more than where it ends. When several nights are chosen, the chart marks that figure's height. Its label and "Full" stay readable and apart at every width, and cover any line that they can't keep away from.
 
 From 1000 pixels wide, every column of the table fits. From 320, each night's date, whether it's behind, its projected percent and its rooms left empty show without scrolling sideways. So under 1000 pixels those columns come first, and the table scrolls to the rest.
 

@@ -4,10 +4,11 @@ import ./plot { Axis }
 import ./reservations { max_lead }
 import ./wording
 
-// The chosen nights are from `nearest` to `furthest` days away. `available` is none when the curves
-// are one channel's, which would be dwarfed by it.
-pub view Chart(curves: Curves, nearest: Int, furthest: Int, available: Int?) {
-  live axis = Axis.reaching(max(plot.peak(curves), available else 0))
+// The chosen nights are from `nearest` to `furthest` days away. `sold` is none for one night, whose
+// solid line ends at that figure. `available` is none when the curves are one channel's, which
+// would be dwarfed by it.
+pub view Chart(curves: Curves, nearest: Int, furthest: Int, sold: Int?, available: Int?) {
+  live axis = Axis.reaching(max(plot.peak(curves), max(sold else 0, available else 0)))
 
   <figure>
     <ul class="legend">
@@ -21,11 +22,12 @@ pub view Chart(curves: Curves, nearest: Int, furthest: Int, available: Int?) {
     <div class="plot">
       <Today nearest={nearest} furthest={furthest}/>
       <Axes axis={@axis}/>
-      if available is some(rooms) {
-        <div class="capacity" style.bottom="{@axis.height_of(rooms)}%">
-          "Full: {rooms.with_commas()}"
-        </div>
-      }
+      <Levels
+        axis={@axis}
+        sold={sold}
+        available={available}
+        start={plot.label_start(nearest, furthest)}
+      />
       <Lines curves={curves} top={@axis.top} furthest={furthest}/>
       <Dots curves={curves} axis={@axis} lead={0}/>
       <Probe curves={curves} axis={@axis} nearest={nearest} furthest={furthest}/>
@@ -68,6 +70,28 @@ view Axes(axis: Axis) {
   for lead in 0..=max_lead by 15 {
     <span class="lead-tick" style.left="{plot.across(lead)}%">"{lead}"</span>
   }
+}
+
+// Each label is above its line. If the two lines are close, the lower one's goes under it.
+view Levels(axis: Axis, sold: Int?, available: Int?, start: F64?) {
+  if available is some(rooms) {
+    is_under = sold is some(other) and other > rooms and axis.are_close(rooms, other)
+    <div class="level capacity" style.bottom="{axis.height_of(rooms)}%">
+      <Label name="Full" rooms={rooms} start={start} is_under={is_under}/>
+    </div>
+  }
+  if sold is some(rooms) {
+    is_under = available is some(other) and other >= rooms and axis.are_close(rooms, other)
+    <div class="level sold-so-far" style.bottom="{axis.height_of(rooms)}%">
+      <Label name="Sold so far" rooms={rooms} start={start} is_under={is_under}/>
+    </div>
+  }
+}
+
+view Label(name: Str, rooms: Int, start: F64?, is_under: Bool) {
+  <span class.under={is_under} class.on-right={start is none} style.margin-left="{start else 0.0}%">
+    "{name}: {rooms.with_commas()}"
+  </span>
 }
 
 view Lines(curves: Curves, top: Int, furthest: Int) {

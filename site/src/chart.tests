@@ -1,4 +1,4 @@
-import test_tabs { BrowserTab, css, open_tab }
+import test_tabs { BoundingBox, BrowserTab, TestColor, css, open_blank_tab, open_tab }
 import ./bookings { Bookings }
 import ./days { Day }
 import ./hotels { Channel, Hotel }
@@ -167,4 +167,73 @@ test "another hotel's spare rooms don't absorb the excess"
     with Bookings = Weekend { sales: two_hotels } {
   expect readings(open_tab(weekend))[..2]
     == ["12 days before This year 260", "11 days before Partly projected 244"]
+}
+
+test "Sold so far is marked at its height, unless just one night is chosen" {
+  tab = open_tab("/?hotel=harbor&from=2027-03-02&to=2027-03-29")
+  expect tab.texts(css(".level")) == ["Full: 2,016", "Sold so far: 104"]
+  expect steps(tab, "sold").ends_with(" 28,15")
+
+  // These are 144 and 104. Last year ended at 150, so the top is 166.
+  tab.visit("{weekend}&hotel=harbor")
+  expect [".capacity", ".sold-so-far"].map(line => style_percent(tab, line, "bottom")) == [87, 63]
+  tab.visit("/?hotel=harbor&from=2027-03-12&to=2027-03-12")
+  expect tab.texts(css(".level")) == ["Full: 72"]
+}
+
+test "the axis reaches Sold so far when no curve does"
+    with Bookings = Weekend { sales: [Sale { friday: 90, saturday: 90 }] } {
+  // The solid line ends before these were booked, and the dotted one stops at 144. The top is 199.
+  tab = open_tab("/?from=2027-03-12&to=2027-04-30&channel=website")
+  expect tab.texts(css(".level")) == ["Sold so far: 180"]
+  expect style_percent(tab, ".sold-so-far", "bottom") == 90
+}
+
+fn expect_clear_labels(tab: BrowserTab) {
+  (area, labels) = (tab.bounding_box(css(".plot")), tab.bounding_boxes(css(".level span")))
+  lines = tab.bounding_boxes(css(".level"))
+    + [BoundingBox { ..tab.bounding_box(css(".today")), width: 1.0 }]
+  expect labels.size == 2 and not labels[0].overlaps(labels[1])
+  for label in labels {
+    expect not lines.any(line => line.overlaps(label))
+    expect area.x <= label.x and label.x + label.width <= area.x + area.width
+    expect area.y <= label.y and label.y + label.height <= area.y + area.height
+  }
+}
+
+// Against 144 rooms, these give nothing, a tie, and both sides of being close from below and above.
+test "the two labels are apart, and clear of each other's lines, however much is sold"
+    with Bookings = evenly(each(0, 64, 65, 72, 80, 81)) {
+  set_time_limit(120s)
+  tab = open_tab("{weekend}&hotel=harbor")
+  for width in [320, 832, 1280] {
+    tab.resize(width, 800)
+    expect_clear_labels(tab)
+  }
+}
+
+fn evenly(rooms: Size) -> Weekend { Weekend { sales: [Sale { friday: rooms, saturday: rooms }] } }
+
+test "the labels move out of the way of today's line" with Bookings = bookings.Invented {} {
+  set_time_limit(120s)
+  tab = open_blank_tab()
+  for (nearest, furthest) in [(1, 2), (1, 45), (1, 61), (2, 61), (83, 84), (1, 84)] {
+    tab.visit("/?from={days.date_of(march(1) + nearest)}&to={days.date_of(march(1) + furthest)}")
+    for width in [320, 832, 1280] {
+      tab.resize(width, 800)
+      expect_clear_labels(tab)
+    }
+  }
+
+  expect tab.texts(css(".level")) == ["Full: 42,000", "Sold so far: 12,776"]
+}
+
+test "on a small phone, Full still fits to the left of today's line"
+    with Bookings = bookings.Invented {} {
+  set_time_limit(120s)
+
+  // The last night is 60 days away, which is the furthest for which the labels stay at the left.
+  tab = open_tab("/?from=2027-03-02&to=2027-04-30")
+  tab.resize(320, 800)
+  expect not tab.bounding_box(css(".capacity span")).overlaps(tab.bounding_box(css(".today")))
 }

@@ -26,6 +26,7 @@ pub view PacePanel(outlook: Outlook, scope: Scope, span: Span) {
       curves={outlook.curves(scope, span)}
       nearest={span.first - outlook.today}
       furthest={span.last - outlook.today}
+      sold={if span.size() > 1 { @pace.sold } else { none }}
       available={if scope.channel is none { @pace.available } else { none }}
     />
   </section>

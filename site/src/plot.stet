@@ -24,10 +24,21 @@ pub fn Axis.reaching(highest: Int) -> Axis {
 
 pub fn Axis.ticks(self) -> List<Int> { List.filled_by(@top / @step + 1, i => i * @step) }
 
+// Whether there's too little room for a label between two heights, on the smallest plot.
+pub fn Axis.are_close(self, rooms: Int, other: Int) -> Bool { 10 * (rooms - other).abs() < @top }
+
 // These two give a place in the plot, in percent from its bottom and from its left.
 pub fn Axis.height_of(self, rooms: Int) -> F64 { 100.0 * F64(rooms) / F64(@top) }
 
 pub fn across(lead: Int) -> F64 { 100.0 * F64(max_lead - lead) / F64(max_lead) }
+
+// How far across a level's label begins, or none if it goes at the right edge. It keeps away from
+// today's line, and from the middle of the band, where the curves rise past what's sold so far.
+pub fn label_start(nearest: Int, furthest: Int) -> F64? {
+  two_thirds = 2 * max_lead / 3
+  if furthest <= two_thirds { return 0.0 }
+  if furthest - nearest >= two_thirds { across(furthest) } else { none }
+}
 
 pub fn lead_at(x: F64, width: F64) -> Int {
   max_lead - (x / width * F64(max_lead)).round().to_int_clamped(0, max_lead)
