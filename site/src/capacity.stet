@@ -66,7 +66,6 @@ pub proof fn allotted_adds_up(sold: Counts, wanted: Counts, rooms: Size) {
   kept = scaled(held, rooms)
   scaled_adds_up(Counts { each: held }, rooms)
   rest = channels.map(i => wanted.each[i] - kept[i])
-  prove rest.sum() == wanted.each.sum() - kept.sum()
   late = scaled(rest, rooms - kept.sum())
   scaled_adds_up(Counts { each: rest }, rooms - kept.sum())
   prove channels.map(i => kept[i] + late[i]).sum() == kept.sum() + late.sum()
