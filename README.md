@@ -27,7 +27,7 @@ The nights, hotel and channel are in the address, so a view can be shared. Until
 5. Projected occupancy never exceeds the rooms available, in any hotel on any night. If a hotel would overflow, the guests who have rooms keep them, and late bookings share the rest in proportion. A part of a room is carried on to the next channel in the list. A hotel that's already overbooked shows all that it has sold, but is projected to be at most full. In a full hotel, each point is shared out afresh, so a channel's projected curve may dip with no cancellations.
 6. A night is flagged when it has sold at least 10% less, and at least 5 rooms fewer, than at this point last year. Totals follow the same rule.
 7. A warning is one hotel's whole run of flagged nights. The largest shortfall comes first, and of two that are equal, the one that begins sooner. Other ties go by the order in which hotels and channels are listed. A long, shallow shortfall with no flagged night gets no warning.
-8. At each point of this year's curve where any chosen night is still projected, each hotel's night counts for at most that hotel's rooms, even if its sales at that point are known. Spare rooms on another night, or in another hotel, don't absorb the excess. Such a night's channels share its rooms in proportion to what they had sold at that point, rounded as in rule 5. The solid line, last year's line, "Sold so far", the table and the flags keep the real counts, and the dotted line starts from the solid line's end.
+8. At each point of this year's curve where any chosen night is still projected, each hotel's night counts for at most that hotel's rooms, even if its sales at that point are known. Spare rooms on another night, or in another hotel, don't absorb the excess. Where an overbooked night's sales are known, its channels share its rooms in proportion to what they had sold at that point, rounded as in rule 5. The solid line, last year's line, "Sold so far", the table and the flags keep the real counts, and the dotted line starts from the solid line's end.
 9. The Pace column of hotels and channels gives the gap in rooms if it's under 5 either way, or if last year had none. Otherwise it gives the percent.
 
 Today's bookings count as complete, so the first coming night is tomorrow's. Several nights are each at a different point on their curves today. So the line is solid only as far as all of them have got, and "Sold so far" is usually more than where it ends. When several nights are chosen, the chart marks that figure's height. Its label and "Full" stay readable and apart at every width, and cover any line that they can't keep away from.
