@@ -20,6 +20,10 @@ test "a warning opens on its hotel and nights, with every channel" with Bookings
   expect chosen_nights(tab) == "Wed Mar 10 – Thu Mar 11"
   expect chosen_scope(tab) == "Airport · All channels"
   expect tab.texts(css("[aria-current=true] .hotel")) == ["Airport"]
+
+  // A manager who narrows to a channel is still looking into that warning.
+  tab.click(choice("Corporate"))
+  expect tab.texts(css("[aria-current=true] .hotel")) == ["Airport"]
   tab.click("1 week")
   expect tab.count(css("[aria-current=true] .hotel")) == 0
 }
