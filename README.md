@@ -15,6 +15,7 @@ It's written in Stet, whose pages are experimental, and it has only been tried i
 - **Drag across the calendar** to redraw the curves. The arrow keys work too, Shift extends the choice, and Escape abandons a drag. With a finger, begin the drag sideways.
 - **Click a hotel or a channel** to narrow the page to it, and again to widen it.
 - **Point at the curves** to read them. The table below has each night, to sort or download.
+- **Set aside last year's unusual nights,** with the button beside the warnings, to compare with ordinary ones.
 
 The nights, hotel and channel are in the address, so a view can be shared. Until nights are chosen, it shows the next two weeks, whatever the day. Chosen nights keep their dates. A link to /index.html leads to the same view at /.
 
@@ -22,8 +23,8 @@ The nights, hotel and channel are in the address, so a view can be shared. Until
 
 1. A stay counts once for each night, but not for the day of departure. Each reservation is for one room, and "days before arrival" are counted back from each of its nights. So for the later nights of a stay, they aren't the days before check-in.
 2. A point on a curve counts the reservations that were live at the end of that day, even if they were canceled later.
-3. Last year is 52 weeks ago, so the weekdays match. Holidays that move, such as Easter, aren't lined up, so real reservations would bring false warnings around them.
-4. The projection is what's sold, plus what five like nights gained on average from the same point, less their cancellations. They are last year's matching night, and its weekday for two weeks on each side. It's worked out for each channel of each hotel.
+3. A coming night has five like nights: 52, 53, 51, 54 and 50 weeks ago, so the weekdays match. Each hotel's night is compared with the first of them that isn't set aside for that hotel, at the same days before arrival. That night supplies all of last year's figures and curve. If all five are set aside, the hotel's night is worked out as if none were. Holidays that move, such as Easter, aren't lined up, so real reservations would bring false warnings around them until they're set aside.
+4. The projection is what's sold, plus what the like nights that aren't set aside gained on average from the same point, less their cancellations. It's worked out for each channel of each hotel, to the nearest room, with halves upward: 2.5 is 3, and −2.5 is −2.
 5. Projected occupancy never exceeds the rooms available, in any hotel on any night. If a hotel would overflow, the guests who have rooms keep them, and late bookings share the rest in proportion. A part of a room is carried on to the next channel in the list. A hotel that's already overbooked shows all that it has sold, but is projected to be at most full. In a full hotel, each point is shared out afresh, so a channel's projected curve may dip with no cancellations.
 6. A night is flagged when it has sold at least 10% less, and at least 5 rooms fewer, than at this point last year. Totals follow the same rule.
 7. A warning is one hotel's whole run of flagged nights. The largest shortfall comes first, and of two that are equal, the one that begins sooner. Other ties go by the order in which hotels and channels are listed. A long, shallow shortfall with no flagged night gets no warning.
@@ -32,7 +33,18 @@ The nights, hotel and channel are in the address, so a view can be shared. Until
 
 Today's bookings count as complete, so the first coming night is tomorrow's. Several nights are each at a different point on their curves today. So the line is solid only as far as all of them have got, and "Sold so far" is usually more than where it ends. When several nights are chosen, the chart marks that figure's height. Its label and "Full" stay readable and apart at every width, and cover any line that they can't keep away from.
 
-From 1000 pixels wide, every column of the table fits. From 320, each night's date, whether it's behind, its projected percent and its rooms left empty show without scrolling sideways. So under 1000 pixels those columns come first, and the table scrolls to the rest.
+From 1000 pixels wide, every column of the table fits. From 320, each night's date, whether it's behind, its projected percent and its rooms left empty show without scrolling sideways. So under 1000 pixels those columns come first, and the table scrolls to the rest. At 390, "Last year then" shows whole.
+
+### Nights that are set aside
+
+10. An entry has a name, one hotel or all, and a first and last night, both included. It covers every channel. A name loses the spaces at its ends, and must then have 1 to 40 characters, counted as Unicode code points. The last night can't be before the first, or after today.
+11. The list starts empty, and holds up to 50 entries. They may overlap, and adding an identical one changes nothing. If adding several at once would pass 50, none is added.
+12. Each event in the diary that touches a like night of any coming night is offered, with its whole dates. The form starts with the chosen hotel, and the chosen nights less 52 weeks.
+13. The calendar and the table mark a night on which a chosen hotel is compared with another week. The mark gives the date, and names each entry that covers a like night that was passed over. The heading over the curves gives last year's dates only if every chosen night and hotel goes back by the same number of weeks. The CSV's "Compared with" is the date, or "Mixed" if the chosen hotels differ. A night with all five set aside has no mark, and when it's chosen the page says "No ordinary night to compare with", naming the hotel.
+14. A card names an event of last year only if it fell on a night that the card compares with.
+15. The list is saved in the browser, where it keeps its dates and is the same in every tab. It's in the address too, and an address with no list uses the saved one. A list that has been emptied is in the address as `aside=none`. One that was empty from the start is left out, so whoever opens that link sees their own.
+16. Opening a link never changes the saved list. If their entries differ, in more than their order, the page offers "Add to mine" and "Use mine". Until one is picked, changes affect only the address, even if the two lists come to match along the way.
+17. A link's entry is skipped if it can't be read, breaks rule 10 or comes after the fiftieth, and the page says how many were. But it may end tomorrow, since that may be the sender's today. If saving fails, the page says so and keeps working.
 
 ## What's proved, and what's only tested
 
