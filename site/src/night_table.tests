@@ -115,3 +115,18 @@ test "the first invented night shows without scrolling sideways"
     for it in cells { expect are_in_sight(tab, it) }
   }
 }
+
+test "a heading that wraps shows whole" {
+  set_time_limit(120s)
+  tab = open_tab("/")
+  for width in [1000, 704, 320, 390] {
+    tab.resize(width, 800)
+    row = tab.bounding_box(css("thead tr"))
+    for part in tab.bounding_boxes(css("thead th *")) {
+      expect row.y <= part.y and part.y + part.height <= row.y + row.height
+    }
+  }
+
+  expect tab.texts(css("th:nth-child(6)")) == ["Last year then"]
+  expect are_in_sight(tab, "th:nth-child(6)")
+}
