@@ -1,9 +1,10 @@
 // Reservations and helpers for tests.
 import test_tabs { BrowserTab, css }
 import ./bookings { Bookings }
-import ./days { Day }
+import ./days { Day, Span }
 import ./hotels { Channel, Hotel }
 import ./reservations { Reservation }
+import ./set_aside { Entry, Name }
 
 // Returns `count` stays of one night. `lead` and `canceled` are days before that night.
 pub fn stays(
@@ -22,6 +23,10 @@ pub fn stays(
     departure: night + 1,
     canceled: canceled.map(before => night - before),
   })
+}
+
+pub fn entry(first: Day, last: Day, hotel: Hotel? = :harbor, name: Name = "Regatta") -> Entry {
+  Entry { name, hotel, nights: Span { first, last } }
 }
 
 // A page test's clock starts on Monday, March 1, 2027.
