@@ -4,7 +4,9 @@ const today = 1000
 const night = 1010
 const matching = 646
 
-fn demand_for(reservations: [Reservation]) -> Curves { forecast(reservations, today)[9] }
+fn demand_for(reservations: [Reservation]) -> Curves {
+  forecast(reservations, [], :harbor, today)[9]
+}
 
 test "late bookings are the average of five like nights, and of no others" {
   like = stays(5, matching - 14, 3)
@@ -22,7 +24,11 @@ test "what last year had sold by this point isn't still to come" {
 }
 
 test "the average is rounded to the nearest room" {
-  expect [-8, -7, 0, 2, 3, 7, 8].map(nearest_fifth) == [-2, -1, 0, 0, 1, 1, 2]
+  expect [-8, -7, 0, 2, 3, 7, 8].map(total => average(total, 5)) == [-2, -1, 0, 0, 1, 1, 2]
+}
+
+test "half a room is rounded upward" {
+  expect [average(5, 2), average(-5, 2), average(10, 4), average(-10, 4)] == [3, -2, 3, -2]
 }
 
 test "usual cancellations lower the projection, but not below nothing" {

@@ -6,6 +6,7 @@ import ./hotels { Channel, Hotel, Scope }
 import ./meaning { each_expected, each_sold }
 import ./pace { Pace }
 import ./reservations { Reservation, max_lead, within }
+import ./set_aside { Entry }
 
 pub type HotelNight {
   pub readonly hotel: Hotel,
@@ -90,51 +91,52 @@ fn sold_by(reservations: [Reservation], hotel: Hotel, channel: Channel) -> List<
 
 spec fn all_have_history(
   channels: [Curves],
-  reservations: [Reservation],
+  reservations: [Reservation], aside: [Entry],
   hotel: Hotel,
   today: Int,
   night: Int,
 ) -> Bool {
+  ago = meaning.days_back(aside, hotel, night)
   every i, channel in Channel.all {
-    channels[i].has_history(within(reservations, Scope { hotel, channel }), today, night)
+    channels[i].has_history(within(reservations, Scope { hotel, channel }), ago, today, night)
   }
 }
 
 // What has happened is counted, and the rest is projected. The hotel's projection is what its
 // channels expect between them, or else all of its rooms.
-pub spec fn HotelNight.follows(self, reservations: [Reservation], today: Int) -> Bool {
+pub spec fn HotelNight.follows(self, reservations: [Reservation], aside: [Entry], today: Int) -> Bool {
   opaque
 
   night = today + @days_left
-  all_have_history(@channels, reservations, @hotel, today, night) and every lead in 0..@days_left {
+  all_have_history(@channels, reservations, aside, @hotel, today, night) and every lead in 0..@days_left {
     sold = each_sold(reservations, @hotel, today, night)
-    expected = each_expected(reservations, @hotel, today, night, lead)
+    expected = each_expected(reservations, aside, @hotel, today, night, lead)
     @channels.sum(curves => curves.this_year[lead]) == min(expected.sum(), @hotel.rooms)
       and is_shared_out(@channels, lead, sold, expected, @hotel.rooms)
   }
 }
 
 // Returns the hotel's coming nights, beginning with tomorrow's.
-pub fn project(reservations: [Reservation], hotel: Hotel, today: Day) -> List<HotelNight> {
+pub fn project(reservations: [Reservation], aside: [Entry], hotel: Hotel, today: Day) -> List<HotelNight> {
   claim result.size == nights_ahead
   claim every i, night in result { night.hotel == hotel and night.days_left == i + 1 }
-  claim every night in result { night.follows(reservations, today) }
+  claim every night in result { night.follows(reservations, aside, today) }
 
-  wanted = demand_by_night(reservations, hotel, today)
+  wanted = demand_by_night(reservations, aside, hotel, today)
   List.filled_by(nights_ahead, i => HotelNight(hotel, i + 1, wanted[i]))
 }
 
 // Returns each channel's demand, for each coming night.
-fn demand_by_night(reservations: [Reservation], hotel: Hotel, today: Day) -> List<List<Curves>> {
+fn demand_by_night(reservations: [Reservation], aside: [Entry], hotel: Hotel, today: Day) -> List<List<Curves>> {
   claim result.size == nights_ahead and result.all(wanted => wanted.size == Channel.all.size)
   claim every i, wanted in result {
-    all_have_history(wanted, reservations, hotel, today, today + 1 + i)
+    all_have_history(wanted, reservations, aside, hotel, today, today + 1 + i)
   }
 
   claim every i, wanted in result {
     every lead in 0..=i {
       wanted.map(curves => curves.this_year[lead])
-        == each_expected(reservations, hotel, today, today + 1 + i, lead)
+        == each_expected(reservations, aside, hotel, today, today + 1 + i, lead)
     }
   }
 
@@ -144,7 +146,7 @@ fn demand_by_night(reservations: [Reservation], hotel: Hotel, today: Day) -> Lis
   }
 
   forecasts =
-    Channel.all.map(channel => demand.forecast(sold_by(reservations, hotel, channel), today))
+    Channel.all.map(channel => demand.forecast(sold_by(reservations, hotel, channel), aside, hotel, today))
   List.filled_by(nights_ahead, i => forecasts.map(nights => nights[i]))
 }
 
@@ -187,8 +189,8 @@ pub fn HotelNight.excess(self, channel: Channel?, lead: Int) -> Int {
 }
 
 // At a point that's known, each channel has what the reservations give.
-pub proof fn known_point_is_counted(night: HotelNight, book: [Reservation], today: Int, lead: Int) {
-  require night.follows(book, today) and night.days_left <= lead <= max_lead
+pub proof fn known_point_is_counted(night: HotelNight, book: [Reservation], aside: [Entry], today: Int, lead: Int) {
+  require night.follows(book, aside, today) and night.days_left <= lead <= max_lead
 
   spec date = today + night.days_left
   claim night.channels.map(curves => curves.this_year[lead])
@@ -198,26 +200,27 @@ pub proof fn known_point_is_counted(night: HotelNight, book: [Reservation], toda
 // The curves of one channel, or of all of them, add up to what the reservations give.
 pub proof fn curves_add_up(
   night: HotelNight,
-  book: [Reservation],
+  book: [Reservation], aside: [Entry],
   today: Int,
   channel: Channel?,
   lead: Int,
 ) {
-  require night.follows(book, today) and 0 <= lead <= max_lead
+  require night.follows(book, aside, today) and 0 <= lead <= max_lead
 
   spec scope = Scope { hotel: night.hotel, channel }
   spec date = today + night.days_left
   claim night.curves(channel).sum(curves => curves.this_year[lead])
-    == meaning.this_year(book, scope, today, date, lead)
+    == meaning.this_year(book, aside, scope, today, date, lead)
   claim night.curves(channel).sum(curves => curves.last_year[lead])
-    == meaning.last_year(book, scope, date, lead)
+    == meaning.last_year(book, aside, scope, date, lead)
 
+  ago = meaning.days_back(aside, night.hotel, date)
   if channel is some(one) {
-    prove night.channels[Int(one)].has_history(within(book, scope), today, date)
+    prove night.channels[Int(one)].has_history(within(book, scope), ago, today, date)
   } else {
     prove night.channels.map(curves => curves.last_year[lead])
-      == each_sold(book, night.hotel, date - 364 - lead, date - 364)
-    meaning.channels_add_up(book, night.hotel, date - 364, date - 364 - lead)
+      == each_sold(book, night.hotel, date - ago - lead, date - ago)
+    meaning.channels_add_up(book, night.hotel, date - ago, date - ago - lead)
     if lead >= night.days_left {
       prove night.channels.map(curves => curves.this_year[lead])
         == each_sold(book, night.hotel, date - lead, date)

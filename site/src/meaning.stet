@@ -1,11 +1,37 @@
-// What the page's figures and curves mean, in terms of the reservations alone. None of this is
-// built. The code works them out in its own way, and is proved to agree.
+// What the page's figures and curves mean, in terms of the reservations and the nights that are set
+// aside. None of this is built. The code works them out in its own way, and is proved to agree.
 import ./capacity { Counts }
 import ./days { Span }
 import ./demand { Curves }
 import ./hotels { Channel, Hotel, Scope }
 import ./pace { Pace }
 import ./reservations { Reservation, max_lead, rooms_sold, within }
+import ./set_aside { Entry }
+
+pub spec fn is_set_aside(aside: [Entry], hotel: Hotel, night: Int) -> Bool {
+  any entry in aside {
+    (entry.hotel is none or entry.hotel == hotel) and entry.nights.first <= night <= entry.nights.last
+  }
+}
+
+pub spec fn has_ordinary_night(aside: [Entry], hotel: Hotel, night: Int) -> Bool {
+  any ago in [350, 357, 364, 371, 378] { not is_set_aside(aside, hotel, night - ago) }
+}
+
+// How many days before `night` each of the nights is that its projection averages.
+pub spec fn like_nights(aside: [Entry], hotel: Hotel, night: Int) -> [Int] {
+  opaque
+  claim result.size > 0
+
+  all = [364, 371, 357, 378, 350]
+  if not has_ordinary_night(aside, hotel, night) { return all }
+  all.filter(ago => not is_set_aside(aside, hotel, night - ago))
+}
+
+// How many days before `night` the one is that it's compared with.
+pub spec fn days_back(aside: [Entry], hotel: Hotel, night: Int) -> Int {
+  like_nights(aside, hotel, night)[0]
+}
 
 // These two have a number for each channel, in the order of `Channel.all`.
 pub spec fn each_sold(book: [Reservation], hotel: Hotel, today: Int, night: Int) -> [Int] {
@@ -13,40 +39,41 @@ pub spec fn each_sold(book: [Reservation], hotel: Hotel, today: Int, night: Int)
 }
 
 pub spec fn each_expected(
-  book: [Reservation],
+  book: [Reservation], aside: [Entry],
   hotel: Hotel,
   today: Int,
   night: Int,
   lead: Int,
 ) -> [Int] {
+  like = like_nights(aside, hotel, night)
   Channel.all.map(
-    channel => demand.expected(within(book, Scope { hotel, channel }), today, night, lead)
+    channel => demand.expected(within(book, Scope { hotel, channel }), like, today, night, lead)
   )
 }
 
 // A hotel's projection is what its channels expect between them, or else all of its rooms. One
 // channel's is its share of that.
 pub spec fn projected_in(
-  book: [Reservation],
+  book: [Reservation], aside: [Entry],
   hotel: Hotel,
   channel: Channel?,
   today: Int,
   night: Int,
   lead: Int,
 ) -> Int {
-  expected = each_expected(book, hotel, today, night, lead)
+  expected = each_expected(book, aside, hotel, today, night, lead)
   one = channel else return min(expected.sum(), hotel.rooms)
   capacity.allotted(each_sold(book, hotel, today, night), expected, hotel.rooms)[Int(one)]
 }
 
 // A point on one night's curve is a count if its day has come, and is otherwise projected.
-pub spec fn this_year(book: [Reservation], scope: Scope, today: Int, night: Int, lead: Int) -> Int {
+pub spec fn this_year(book: [Reservation], aside: [Entry], scope: Scope, today: Int, night: Int, lead: Int) -> Int {
   if night - lead <= today { return rooms_sold(within(book, scope), night, night - lead) }
   if scope.hotel is some(hotel) {
-    return projected_in(book, hotel, scope.channel, today, night, lead)
+    return projected_in(book, aside, hotel, scope.channel, today, night, lead)
   }
 
-  Hotel.all.sum(hotel => projected_in(book, hotel, scope.channel, today, night, lead))
+  Hotel.all.sum(hotel => projected_in(book, aside, hotel, scope.channel, today, night, lead))
 }
 
 // What a hotel had sold for `night` at the end of `day`, or else all of its rooms. One channel's is
@@ -66,7 +93,7 @@ pub spec fn housed_in(
 // What one night counts for on the curve of chosen nights that end with `last`. Where that one is
 // still projected, a night that's known counts only the guests who have a room.
 pub spec fn plotted(
-  book: [Reservation],
+  book: [Reservation], aside: [Entry],
   scope: Scope,
   today: Int,
   last: Int,
@@ -77,11 +104,15 @@ pub spec fn plotted(
     return hotels_in(scope).sum(hotel => housed_in(book, hotel, scope.channel, night, night - lead))
   }
 
-  this_year(book, scope, today, night, lead)
+  this_year(book, aside, scope, today, night, lead)
 }
 
-pub spec fn last_year(book: [Reservation], scope: Scope, night: Int, lead: Int) -> Int {
-  rooms_sold(within(book, scope), night - 364, night - 364 - lead)
+// Each hotel has its own night of last year.
+pub spec fn last_year(book: [Reservation], aside: [Entry], scope: Scope, night: Int, lead: Int) -> Int {
+  hotels_in(scope).sum(hotel => {
+    compared = night - days_back(aside, hotel, night)
+    rooms_sold(within(book, Scope { ..scope, hotel }), compared, compared - lead)
+  })
 }
 
 pub spec fn hotels_in(scope: Scope) -> [Hotel] {
@@ -93,7 +124,7 @@ pub spec fn rooms(scope: Scope) -> Int { hotels_in(scope).sum(hotel => hotel.roo
 // Whether these are the figures for the nights from `first` to `last`.
 pub spec fn is_pace_of(
   figures: Pace,
-  book: [Reservation],
+  book: [Reservation], aside: [Entry],
   today: Int,
   scope: Scope,
   first: Int,
@@ -102,15 +133,15 @@ pub spec fn is_pace_of(
   (nights, own) = (range_list(first, last + 1), within(book, scope))
   figures.available == nights.size * rooms(scope)
     and figures.sold == nights.sum(night => rooms_sold(own, night, today))
-    and figures.sold_last_year == nights.sum(night => rooms_sold(own, night - 364, today - 364))
-    and figures.projected == nights.sum(night => this_year(book, scope, today, night, 0))
-    and figures.final_last_year == nights.sum(night => rooms_sold(own, night - 364, night - 364))
+    and figures.sold_last_year == nights.sum(night => last_year(book, aside, scope, night, night - today))
+    and figures.projected == nights.sum(night => this_year(book, aside, scope, today, night, 0))
+    and figures.final_last_year == nights.sum(night => last_year(book, aside, scope, night, 0))
 }
 
 // Whether these are the curves for those nights, lined up by the days before each.
 pub spec fn are_curves_of(
   curves: Curves,
-  book: [Reservation],
+  book: [Reservation], aside: [Entry],
   today: Int,
   scope: Scope,
   first: Int,
@@ -118,22 +149,22 @@ pub spec fn are_curves_of(
 ) -> Bool {
   nights = range_list(first, last + 1)
   every lead in 0..=max_lead {
-    curves.this_year[lead] == nights.sum(night => plotted(book, scope, today, last, night, lead))
-      and curves.last_year[lead] == nights.sum(night => last_year(book, scope, night, lead))
+    curves.this_year[lead] == nights.sum(night => plotted(book, aside, scope, today, last, night, lead))
+      and curves.last_year[lead] == nights.sum(night => last_year(book, aside, scope, night, lead))
   }
 }
 
 // How many fewer rooms those nights have sold than at this point last year.
-pub spec fn shortfall(book: [Reservation], today: Int, scope: Scope, span: Span) -> Int {
+pub spec fn shortfall(book: [Reservation], aside: [Entry], today: Int, scope: Scope, span: Span) -> Int {
   (nights, own) = (range_list(span.first, span.last + 1), within(book, scope))
-  nights.sum(night => rooms_sold(own, night - 364, today - 364))
+  nights.sum(night => last_year(book, aside, scope, night, night - today))
     - nights.sum(night => rooms_sold(own, night, today))
 }
 
 // Whether it's a coming night that should be flagged.
-pub spec fn is_behind(book: [Reservation], today: Int, scope: Scope, night: Int) -> Bool {
+pub spec fn is_behind(book: [Reservation], aside: [Entry], today: Int, scope: Scope, night: Int) -> Bool {
   now = rooms_sold(within(book, scope), night, today)
-  then = rooms_sold(within(book, scope), night - 364, today - 364)
+  then = last_year(book, aside, scope, night, night - today)
   today < night <= today + 84 and now <= then - 5 and 10 * now <= 9 * then
 }
 
@@ -146,16 +177,16 @@ pub spec fn was_overbooked(book: [Reservation], hotel: Hotel, today: Int, night:
 
 // Only rooms that were really sold can take a night's curve above a full house.
 pub proof fn only_overbooking_passes_full(
-  book: [Reservation],
+  book: [Reservation], aside: [Entry],
   hotel: Hotel?,
   today: Int,
   night: Int,
   lead: Int,
 ) {
   require every one in hotels_in(Scope { hotel }) { not was_overbooked(book, one, today, night) }
-  claim this_year(book, Scope { hotel }, today, night, lead) <= rooms(Scope { hotel })
+  claim this_year(book, aside, Scope { hotel }, today, night, lead) <= rooms(Scope { hotel })
 
-  hotels_curves_add_up(book, Scope { hotel }, today, night, lead)
+  hotels_curves_add_up(book, aside, Scope { hotel }, today, night, lead)
 }
 
 // No reservation is lost or counted twice when the page is split by channel, or by hotel.
@@ -170,44 +201,43 @@ pub proof fn hotels_add_up(book: [Reservation], channel: Channel?, night: Int, d
 }
 
 pub proof fn hotels_curves_add_up(
-  book: [Reservation],
+  book: [Reservation], aside: [Entry],
   scope: Scope,
   today: Int,
   night: Int,
   lead: Int,
 ) {
-  claim this_year(book, scope, today, night, lead)
-    == hotels_in(scope).sum(hotel => this_year(book, Scope { ..scope, hotel }, today, night, lead))
-  claim last_year(book, scope, night, lead)
-    == hotels_in(scope).sum(hotel => last_year(book, Scope { ..scope, hotel }, night, lead))
+  claim this_year(book, aside, scope, today, night, lead)
+    == hotels_in(scope).sum(hotel => this_year(book, aside, Scope { ..scope, hotel }, today, night, lead))
+  claim last_year(book, aside, scope, night, lead)
+    == hotels_in(scope).sum(hotel => last_year(book, aside, Scope { ..scope, hotel }, night, lead))
 
   if scope.hotel is some(hotel) {
     prove identical(scope, Scope { ..scope, hotel })
   } else {
     prove identical(scope, Scope { channel: scope.channel })
     hotels_add_up(book, scope.channel, night, night - lead)
-    hotels_add_up(book, scope.channel, night - 364, night - 364 - lead)
   }
 }
 
 // At every point of the curves, the hotels add up to the group, and the channels to their hotel.
 pub proof fn plotted_hotels_add_up(
-  book: [Reservation],
+  book: [Reservation], aside: [Entry],
   scope: Scope,
   today: Int,
   last: Int,
   night: Int,
   lead: Int,
 ) {
-  claim plotted(book, scope, today, last, night, lead) == hotels_in(scope).sum(hotel => {
-    plotted(book, Scope { ..scope, hotel }, today, last, night, lead)
+  claim plotted(book, aside, scope, today, last, night, lead) == hotels_in(scope).sum(hotel => {
+    plotted(book, aside, Scope { ..scope, hotel }, today, last, night, lead)
   })
 
-  hotels_curves_add_up(book, scope, today, night, lead)
+  hotels_curves_add_up(book, aside, scope, today, night, lead)
 }
 
 pub proof fn plotted_channels_add_up(
-  book: [Reservation],
+  book: [Reservation], aside: [Entry],
   hotel: Hotel,
   today: Int,
   last: Int,
@@ -215,15 +245,16 @@ pub proof fn plotted_channels_add_up(
   lead: Int,
 ) {
   spec parts =
-    Channel.all.map(channel => plotted(book, Scope { hotel, channel }, today, last, night, lead))
-  claim plotted(book, Scope { hotel }, today, last, night, lead) == parts.sum()
-  claim last_year(book, Scope { hotel }, night, lead)
-    == Channel.all.sum(channel => last_year(book, Scope { hotel, channel }, night, lead))
+    Channel.all.map(channel => plotted(book, aside, Scope { hotel, channel }, today, last, night, lead))
+  claim plotted(book, aside, Scope { hotel }, today, last, night, lead) == parts.sum()
+  claim last_year(book, aside, Scope { hotel }, night, lead)
+    == Channel.all.sum(channel => last_year(book, aside, Scope { hotel, channel }, night, lead))
 
-  channels_add_up(book, hotel, night - 364, night - 364 - lead)
+  compared = night - days_back(aside, hotel, night)
+  channels_add_up(book, hotel, compared, compared - lead)
   if night - lead > today {
     sold = each_sold(book, hotel, today, night)
-    expected = each_expected(book, hotel, today, night, lead)
+    expected = each_expected(book, aside, hotel, today, night, lead)
     prove parts == capacity.allotted(sold, expected, hotel.rooms)
     capacity.allotted_adds_up(Counts { each: sold }, Counts { each: expected }, hotel.rooms)
   } else if last - lead > today {
@@ -237,7 +268,7 @@ pub proof fn plotted_channels_add_up(
 
 // Unless a hotel has been overbooked, a night counts the same whichever others are chosen with it.
 pub proof fn only_overbooking_is_cut(
-  book: [Reservation],
+  book: [Reservation], aside: [Entry],
   scope: Scope,
   today: Int,
   last: Int,
@@ -245,16 +276,16 @@ pub proof fn only_overbooking_is_cut(
   lead: Int,
 ) {
   require every hotel in hotels_in(scope) { not was_overbooked(book, hotel, today, night) }
-  claim plotted(book, scope, today, last, night, lead) == this_year(book, scope, today, night, lead)
+  claim plotted(book, aside, scope, today, last, night, lead) == this_year(book, aside, scope, today, night, lead)
 
   if night - lead <= today {
     prove every hotel in hotels_in(scope) {
       housed_in(book, hotel, scope.channel, night, night - lead)
-        == this_year(book, Scope { ..scope, hotel }, today, night, lead)
+        == this_year(book, aside, Scope { ..scope, hotel }, today, night, lead)
     } by {
       channels_add_up(book, hotel, night, night - lead)
     }
 
-    hotels_curves_add_up(book, scope, today, night, lead)
+    hotels_curves_add_up(book, aside, scope, today, night, lead)
   }
 }

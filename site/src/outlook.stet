@@ -6,11 +6,13 @@ import ./hotels { Channel, Hotel, Scope }
 import ./meaning
 import ./pace { Pace }
 import ./reservations { Reservation, max_lead }
+import ./set_aside { Entry }
 
 pub type Outlook {
   pub readonly today: Day,
   // The reservations that it was worked out from. Only proofs read them, so they aren't stored.
   pub readonly book: ProofOnly<List<Reservation>>,
+  pub readonly aside: List<Entry>,
   hotels: List<List<HotelNight>>,
 }
   claim @hotels.size == Hotel.all.size
@@ -18,16 +20,19 @@ pub type Outlook {
     nights.size == nights_ahead and nights.all(night => night.hotel == Hotel.all[i])
   }
   claim every nights in @hotels {
-    every i, night in nights { night.days_left == i + 1 and night.follows(@book, @today) }
+    every i, night in nights {
+      night.days_left == i + 1 and night.follows(@book, @aside, @today)
+    }
   }
 
-pub fn Outlook.new(reservations: [Reservation], today: Day) -> Outlook {
-  claim result.today == today and result.book == reservations
+pub fn Outlook.new(reservations: [Reservation], today: Day, aside: [Entry] = []) -> Outlook {
+  claim result.today == today and result.book == reservations and result.aside == aside
 
   Outlook {
     today,
     book: proof_only(reservations),
-    hotels: Hotel.all.map(hotel => hotel_night.project(reservations, hotel, today)),
+    aside,
+    hotels: Hotel.all.map(hotel => hotel_night.project(reservations, aside, hotel, today)),
   }
 }
 
@@ -39,20 +44,20 @@ pub fn Outlook.nights(self) -> Span {
 
 fn Outlook.at(self, hotel: Hotel, night: Day) -> read HotelNight {
   claim result.hotel == hotel and result.days_left == night - @today
-  claim result.follows(@book, @today)
+  claim result.follows(@book, @aside, @today)
 
   @hotels[Int(hotel)][night - @today - 1]
 }
 
 pub fn Outlook.pace(self, scope: Scope, span: Span) -> Pace {
   require @nights().has(span.first) and @nights().has(span.last)
-  claim meaning.is_pace_of(result, @book, @today, scope, span.first, span.last)
+  claim meaning.is_pace_of(result, @book, @aside, @today, scope, span.first, span.last)
   claim 0 <= result.projected <= result.available
   claim result.available == (span.last - span.first + 1) * scope.hotels().sum(hotel => hotel.rooms)
 
   var total = Pace {}
   for night in span.first..=span.last {
-    invariant meaning.is_pace_of(total, @book, @today, scope, span.first, night - 1)
+    invariant meaning.is_pace_of(total, @book, @aside, @today, scope, span.first, night - 1)
 
     total = total.plus(@pace_on(scope, night))
   }
@@ -64,10 +69,10 @@ fn Outlook.pace_on(self, scope: Scope, night: Day) -> Pace {
   require @nights().has(night)
   spec days_left = night - @today
   claim 0 <= result.projected <= result.available and result.available == meaning.rooms(scope)
-  claim result.sold == meaning.this_year(@book, scope, @today, night, days_left)
-  claim result.sold_last_year == meaning.last_year(@book, scope, night, days_left)
-  claim result.projected == meaning.this_year(@book, scope, @today, night, 0)
-  claim result.final_last_year == meaning.last_year(@book, scope, night, 0)
+  claim result.sold == meaning.this_year(@book, @aside, scope, @today, night, days_left)
+  claim result.sold_last_year == meaning.last_year(@book, @aside, scope, night, days_left)
+  claim result.projected == meaning.this_year(@book, @aside, scope, @today, night, 0)
+  claim result.final_last_year == meaning.last_year(@book, @aside, scope, night, 0)
 
   chosen = scope.hotels()
   var total = Pace {}
@@ -76,24 +81,26 @@ fn Outlook.pace_on(self, scope: Scope, night: Day) -> Pace {
 
     invariant total.available == done.sum(it => it.rooms)
     invariant total.sold == done.sum(
-      it => meaning.this_year(@book, Scope { ..scope, hotel: it }, @today, night, days_left)
+      it => meaning.this_year(@book, @aside, Scope { ..scope, hotel: it }, @today, night, days_left)
     )
-    invariant total.sold_last_year
-      == done.sum(it => meaning.last_year(@book, Scope { ..scope, hotel: it }, night, days_left))
-    invariant total.projected
-      == done.sum(it => meaning.this_year(@book, Scope { ..scope, hotel: it }, @today, night, 0))
+    invariant total.sold_last_year == done.sum(
+      it => meaning.last_year(@book, @aside, Scope { ..scope, hotel: it }, night, days_left)
+    )
+    invariant total.projected == done.sum(
+      it => meaning.this_year(@book, @aside, Scope { ..scope, hotel: it }, @today, night, 0)
+    )
     invariant total.final_last_year
-      == done.sum(it => meaning.last_year(@book, Scope { ..scope, hotel: it }, night, 0))
+      == done.sum(it => meaning.last_year(@book, @aside, Scope { ..scope, hotel: it }, night, 0))
 
     at = @at(hotel, night)
-    proof hotel_night.curves_add_up(at, @book, @today, scope.channel, 0)
-    proof hotel_night.curves_add_up(at, @book, @today, scope.channel, days_left)
+    proof hotel_night.curves_add_up(at, @book, @aside, @today, scope.channel, 0)
+    proof hotel_night.curves_add_up(at, @book, @aside, @today, scope.channel, days_left)
     total = total.plus(at.pace(scope.channel))
   }
 
   prove identical(chosen[..], meaning.hotels_in(scope))
-  proof meaning.hotels_curves_add_up(@book, scope, @today, night, 0)
-  proof meaning.hotels_curves_add_up(@book, scope, @today, night, days_left)
+  proof meaning.hotels_curves_add_up(@book, @aside, scope, @today, night, 0)
+  proof meaning.hotels_curves_add_up(@book, @aside, scope, @today, night, days_left)
   total
 }
 
@@ -101,7 +108,7 @@ fn Outlook.pace_on(self, scope: Scope, night: Day) -> Pace {
 pub fn Outlook.by_night(self, scope: Scope) -> List<Pace> {
   claim result.size == nights_ahead
   claim every i, pace in result {
-    meaning.is_pace_of(pace, @book, @today, scope, @today + 1 + i, @today + 1 + i)
+    meaning.is_pace_of(pace, @book, @aside, @today, scope, @today + 1 + i, @today + 1 + i)
   }
 
   List.filled_by(nights_ahead, i => @pace(scope, Span.single(@today + 1 + i)))
@@ -112,7 +119,7 @@ pub fn Outlook.left_empty(self, scope: Scope, span: Span) -> Int {
   claim result >= 0
   claim result
     == span.size() * meaning.rooms(scope) - range_list(span.first, span.last + 1).sum(night => {
-      meaning.this_year(@book, Scope { hotel: scope.hotel }, @today, night, 0)
+      meaning.this_year(@book, @aside, Scope { hotel: scope.hotel }, @today, night, 0)
     })
 
   whole = @pace(Scope { hotel: scope.hotel }, span)
@@ -121,7 +128,7 @@ pub fn Outlook.left_empty(self, scope: Scope, span: Span) -> Int {
 
 // Adds up the nights' curves, lined up by the days before each night.
 pub fn Outlook.curves(self, scope: Scope, span: Span) -> Curves {
-  claim meaning.are_curves_of(result, @book, @today, scope, span.first, span.last)
+  claim meaning.are_curves_of(result, @book, @aside, @today, scope, span.first, span.last)
 
   // Where any of the nights is projected, the curve never goes above their rooms.
   claim every lead in 0..=max_lead {
@@ -139,8 +146,9 @@ pub fn Outlook.curves(self, scope: Scope, span: Span) -> Curves {
 
     invariant every lead in 0..=max_lead {
       total.this_year[lead]
-          == done.sum(it => meaning.plotted(@book, scope, @today, span.last, it, lead))
-        and total.last_year[lead] == done.sum(it => meaning.last_year(@book, scope, it, lead))
+          == done.sum(it => meaning.plotted(@book, @aside, scope, @today, span.last, it, lead))
+        and total.last_year[lead]
+          == done.sum(it => meaning.last_year(@book, @aside, scope, it, lead))
     }
 
     invariant every lead in 0..=max_lead {
@@ -163,12 +171,13 @@ fn Outlook.add_night(self, edit total: Curves, scope: Scope, night: Day, last: D
 
   claim every lead in 0..=max_lead {
     total.this_year[lead]
-        == (old total).this_year[lead] + meaning.plotted(@book, scope, @today, last, night, lead)
+        == (old total).this_year[lead]
+          + meaning.plotted(@book, @aside, scope, @today, last, night, lead)
       and total.last_year[lead]
-        == (old total).last_year[lead] + meaning.last_year(@book, scope, night, lead)
+        == (old total).last_year[lead] + meaning.last_year(@book, @aside, scope, night, lead)
   } by {
-    meaning.hotels_curves_add_up(@book, scope, @today, night, lead)
-    meaning.plotted_hotels_add_up(@book, scope, @today, last, night, lead)
+    meaning.hotels_curves_add_up(@book, @aside, scope, @today, night, lead)
+    meaning.plotted_hotels_add_up(@book, @aside, scope, @today, last, night, lead)
   }
 
   chosen = scope.hotels()
@@ -180,13 +189,13 @@ fn Outlook.add_night(self, edit total: Curves, scope: Scope, night: Day, last: D
 
     invariant every lead in 0..=max_lead {
       total.this_year[lead] - (old total).this_year[lead] == chosen[..i].sum(it => {
-        meaning.plotted(@book, Scope { ..scope, hotel: it }, @today, last, night, lead)
+        meaning.plotted(@book, @aside, Scope { ..scope, hotel: it }, @today, last, night, lead)
       })
     }
 
     invariant every lead in 0..=max_lead {
       total.last_year[lead] - (old total).last_year[lead] == chosen[..i].sum(it => {
-        meaning.last_year(@book, Scope { ..scope, hotel: it }, night, lead)
+        meaning.last_year(@book, @aside, Scope { ..scope, hotel: it }, night, lead)
       })
     }
 
@@ -214,26 +223,27 @@ fn Outlook.add_hotel(
   spec scope = Scope { hotel, channel }
   claim every lead in 0..=max_lead {
     total.this_year[lead]
-        == (old total).this_year[lead] + meaning.plotted(@book, scope, @today, last, night, lead)
+        == (old total).this_year[lead]
+          + meaning.plotted(@book, @aside, scope, @today, last, night, lead)
       and total.last_year[lead]
-        == (old total).last_year[lead] + meaning.last_year(@book, scope, night, lead)
+        == (old total).last_year[lead] + meaning.last_year(@book, @aside, scope, night, lead)
   }
 
   at = @at(hotel, night)
   prove every lead in 0..=max_lead {
     at.curves(channel).sum(curves => curves.this_year[lead])
-        == meaning.this_year(@book, scope, @today, night, lead)
+        == meaning.this_year(@book, @aside, scope, @today, night, lead)
       and at.curves(channel).sum(curves => curves.last_year[lead])
-        == meaning.last_year(@book, scope, night, lead)
+        == meaning.last_year(@book, @aside, scope, night, lead)
   } by {
-    hotel_night.curves_add_up(at, @book, @today, channel, lead)
+    hotel_night.curves_add_up(at, @book, @aside, @today, channel, lead)
   }
 
   add_all(edit total, at.curves(channel))
 
   // At these leads the night is known, but it's part of a point that's still projected.
   for lead in at.days_left..last - @today {
-    proof hotel_night.known_point_is_counted(at, @book, @today, lead)
+    proof hotel_night.known_point_is_counted(at, @book, @aside, @today, lead)
     total.this_year[lead] -= at.excess(channel, lead)
   }
 }

@@ -21,16 +21,16 @@ pub data NightRow {
 pub NightRow is fields.Fields
 
 spec fn NightRow.is_true_of(self, outlook: Outlook, scope: Scope, night: Int) -> Bool {
-  (book, today) = (outlook.book, outlook.today)
-  meaning.is_pace_of(@pace, book, today, scope, night, night)
-    and (@standing is :behind) == meaning.is_behind(book, today, scope, night)
+  (book, aside, today) = (outlook.book, outlook.aside, outlook.today)
+  meaning.is_pace_of(@pace, book, aside, today, scope, night, night)
+    and (@standing is :behind) == meaning.is_behind(book, aside, today, scope, night)
     and @standing == @pace.standing()
     and @night.day_number() == night
     and @gap == @pace.sold - @pace.sold_last_year
     and @still_to_come == @pace.projected - @pace.sold
     and @empty
       == meaning.rooms(scope)
-        - meaning.this_year(book, Scope { hotel: scope.hotel }, today, night, 0)
+        - meaning.this_year(book, aside, Scope { hotel: scope.hotel }, today, night, 0)
 }
 
 pub fn rows(outlook: Outlook, scope: Scope, span: Span) -> List<NightRow> {

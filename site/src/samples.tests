@@ -64,6 +64,32 @@ pub SmallBook is Bookings {
   }
 }
 
+// A day of March 2026. February 27 is -1.
+pub fn last_march(date: Int) -> Day { march(date) - 365 }
+
+// The Harbor's website has sold 30 rooms for Friday, March 12, and each of its like nights differs.
+//
+//   2026      last year then   last year's end
+//   Feb 27          20               24
+//   Mar 6           33               42
+//   Mar 13          70               72
+//   Mar 20          40               50
+//   Mar 27          24               43
+pub data FiveFridays {}
+
+pub FiveFridays is Bookings {
+  fn known_on(self, _today: Day) -> List<Reservation> { five_fridays() }
+}
+
+pub fn five_fridays() -> List<Reservation> {
+  var book = stays(30, march(12), 30) + stays(3, last_march(6), 40, canceled: 5)
+  for (date, early, late) in [(-1, 20, 4), (6, 30, 12), (13, 70, 2), (20, 40, 10), (27, 24, 19)] {
+    book += stays(early, last_march(date), 40) + stays(late, last_march(date), 2)
+  }
+
+  book
+}
+
 fn crew_stay(arrival: Day) -> Reservation {
   Reservation {
     hotel: :airport,

@@ -12,7 +12,7 @@ pub data Warning { hotel: Hotel, span: Span, pace: Pace, channel: Channel, chann
 spec fn is_behind(outlook: Outlook, hotel: Hotel, night: Int) -> Bool {
   opaque
 
-  meaning.is_behind(outlook.book, outlook.today, Scope { hotel }, night)
+  meaning.is_behind(outlook.book, outlook.aside, outlook.today, Scope { hotel }, night)
 }
 
 // The hotel is behind on each of these nights, and not on the one before or the one after.
@@ -28,11 +28,12 @@ spec fn is_whole_run(outlook: Outlook, hotel: Hotel, span: Span) -> Bool {
 spec fn Warning.has_true_figures(self, outlook: Outlook) -> Bool {
   opaque
 
-  (book, today, hotel) = (outlook.book, outlook.today, @hotel)
-  meaning.is_pace_of(@pace, book, today, Scope { hotel }, @span.first, @span.last)
-    and meaning.shortfall(book, today, Scope { hotel, channel: @channel }, @span) == -@channel_gap
+  (book, aside, today, hotel) = (outlook.book, outlook.aside, outlook.today, @hotel)
+  meaning.is_pace_of(@pace, book, aside, today, Scope { hotel }, @span.first, @span.last)
+    and meaning.shortfall(book, aside, today, Scope { hotel, channel: @channel }, @span)
+      == -@channel_gap
     and every channel: Channel {
-      meaning.shortfall(book, today, Scope { hotel, channel }, @span) <= -@channel_gap
+      meaning.shortfall(book, aside, today, Scope { hotel, channel }, @span) <= -@channel_gap
     }
 }
 
