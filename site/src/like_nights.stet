@@ -20,3 +20,9 @@ pub fn used(aside: [Entry], hotel: Hotel, night: Day) -> List<Int> {
   left = ordinary(aside, hotel, night)
   if left.is_empty() { all_five } else { left }
 }
+
+pub fn compared_with(aside: [Entry], hotel: Hotel, night: Day) -> Day {
+  claim result == night - meaning.days_back(aside, hotel, night)
+
+  night - used(aside, hotel, night)[0]
+}

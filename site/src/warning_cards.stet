@@ -33,6 +33,7 @@ pub view WarningCards(outlook: Outlook, scope: Scope, span: Span, on.open: Warni
       for i, warning in @all[..@count] key i {
         <Card
           warning={warning}
+          notes={warning.notes(outlook.aside)}
           is_open={scope.hotel == warning.hotel and span == warning.span}
           on.open={on.open(warning)}
         />
@@ -41,7 +42,7 @@ pub view WarningCards(outlook: Outlook, scope: Scope, span: Span, on.open: Warni
   </section>
 }
 
-view Card(warning: Warning, is_open: Bool, on.open) {
+view Card(warning: Warning, notes: List<Text>, is_open: Bool, on.open) {
   <button class="plain warning-card" aria-current={is_open} on.click={on.open()}>
     <span class="hotel">{warning.hotel.label}</span>
     <span class="shortfall">
@@ -52,9 +53,7 @@ view Card(warning: Warning, is_open: Bool, on.open) {
       "{wording.nights(warning.span)} · heading for {wording.percent(warning.pace.projected, warning.pace.available)}%"
     </span>
     <span class="line cause">
-      {(["{warning.channel.label} {wording.signed(warning.channel_gap)}"] + warning.notes()).join(
-        " · "
-      )}
+      {(["{warning.channel.label} {wording.signed(warning.channel_gap)}"] + notes).join(" · ")}
     </span>
   </button>
 }

@@ -2,9 +2,11 @@
 import ./days { Day, Span }
 import ./diary
 import ./hotels { Channel, Hotel, Scope }
+import ./like_nights
 import ./meaning
 import ./outlook { Outlook }
 import ./pace { Pace }
+import ./set_aside { Entry }
 
 // A run of nights on which a hotel is behind. `channel` is the one that has lost the most rooms.
 pub data Warning { hotel: Hotel, span: Span, pace: Pace, channel: Channel, channel_gap: Int }
@@ -137,12 +139,14 @@ fn describe(outlook: Outlook, hotel: Hotel, span: Span) -> Warning {
   Warning { hotel, span, pace: outlook.pace(Scope { hotel }, span), channel, channel_gap }
 }
 
-// What the diary has that might explain it: a setback this year, or a windfall last year.
-pub fn Warning.notes(self) -> List<Text> {
+// What the diary has that might explain it: a setback this year, or a windfall on a night that
+// it's compared with.
+pub fn Warning.notes(self, aside: [Entry]) -> List<Text> {
   var notes = List<Text>()
   for night in @span.first..=@span.last {
     setbacks = diary.events_on(night, @hotel).filter(it => it.factor < 1.0)
-    windfalls = diary.events_on(days.last_year(night), @hotel).filter(it => it.factor > 1.0)
+    compared = like_nights.compared_with(aside, @hotel, night)
+    windfalls = diary.events_on(compared, @hotel).filter(it => it.factor > 1.0)
     for note in setbacks.map(it => "{it.label}") + windfalls.map(it => "{it.label} last year") {
       if not notes.has(note) { notes.push(note) }
     }

@@ -1,5 +1,5 @@
 import ./reservations { Reservation }
-import ./samples { stays }
+import ./samples { entry, stays }
 
 const today = 1000
 
@@ -41,14 +41,14 @@ test "warnings reach from tomorrow to the last coming night, and no further" {
   expect warned(book) == [(:harbor, 1, 1), (:harbor, 84, 84)]
 }
 
-fn notes_for(hotel: Hotel, first: Day, last: Day) -> List<Text> {
+fn notes_for(hotel: Hotel, first: Day, last: Day, aside: [Entry] = []) -> List<Text> {
   Warning {
     hotel,
     span: Span { first, last },
     pace: Pace {},
     channel: :website,
     channel_gap: 0,
-  }.notes()
+  }.notes(aside)
 }
 
 // The rival cuts its prices on days 18 to 26, and the concerts are on days 56 to 58.
@@ -57,4 +57,13 @@ test "a note names this year's setback or last year's windfall, once" {
   expect notes_for(:arena, 56 + 364, 58 + 364) == ["Stadium concerts last year"]
   expect notes_for(:arena, 56, 58).is_empty()
   expect notes_for(:ring_road, 18 + 364, 19 + 364).is_empty()
+}
+
+test "a note names last year's event only on a night that's really compared with" {
+  expect notes_for(:arena, 56 + 364, 58 + 364, [entry(56, 58, hotel: :arena)]).is_empty()
+
+  // The week after gives way to the concerts, and with all five set aside they count again.
+  named: List<Text> = ["Stadium concerts last year"]
+  expect notes_for(:arena, 63 + 364, 63 + 364, [entry(63, 63, hotel: :arena)]) == named
+  expect notes_for(:arena, 56 + 364, 56 + 364, [entry(42, 70, hotel: :arena)]) == named
 }
