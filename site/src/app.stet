@@ -2,11 +2,13 @@
 import router
 import time
 import widgets/tooltips
+import ./aside_editor { AsideEditor }
 import ./bookings { Bookings }
 import ./breakdown { Breakdown }
 import ./brush { Choice }
 import ./days
 import ./hotels { Channel, Hotel, Scope }
+import ./kept_list
 import ./masthead { Masthead }
 import ./night_picker { NightPicker }
 import ./night_table { NightTable }
@@ -16,14 +18,14 @@ import ./warnings { Warning }
 
 with Bookings = bookings.Invented {}
 
-var outlook = bookings.load(bookings.today())
+var book = bookings.load(bookings.today())
 
 // A dashboard is often left open overnight.
 task follow_the_date {
   loop {
     await sleep(1m)
     today = bookings.today()
-    if today != @outlook.today { @outlook = bookings.load(today) }
+    if today != @book.today { @book = bookings.load(today) }
   }
 }
 
@@ -33,6 +35,8 @@ view Dashboard(
   edit from: time.Date? = none,
   edit to: time.Date? = none,
 ) at "/" {
+  live list = kept_list.keeper()
+  live outlook = @book.outlook(@list.shown)
   live scope = Scope { hotel: @hotel, channel: @channel }
   live choice = Choice { from: @from?.day_number(), to: @to?.day_number() }
   live span = brush.restore(@outlook.nights(), @choice)
@@ -51,7 +55,9 @@ view Dashboard(
 
   <Masthead today={@outlook.today}/>
   <main>
-    <WarningCards outlook={@outlook} scope={@scope} span={@span} on.open={open(value)}/>
+    <WarningCards outlook={@outlook} scope={@scope} span={@span} on.open={open(value)}>
+      <AsideEditor list={@list} today={@book.today} hotel={@hotel} span={@span}/>
+    </WarningCards>
     <div class="board">
       <NightPicker outlook={@outlook} scope={@scope} choice={@choice} on.choose={choose(value)}/>
       <PacePanel outlook={@outlook} scope={@scope} span={@span}/>

@@ -5,6 +5,7 @@ import ./days { Day }
 import ./invented
 import ./outlook { Outlook }
 import ./reservations { Reservation }
+import ./set_aside { AsideList }
 
 pub port Bookings {
   known_on(today: Day) -> List<Reservation>
@@ -22,9 +23,18 @@ pub fn today() -> Day {
   (locale.local_date(now) else time.date(now)).day_number()
 }
 
-pub fn load(day: Day) -> Outlook {
-  claim result.today == day
-  claim any Bookings.known_on(asked) returned book { asked == day and book == result.book }
+// A day's reservations are kept, so that setting nights aside doesn't have to load them again.
+pub data Book { today: Day, reservations: List<Reservation> }
 
-  Outlook(Bookings.known_on(day), day)
+pub fn load(day: Day) -> Book {
+  claim result.today == day
+  claim any Bookings.known_on(asked) returned book { asked == day and book == result.reservations }
+
+  Book { today: day, reservations: Bookings.known_on(day) }
+}
+
+pub fn Book.outlook(self, list: AsideList) -> Outlook {
+  claim result.today == @today and result.book == @reservations and result.aside == list.entries
+
+  Outlook(@reservations, @today, list.entries)
 }

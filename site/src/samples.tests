@@ -123,6 +123,16 @@ pub fn choice(label: Str) -> Text { css(".choice", showing: label) }
 
 pub fn chosen_scope(tab: BrowserTab) -> Text { tab.texts(css(".pace header strong")).join("") }
 
+pub fn opener() -> Text { css(".opener") }
+
+// Sends the open sheet's form under this name.
+pub fn set_aside_as(tab: BrowserTab, name: Str) {
+  tab.type("Name", name)
+  tab.click("Set aside")
+}
+
+pub fn entry_names(tab: BrowserTab) -> List<Text> { tab.texts(css(".entries strong")) }
+
 // Reads a length from an element's own style, to the nearest percent.
 pub fn style_percent(tab: BrowserTab, selector: Str, property: Str) -> Int? {
   style = try tab.attribute(css(selector), "style")

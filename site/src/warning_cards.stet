@@ -8,7 +8,8 @@ import ./wording
 
 const shown_at_first = 4
 
-pub view WarningCards(outlook: Outlook, scope: Scope, span: Span, on.open: Warning) {
+// `children` go beside the heading.
+pub view WarningCards(outlook: Outlook, scope: Scope, span: Span, on.open: Warning, children: view()) {
   var shows_all = false
   live all = warnings.find(outlook)
   live count = if @shows_all { @all.size } else { min(@all.size, shown_at_first) }
@@ -23,6 +24,7 @@ pub view WarningCards(outlook: Outlook, scope: Scope, span: Span, on.open: Warni
           "Where a hotel is furthest behind last year. Pick one to see its curves."
         }
       </p>
+      children()
       if @all.size > shown_at_first {
         <button class="link" aria-expanded={@shows_all} on.click={@shows_all = not @shows_all}>
           if @shows_all { "Show fewer" } else { "Show all {@all.size}" }

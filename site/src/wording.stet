@@ -1,8 +1,9 @@
 // How numbers, dates and choices are written.
 import locale
 import ./days { Day, Span }
-import ./hotels { Scope }
+import ./hotels { Hotel, Scope }
 import ./pace { Pace, min_gap_percent, min_gap_rooms }
+import ./set_aside { Entry }
 
 // To the nearest percent, except that only a full house is 100.
 pub fn percent(part: Int, whole: Int) -> Int {
@@ -73,12 +74,22 @@ pub fn nights(span: Span) -> Text {
 
 pub fn nights_with_year(span: Span) -> Text { "{nights(span)}, {days.date_of(span.last).year}" }
 
+// An entry can be of any length, so this gives both years if they differ.
+pub fn dates(span: Span) -> Text {
+  if days.date_of(span.first).year == days.date_of(span.last).year { return nights_with_year(span) }
+  "{nights_with_year(Span.single(span.first))} – {nights_with_year(Span.single(span.last))}"
+}
+
+pub fn hotel_or_all(hotel: Hotel?) -> Text { hotel?.label else "All hotels" }
+
+pub fn entry(one: Entry) -> Text { "{one.name} ({hotel_or_all(one.hotel)}, {dates(one.nights)})" }
+
 pub fn lead(days_before: Int) -> Text {
   if days_before == 0 { "On the night" } else { "{days_before.with_noun("day", "days")} before" }
 }
 
 pub fn scope(chosen: Scope) -> Text {
-  "{chosen.hotel?.label else "All hotels"} · {chosen.channel?.label else "All channels"}"
+  "{hotel_or_all(chosen.hotel)} · {chosen.channel?.label else "All channels"}"
 }
 
 expect [0, 2, 3, 498, 500].map(part => percent(part, 500)) == [0, 0, 1, 99, 100]

@@ -1,0 +1,101 @@
+// The button beside the warnings, and the sheet in which nights are set aside.
+import icons { Icon }
+import time
+import widgets/dialog
+import ./days { Day, Span }
+import ./hotels { Hotel }
+import ./kept_list { keeper }
+import ./set_aside { Entry, Refusal }
+import ./wording
+
+// `hotel` and `span` are what's chosen on the page.
+pub view AsideEditor(list: keeper, today: Day, hotel: Hotel?, span: Span) {
+  var is_open = false
+
+  <button class="small opener" aria-haspopup="dialog" on.click={@is_open = true}>
+    <Icon name={icons.calendar_off}/>
+    "Set aside: {list.shown.entries.size.with_noun("entry", "entries")}"
+  </button>
+  if @is_open {
+    <dialog.Sheet
+      side={:right}
+      class="editor"
+      aria-label="Nights set aside"
+      on.close={@is_open = false}
+    >
+      <header>
+        <h2 tabindex="-1" autofocus>"Nights set aside"</h2>
+        <button class="small" on.click={@is_open = false}>"Close"</button>
+      </header>
+      <p class="hint">"Set last year’s unusual nights aside, to compare with ordinary ones."</p>
+      <Entries list={list}/>
+      <EntryForm list={list} today={today} chosen={hotel} span={span}/>
+    </dialog.Sheet>
+  }
+}
+
+view Entries(list: keeper) {
+  <ul class="entries" aria-label="Entries" tabindex="-1">
+    for entry in list.shown.entries key entry {
+      <Row entry={entry}>
+        <button
+          class="small"
+          aria-label="Remove {wording.entry(entry)}"
+          on.click={list.remove(entry)}
+        >
+          "Remove"
+        </button>
+      </Row>
+    }
+    if list.shown.entries.is_empty() { <li class="muted">"No nights are set aside."</li> }
+  </ul>
+}
+
+view Row(entry: Entry, children: view()) {
+  <li>
+    <div>
+      <strong>{entry.name}</strong>
+      <p class="hint">"{wording.hotel_or_all(entry.hotel)} · {wording.dates(entry.nights)}"</p>
+    </div>
+    children()
+  </li>
+}
+
+view EntryForm(list: keeper, today: Day, chosen: Hotel?, span: Span) {
+  var name = ""
+  var hotel = chosen
+  var first: time.Date? = days.date_of(days.last_year(span.first))
+  var last: time.Date? = days.date_of(days.last_year(span.last))
+  var refusal: Refusal? = none
+
+  fn submit() {
+    list.add([
+      Entry.checked(@name, @hotel, @first?.day_number(), @last?.day_number(), today),
+    ]) catch why {
+      @refusal = why
+      return
+    }
+
+    (@name, @refusal) = ("", none)
+  }
+
+  <form novalidate on.submit={submit()}>
+    <h3>"Add your own"</h3>
+    <label>"Name" <input autocomplete="off" value={edit @name}/></label>
+    <label>
+      "Hotel"
+      <select value={edit @hotel}>
+        <option value="">"All hotels"</option>
+        for one in Hotel.all { <option value={one.name}>{one.label}</option> }
+      </select>
+    </label>
+    <label>"First night" <input type="date" value={edit @first}/></label>
+    <label>"Last night" <input type="date" value={edit @last}/></label>
+    <Refused refusal={@refusal}/>
+    <button class="primary">"Set aside"</button>
+  </form>
+}
+
+view Refused(refusal: Refusal?) {
+  if refusal is some(why) { <p class="danger refused" role="alert">{why.reason()}</p> }
+}

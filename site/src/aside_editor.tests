@@ -1,0 +1,91 @@
+import test_tabs { BrowserTab, css, open_tab, role }
+import ./bookings { Bookings }
+import ./samples { FiveFridays, chosen_nights, chosen_scope, entry_names, opener, set_aside_as }
+
+with test_tabs, Bookings = FiveFridays {}
+
+test "adding and removing an entry redraws the page, and keeps what's chosen" {
+  tab = open_tab("/?from=2027-03-12&to=2027-03-12&hotel=harbor&channel=website")
+  before = tab.texts(css("main"))
+  expect tab.texts(css("tbody tr")) == ["Fri Mar 12 Behind 30 70 −40 +9 54% 39 72 33"]
+  expect tab.count(css(".warning-card", showing: "Mar 12")) == 1
+  tab.click("Set aside: 0 entries")
+  for _ in 0..2 { set_aside_as(tab, "Regatta") }
+  expect tab.texts(css(".entries li")) == ["Regatta Harbor · Fri Mar 13, 2026 Remove"]
+  expect tab.texts(opener()) == ["Set aside: 1 entry"]
+  expect tab.count(css(".warning-card", showing: "Mar 12")) == 0
+  expect tab.texts(css("tbody tr")) == ["Fri Mar 12 On pace 30 33 −3 +11 57% 41 42 31"]
+  expect samples.steps(tab, "last-year") == "90,0 40,33 5,30 2,42 0,42"
+  expect (chosen_scope(tab), chosen_nights(tab)) == ("Harbor · Our website", "Fri Mar 12")
+
+  tab.click("Remove Regatta (Harbor, Fri Mar 13, 2026)")
+  expect tab.is_visible("No nights are set aside.")
+  tab.click("Close")
+  expect tab.texts(css("main")) == before
+}
+
+fn form_values(tab: BrowserTab) -> List<Text> {
+  ["Hotel", "First night", "Last night"].map(field => tab.value(field))
+}
+
+test "the form starts with the chosen hotel, and the chosen nights less 52 weeks" {
+  tab = open_tab("/?from=2027-03-18&to=2027-03-20&hotel=arena")
+  tab.click(opener())
+  expect form_values(tab) == ["arena", "2026-03-19", "2026-03-21"]
+  for target in ["Close", "All hotels", "1 week"] { tab.click(target) }
+  tab.click(opener())
+  expect form_values(tab) == ["", "2026-03-03", "2026-03-09"]
+}
+
+test "the form says why it refuses an entry" {
+  set_time_limit(120s)
+  tab = open_tab("/?from=2027-03-18&to=2027-03-20&hotel=arena")
+  tab.click(opener())
+  for (name, first, last, reason) in [
+    ("x".repeat(41), "2026-03-19", "2026-03-21", "A name can have at most 40 characters."),
+    ("   ", "2026-03-19", "2026-03-21", "Give these nights a name."),
+    ("Gig", "", "2026-03-21", "The first night isn’t a valid date."),
+    ("Gig", "2026-03-19", "", "The last night isn’t a valid date."),
+    ("Gig", "20266-03-19", "2026-03-21", "The first night isn’t a valid date."),
+    ("Gig", "2026-03-21", "2026-03-19", "The last night can’t be before the first."),
+    ("Gig", "2027-03-19", "2027-03-21", "The last night can’t be after today."),
+    ("Gig", "2026-12-31", "2027-03-02", "The last night can’t be after today."),
+  ] {
+    tab.type("First night", first)
+    tab.type("Last night", last)
+    set_aside_as(tab, name)
+    expect tab.texts(css(".refused")) == [reason] and entry_names(tab).is_empty()
+  }
+
+  tab.type("Last night", "2027-03-01")
+  tab.type("Hotel", "All hotels")
+  set_aside_as(tab, "Gig")
+  expect tab.texts(css(".entries .hint")) == ["All hotels · Thu Dec 31, 2026 – Mon Mar 1, 2027"]
+  expect tab.count(css(".refused")) == 0
+}
+
+test "the keys alone can add and remove an entry" {
+  tab = open_tab("/")
+  tab.press_in(opener(), "enter")
+  for _ in 0..2 { tab.press("tab") }
+  expect tab.is_focused("Name")
+  tab.type("Name", "Gig")
+  tab.press("enter")
+  expect entry_names(tab) == ["Gig"]
+  for key in ["shift+tab", "enter"] { tab.press(key) }
+  expect entry_names(tab).is_empty() and tab.is_focused(role(:list, "Entries"))
+  tab.press("escape")
+  expect tab.is_focused(opener())
+}
+
+test "the sheet fits a small phone, even with the widest name" {
+  set_time_limit(120s)
+  tab = open_tab("/")
+  tab.resize(320, 640)
+  tab.click(opener())
+  set_aside_as(tab, "W".repeat(40))
+  expect not tab.overflows_horizontally(css("html, dialog, dialog li"))
+  for box in tab.bounding_boxes(css("dialog :is(button, input, select)")) {
+    expect 0.0 <= box.x and box.x + box.width <= 320.0
+  }
+}
