@@ -30,6 +30,7 @@ pub view AsideEditor(list: keeper, today: Day, hotel: Hotel?, span: Span) {
       <p class="hint">"Set last year’s unusual nights aside, to compare with ordinary ones."</p>
       <Entries list={list}/>
       <EntryForm list={list} today={today} chosen={hotel} span={span}/>
+      <Offers list={list} offered={set_aside.offered(today)}/>
     </dialog.Sheet>
   }
 }
@@ -94,6 +95,44 @@ view EntryForm(list: keeper, today: Day, chosen: Hotel?, span: Span) {
     <Refused refusal={@refusal}/>
     <button class="primary">"Set aside"</button>
   </form>
+}
+
+view Offers(list: keeper, offered: List<Entry>) {
+  <header class="offers">
+    <h3>"Known events"</h3>
+    <AddButton list={list} entries={offered}>"Add them all"</AddButton>
+  </header>
+  <ul class="offers" aria-label="Known events">
+    for entry in offered key entry {
+      <Row entry={entry}>
+        label = if list.shown.entries.has(entry) { "Added" } else { "Add" }
+        <AddButton list={list} entries={[entry]} aria-label="{label} {wording.entry(entry)}">
+          {label}
+        </AddButton>
+      </Row>
+    }
+  </ul>
+}
+
+// It isn't really disabled when there's nothing left to add, since it would lose the focus.
+view AddButton(list: keeper, entries: List<Entry>, children: view(), ...button) {
+  var refusal: Refusal? = none
+
+  task forget_refusal {
+    restart on list.shown
+
+    @refusal = none
+  }
+
+  <button
+    class="small"
+    aria-disabled={entries.all(entry => list.shown.entries.has(entry))}
+    on.click={list.add(entries) catch why { @refusal = why }}
+    ...
+  >
+    children()
+  </button>
+  <Refused refusal={@refusal}/>
 }
 
 view Refused(refusal: Refusal?) {

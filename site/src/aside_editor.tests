@@ -1,6 +1,8 @@
 import test_tabs { BrowserTab, css, open_tab, role }
 import ./bookings { Bookings }
-import ./samples { FiveFridays, chosen_nights, chosen_scope, entry_names, opener, set_aside_as }
+import ./samples {
+  FiveFridays, add_offer, chosen_nights, chosen_scope, entry_names, opener, set_aside_as,
+}
 
 with test_tabs, Bookings = FiveFridays {}
 
@@ -88,4 +90,51 @@ test "the sheet fits a small phone, even with the widest name" {
   for box in tab.bounding_boxes(css("dialog :is(button, input, select)")) {
     expect 0.0 <= box.x and box.x + box.width <= 320.0
   }
+}
+
+test "with the concerts set aside, the Arena is compared with ordinary nights"
+    with Bookings = bookings.Invented {} {
+  set_time_limit(120s)
+  tab = open_tab("/?from=2027-03-19&to=2027-03-26&hotel=arena")
+  expect (figures_in(tab, 1), figures_in(tab, 8)) == ("45 75 66", "38 39 67")
+  add_offer(tab, "Stadium concerts")
+  expect (figures_in(tab, 1), figures_in(tab, 8)) == ("45 54 69", "38 39 71")
+  tab.click("All hotels")
+  expect tab.texts(css("tbody tr"))[0].starts_with("Fri Mar 19 On pace 234 249 ")
+
+  tab.click("Show all 36")
+  cards = tab.texts(css(".warning-card", showing: "Arena"))
+  for start in ["Arena −14 room nights Sun Mar 21 ·", "Arena −9 room nights Fri Mar 19 ·"] {
+    expect cards.count(card => card.starts_with(start)) == 1
+  }
+
+  expect not cards.any(card => card.contains("−100") or card.contains("concerts"))
+}
+
+// Gives a row's rooms sold, last year then and projection.
+fn figures_in(tab: BrowserTab, row: Int) -> Text {
+  cells = "tbody tr:nth-child({row}) > "
+  tab.texts(css("{cells}:nth-child(3), {cells}:nth-child(4), {cells}:nth-child(7) strong"))
+    .join(" ")
+}
+
+test "ten events are offered, and one button adds them all" with Bookings = bookings.Invented {} {
+  set_time_limit(120s)
+  tab = open_tab("/")
+  tab.click(opener())
+  offers = tab.texts(css(".offers li"))
+  expect offers.size == 10
+  expect offers[0] == "Rival's price cut Ring Road · Mon Feb 9 – Tue Feb 17, 2026 Add"
+  expect offers[9] == "Conference Campus · Mon Jun 8 – Thu Jun 11, 2026 Add"
+  tab.click("Add them all")
+  expect tab.texts(css(".entries div")) == tab.texts(css(".offers div"))
+  expect tab.count(css(".offers button", text: "Added")) == 10
+  tab.click("Close")
+
+  figures = tab.texts(css(".figures dd"))
+  expect figures[..2] == ["4,244", "34 more than at this point last year"] and figures[6] == "1,892"
+  cards = tab.texts(css(".warning-card"))
+  expect cards[0].starts_with("Arena −19 room nights Tue Apr 6 – Thu Apr 8")
+  expect cards[1].starts_with("Ring Road −17 room nights Tue Apr 6 – Thu Apr 8")
+  expect cards[1].ends_with("Rival's price cut")
 }

@@ -1,5 +1,5 @@
 // The events that make the invented years differ from each other.
-import ./days { Day }
+import ./days { Day, Span }
 import ./hotels { Channel, Hotel }
 
 // The diary repeats, so there's something to find on whatever day the page is opened. Its length
@@ -28,6 +28,37 @@ pub fn events_on(night: Day, hotel: Hotel) -> List<Event> {
     first = event.week * 7 + event.weekday
     first <= place < first + event.nights and (event.hotel else hotel) == hotel
   })
+}
+
+// Each time that an event touches `span`, with all of its nights, in the order that they begin.
+pub fn events_touching(span: Span) -> List<(Event, Span)> {
+  var found = List<(Event, Span)>()
+  for event in Event.all {
+    // This is the last time that it began, up to the span's first night.
+    since = (span.first - diary_start - event.week * 7 - event.weekday).floor_mod(diary_weeks * 7)
+    for first in span.first - since..=span.last by diary_weeks * 7 {
+      last = first + event.nights - 1
+      if last >= span.first { found.push((event, Span { first, last })) }
+    }
+  }
+
+  found.sorted_by(it => it.1.first)
+}
+
+test "the events that touch some nights are those on any of them, whole" (first: u16, more: u8) {
+  span = Span { first, last: Int(first) + more }
+  var wanted = List<(Event, Span)>()
+  for night in span.first - 14..=span.last {
+    for event in Event.all {
+      hotel = event.hotel else Hotel.arena
+      begins = events_on(night, hotel).has(event) and not events_on(night - 1, hotel).has(event)
+      if begins and night + event.nights > span.first {
+        wanted.push((event, Span { first: night, last: night + event.nights - 1 }))
+      }
+    }
+  }
+
+  expect events_touching(span) == wanted
 }
 
 test "no event falls on its nights of last year" {

@@ -131,6 +131,14 @@ pub fn set_aside_as(tab: BrowserTab, name: Str) {
   tab.click("Set aside")
 }
 
+// Adds the first known event that has this name, and closes the sheet.
+pub fn add_offer(tab: BrowserTab, name: Str) {
+  tab.click(opener())
+  row = tab.texts(css(".offers strong")).find(name) else panic("that isn't offered")
+  tab.click(css(".offers li:nth-child({row + 1}) button"))
+  tab.click("Close")
+}
+
 pub fn entry_names(tab: BrowserTab) -> List<Text> { tab.texts(css(".entries strong")) }
 
 // Reads a length from an element's own style, to the nearest percent.

@@ -1,6 +1,8 @@
 // The list of last year's unusual nights, which a manager has set aside.
 import unicode
 import ./days { Day, Span }
+import ./demand
+import ./diary
 import ./hotels { Hotel }
 
 pub const max_name_size = 40
@@ -51,6 +53,13 @@ pub fn Entry.checked(typed: Str, hotel: Hotel?, from: Day?, to: Day?, latest: Da
 
 pub fn Entry.covers(self, hotel: Hotel, night: Day) -> Bool {
   (@hotel else hotel) == hotel and @nights.has(night)
+}
+
+// The known events, good or bad, that touch any coming night's like nights.
+pub fn offered(today: Day) -> List<Entry> {
+  diary.events_touching(demand.history_needed(today)).map(((event, nights)) => {
+    Entry { name: event.label, hotel: event.hotel, nights }
+  })
 }
 
 pub type AsideList { pub readonly entries: List<Entry> }
