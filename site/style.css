@@ -31,6 +31,10 @@ h2 { margin: 0; font-size: 1.25rem; line-height: 1.2; letter-spacing: 0 }
 .toned { color: var(--tone) }
 .behind.toned svg { width: 0.9em; height: 0.9em; fill: currentColor }
 
+/* A turned corner marks a night that's compared with another week. It takes up no room. */
+.swapped { position: relative }
+.swapped::after { content: ""; position: absolute; top: 0; right: 0; border: 3.5px solid var(--foreground); border-left-color: transparent; border-bottom-color: transparent }
+
 .panel > header { display: flex; flex-wrap: wrap; align-items: baseline; justify-content: space-between; gap: 0.1rem 0.5rem }
 .segmented { display: flex; width: 100% }
 .segmented button { flex: 1; padding-inline: 0 }

@@ -3,6 +3,7 @@ import icons { Icon }
 import ./brush { Choice }
 import ./days { Day, Span }
 import ./hotels { Scope }
+import ./like_nights { Swap }
 import ./outlook { Outlook }
 import ./pace { Pace }
 import ./wording
@@ -16,6 +17,7 @@ pub view Calendar(outlook: Outlook, scope: Scope, choice: Choice, on.choose: Cho
   live grid = brush.grid(@shown)
   live chosen = brush.restore(@shown, choice)
   live paces = outlook.by_night(scope)
+  live swaps = List.filled_by(@shown.size(), i => like_nights.swaps(outlook.aside, scope, @shown.first + i))
 
   // With Shift held, the anchor stays where it is and the cursor moves.
   live anchor = brush.ends(@shown, choice).0
@@ -81,6 +83,7 @@ pub view Calendar(outlook: Outlook, scope: Scope, choice: Choice, on.choose: Cho
         <Night
           night={day}
           pace={@paces[day - @shown.first]}
+          swaps={@swaps[day - @shown.first]}
           chosen={@chosen}
           is_first={day == @shown.first}
         />
@@ -93,11 +96,12 @@ pub view Calendar(outlook: Outlook, scope: Scope, choice: Choice, on.choose: Cho
   </div>
 }
 
-view Night(night: Day, pace: Pace, chosen: Span, is_first: Bool) {
+view Night(night: Day, pace: Pace, swaps: List<Swap>, chosen: Span, is_first: Bool) {
   live date = days.date_of(night)
   live names_month = is_first or @date.day == 1
   live full = wording.percent(pace.projected, pace.available)
-  live summary = "{wording.night(night)}: {pace.standing().label}. {pace.sold} sold, against {pace.sold_last_year} at this point last year. Projected to fill {@full}%."
+  live figures = "{wording.night(night)}: {pace.standing().label}. {pace.sold} sold, against {pace.sold_last_year} at this point last year. Projected to fill {@full}%."
+  live summary = ([@figures] + wording.swaps(swaps)).join(" ")
 
   <div
     id="night-{night}"
@@ -109,7 +113,7 @@ view Night(night: Day, pace: Pace, chosen: Span, is_first: Bool) {
     aria-label={@summary}
     data-tip={@summary}
   >
-    <div class="tile">
+    <div class="tile" class.swapped={not swaps.is_empty()}>
       <span class="date" class.month={@names_month}>
         if @names_month { {wording.date(night)} } else { "{@date.day}" }
       </span>

@@ -1,6 +1,6 @@
 // Which of last year's nights a hotel's coming night is judged by.
 import ./days { Day }
-import ./hotels { Hotel }
+import ./hotels { Hotel, Scope }
 import ./meaning
 import ./set_aside { Entry }
 
@@ -25,4 +25,23 @@ pub fn compared_with(aside: [Entry], hotel: Hotel, night: Day) -> Day {
   claim result == night - meaning.days_back(aside, hotel, night)
 
   night - used(aside, hotel, night)[0]
+}
+
+// A hotel's night that's compared with another week, and the entries that cover its better matches.
+pub data Swap { hotel: Hotel, compared: Day, causes: List<Entry> }
+
+pub fn swaps(aside: [Entry], scope: Scope, night: Day) -> List<Swap> {
+  scope.hotels().filter_map(hotel => swap_at(aside, hotel, night))
+}
+
+fn swap_at(aside: [Entry], hotel: Hotel, night: Day) -> Swap? {
+  spec back = meaning.days_back(aside, hotel, night)
+  claim (result is none) == (back == 364)
+  claim if result is some(swap) { swap.hotel == hotel and swap.compared == night - back }
+
+  compared = compared_with(aside, hotel, night)
+  passed_over = all_five[..(all_five.find(night - compared) else panic("it's a like night"))]
+  if passed_over.is_empty() { return none }
+  causes = aside.filter(entry => passed_over.any(ago => entry.covers(hotel, night - ago)))
+  Swap { hotel, compared, causes }
 }

@@ -1,5 +1,4 @@
 import ./days { Span }
-import ./hotels { Scope }
 import ./outlook { Outlook }
 import ./reservations { Reservation }
 import ./samples { entry, five_fridays, last_march, march, stays }

@@ -37,6 +37,9 @@ pub view NightPicker(outlook: Outlook, scope: Scope, choice: Choice, on.choose: 
           "% this channel should fill"
         }
       </li>
+      if not outlook.aside.is_empty() {
+        <li class="on_pace"><i class="swatch swapped"></i>"Compared with another week"</li>
+      }
     </ul>
   </section>
 }

@@ -1,5 +1,7 @@
 .night-table > header { align-items: center; gap: 0.5rem 1rem }
 .night-table :global(th button) { height: auto; min-height: 1.75rem; white-space: normal; line-height: 1.2; text-align: end }
+.night-table :global(.swapped) { padding-block: 0.4rem; border-radius: 0; font: inherit; text-decoration: underline dotted; text-underline-offset: 3px; white-space: nowrap }
+.reason { margin: 0.2rem 0; font-weight: 400; white-space: normal; overflow-wrap: anywhere }
 .hint { margin-right: auto }
 .projection { display: grid; grid-template-columns: clamp(6rem, 100vw - 60rem, 18vw) 2.6rem 2rem; align-items: center; justify-content: end; gap: 0.4rem }
 

@@ -3,8 +3,10 @@ import browser
 import icons { Icon }
 import viewport
 import extra/data_table { column }
-import ./days { Span }
+import widgets/menus
+import ./days { Day, Span }
 import ./hotels { Scope }
+import ./like_nights
 import ./outlook { Outlook }
 import ./pace_bar { PaceBar }
 import ./pace_panel { Verdict }
@@ -56,7 +58,7 @@ pub view NightTable(outlook: Outlook, scope: Scope, span: Span) {
     >
       view cell(row, field) {
         match field {
-          "night" => "{wording.night(row.night.day_number())}"
+          "night" => <Night outlook={outlook} scope={scope} night={row.night.day_number()}/>
           "standing" => <Verdict pace={row.pace}/>
           "gap" => <span class="toned {row.standing.name}">{signed(row.gap)}</span>
           "still_to_come" => "{signed(row.still_to_come)}"
@@ -67,6 +69,25 @@ pub view NightTable(outlook: Outlook, scope: Scope, span: Span) {
     </data_table.Table>
     <data_table.Footer table={@table}/>
   </section>
+}
+
+// A marked night is a button, so that a finger or the keys can ask why.
+view Night(outlook: Outlook, scope: Scope, night: Day) {
+  live reasons = wording.swaps(like_nights.swaps(outlook.aside, scope, night))
+
+  if @reasons.is_empty() {
+    {wording.night(night)}
+  } else {
+    <menus.Popover
+      class="plain swapped"
+      aria-label="{wording.night(night)}, compared with another week"
+      data-tip={@reasons.join(" ")}
+      popup_label="What it’s compared with"
+    >
+      view label() { {wording.night(night)} }
+      for reason in @reasons { <p class="reason">{reason}</p> }
+    </menus.Popover>
+  }
 }
 
 view Projection(row: NightRow) {

@@ -1,6 +1,8 @@
 import test_tabs { BrowserTab, css, open_tab, role }
 import ./bookings { Bookings }
-import ./samples { SmallBook, choice, style_percent }
+import ./samples {
+  FiveFridays, SmallBook, add_offer, cell, choice, march, opener, set_aside_as, style_percent,
+}
 
 with test_tabs, Bookings = SmallBook {}
 
@@ -129,4 +131,45 @@ test "a heading that wraps shows whole" {
 
   expect tab.texts(css("th:nth-child(6)")) == ["Last year then"]
   expect are_in_sight(tab, "th:nth-child(6)")
+}
+
+test "the table and the calendar mark the nights on which a chosen hotel has another week" {
+  set_time_limit(120s)
+  tab = open_tab("/?from=2027-03-18&to=2027-03-26&hotel=arena")
+  add_offer(tab, "Stadium concerts")
+  why = "Arena: compared with Fri Mar 13, 2026, because of “Stadium concerts”."
+  for next in ["Arena", "Harbor"] {
+    expect tab.texts(css("tbody .swapped")) == ["Thu Mar 18", "Fri Mar 19", "Sat Mar 20"]
+    expect tab.texts(css(".tile.swapped .date")) == ["18", "19", "20"]
+    expect (tab.attribute(cell(march(19)), "data-tip") else "").ends_with("%. {why}")
+    tab.press_in("Fri Mar 19, compared with another week", "enter")
+    expect tab.texts(css(".reason")) == [why]
+    tab.press("escape")
+    tab.click(choice(next))
+  }
+
+  expect tab.count(css("tbody .swapped, .tile.swapped")) == 0
+}
+
+test "a mark names each hotel's date, and just the entries that led to it"
+    with Bookings = FiveFridays {} {
+  set_time_limit(120s)
+  tab = open_tab("/?from=2027-03-12&to=2027-03-12")
+  tab.resize(320, 800)
+  tab.click(opener())
+  set_aside_as(tab, "Storm")
+  tab.type("Hotel", "Harbor")
+  for (name, night) in [("Regatta", "2026-03-06"), ("Repairs", "2026-03-27")] {
+    for field in ["First night", "Last night"] { tab.type(field, night) }
+    set_aside_as(tab, name)
+  }
+
+  tab.click("Close")
+  expect are_in_sight(tab, "tr > :nth-child(-n+4)")
+  tab.click(css("tbody .swapped"))
+  expect tab.texts(css(".reason")) == [
+    "Airport, Old Town, Arena, Campus, Ring Road: compared with Fri Mar 6, 2026, because of “Storm”.",
+    "Harbor: compared with Fri Mar 20, 2026, because of “Storm”, “Regatta”.",
+  ]
+  expect are_in_sight(tab, ".reason")
 }

@@ -2,6 +2,7 @@
 import locale
 import ./days { Day, Span }
 import ./hotels { Hotel, Scope }
+import ./like_nights { Swap }
 import ./pace { Pace, min_gap_percent, min_gap_rooms }
 import ./set_aside { Entry }
 
@@ -83,6 +84,20 @@ pub fn dates(span: Span) -> Text {
 pub fn hotel_or_all(hotel: Hotel?) -> Text { hotel?.label else "All hotels" }
 
 pub fn entry(one: Entry) -> Text { "{one.name} ({hotel_or_all(one.hotel)}, {dates(one.nights)})" }
+
+// Gives a sentence for each date and cause, with all the hotels that share them.
+pub fn swaps(all: [Swap]) -> List<Text> {
+  var sharing = Map<Text, List<Text>>()
+  for swap in all {
+    causes = swap.causes.map(cause => "“{cause.name}”").join(", ")
+    ending = "compared with {nights_with_year(Span.single(swap.compared))}, because of {causes}."
+    sharing.get_or_insert(ending, []).push(swap.hotel.label)
+  }
+
+  sharing.map((ending, labels) => {
+    "{if labels.size == Hotel.all.size { "All hotels" } else { labels.join(", ") }}: {ending}"
+  })
+}
 
 pub fn lead(days_before: Int) -> Text {
   if days_before == 0 { "On the night" } else { "{days_before.with_noun("day", "days")} before" }
