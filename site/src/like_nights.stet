@@ -1,5 +1,5 @@
 // Which of last year's nights a hotel's coming night is judged by.
-import ./days { Day }
+import ./days { Day, Span }
 import ./hotels { Hotel, Scope }
 import ./meaning
 import ./set_aside { Entry }
@@ -25,6 +25,40 @@ pub fn compared_with(aside: [Entry], hotel: Hotel, night: Day) -> Day {
   claim result == night - meaning.days_back(aside, hotel, night)
 
   night - used(aside, hotel, night)[0]
+}
+
+// How many days back the chosen nights are compared, if that's the same for them all in every
+// chosen hotel.
+pub fn shared_days_back(aside: [Entry], scope: Scope, span: Span) -> Int? {
+  claim every ago: Int {
+    (result == ago) == every hotel in meaning.hotels_in(scope) {
+      every night in span.first..=span.last { meaning.days_back(aside, hotel, night) == ago }
+    }
+  }
+
+  chosen = scope.hotels()
+  first = used(aside, chosen[0], span.first)[0]
+  for hotel in chosen {
+    for night in span.first..=span.last {
+      if used(aside, hotel, night)[0] != first { return none }
+    }
+  }
+
+  first
+}
+
+// The nights that have all five of their like nights set aside.
+pub fn with_none_ordinary(aside: [Entry], hotel: Hotel, span: Span) -> List<Day> {
+  claim every night: Day {
+    result.has(night) == (span.has(night) and not meaning.has_ordinary_night(aside, hotel, night))
+  }
+
+  var found = List<Day>()
+  for night in span.first..=span.last {
+    if ordinary(aside, hotel, night).is_empty() { found.push(night) }
+  }
+
+  found
 }
 
 // A hotel's night that's compared with another week, and the entries that cover its better matches.

@@ -1,4 +1,3 @@
-import ./days { Span }
 import ./outlook { Outlook }
 import ./reservations { Reservation }
 import ./samples { entry, five_fridays, last_march, march, stays }

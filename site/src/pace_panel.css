@@ -1,10 +1,15 @@
 header .hint { width: 100% }
 header strong { color: var(--foreground) }
+.unmatched strong { color: var(--behind) }
 .verdict { display: inline-flex; align-items: center; gap: 0.3rem; padding: 0.1rem 0.6rem; border-radius: 1rem; background: color-mix(in srgb, var(--tone) 13%, var(--card)); font-size: 0.78rem; font-weight: 600 }
 
 .figures { display: grid; grid-template-columns: repeat(4, minmax(0, 1fr)); gap: 0.6rem 1.1rem; margin: 0; padding: 0.7rem 0; border-block: 1px solid var(--border) }
 dt { font-size: 0.78rem; font-weight: 600; color: var(--foreground) }
 dd { margin: 0; font-size: 0.72rem; line-height: 1.3; color: var(--tone, var(--muted-foreground)) }
 dt + dd { font-size: 1.6rem; font-weight: 600; color: var(--foreground) }
+
+/* If the panel grew as a drag reached a night with no ordinary one, it would stretch the calendar
+   under the pointer. So it keeps room for that notice. */
+@media (width >= 52rem) { .roomy { min-height: 44rem } }
 
 @media (width < 34rem) { .figures { grid-template-columns: 1fr 1fr } }

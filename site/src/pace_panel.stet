@@ -3,24 +3,47 @@ import icons { Icon }
 import ./chart { Chart }
 import ./days { Span }
 import ./hotels { Scope }
+import ./like_nights
 import ./outlook { Outlook }
 import ./pace { Pace }
 import ./wording { percent, signed }
 
 pub view PacePanel(outlook: Outlook, scope: Scope, span: Span) {
   live pace = outlook.pace(scope, span)
-  live matching = Span { first: days.last_year(span.first), last: days.last_year(span.last) }
   live empty = outlook.left_empty(scope, span)
+  live compared = if like_nights.shared_days_back(outlook.aside, scope, span) is some(ago) {
+    wording.nights_with_year(Span { first: span.first - ago, last: span.last - ago })
+  } else {
+    "a mix of last year’s weeks"
+  }
 
-  <section class="panel pace" id="pace">
+  live unmatched = scope.hotels().filter_map(hotel => {
+    match like_nights.with_none_ordinary(outlook.aside, hotel, span) {
+      [] => none
+      [night] => some("{hotel.label} ({wording.night(night)})")
+      nights => some("{hotel.label} ({nights.size} nights)")
+    }
+  })
+
+  live may_be_unmatched = scope.hotels().any(hotel => {
+    not like_nights.with_none_ordinary(outlook.aside, hotel, outlook.nights()).is_empty()
+  })
+
+  <section class="panel pace" class.roomy={@may_be_unmatched} id="pace">
     <header>
       <h2>{wording.nights(span)}</h2>
       <Verdict pace={@pace}/>
       <p class="hint">
         <strong>{wording.scope(scope)}</strong>
-        ", against {wording.nights_with_year(@matching)}"
+        ", against {@compared}"
       </p>
     </header>
+    if not @unmatched.is_empty() {
+      <p class="hint unmatched" role="status">
+        <strong>"No ordinary night to compare with"</strong>
+        ": {@unmatched.join(", ")}. All five like nights are set aside, so all five are used."
+      </p>
+    }
     <Figures pace={@pace} empty={@empty} is_one_channel={scope.channel is not none}/>
     <Chart
       curves={outlook.curves(scope, span)}

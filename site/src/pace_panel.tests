@@ -1,6 +1,6 @@
 import test_tabs { css, open_tab }
 import ./bookings { Bookings }
-import ./samples { SmallBook, cell, march }
+import ./samples { FiveFridays, SmallBook, add_offer, cell, choice, march, opener, set_aside_as }
 
 with test_tabs, Bookings = SmallBook {}
 
@@ -39,4 +39,56 @@ test "one channel's empty rooms are said to be those that all channels leave" {
   tab = open_tab("/?channel=corporate")
   expect tab.texts(css(".figures div"))[3]
     == "Left empty 6,785 Of 7,000 room nights, after all channels"
+}
+
+test "the heading names last year's dates only if they're all used" {
+  (query, against) = each(
+    ("hotel=arena&from=2027-03-18&to=2027-03-20", "Thu Mar 12 – Sat Mar 14, 2026"),
+    ("hotel=harbor&from=2027-03-18&to=2027-03-20", "Thu Mar 19 – Sat Mar 21, 2026"),
+    ("hotel=arena&from=2027-03-17&to=2027-03-21", "a mix of last year’s weeks"),
+    ("from=2027-03-19&to=2027-03-19", "a mix of last year’s weeks"),
+  )
+
+  tab = open_tab("/?{query}")
+  add_offer(tab, "Stadium concerts")
+  expect tab.texts(css(".pace header .hint"))[0].ends_with("All channels, against {against}")
+}
+
+test "the page names a chosen hotel that has no ordinary night" with Bookings = FiveFridays {} {
+  tab = open_tab("/?from=2027-03-12&to=2027-03-12&hotel=harbor")
+  tab.click(opener())
+  tab.type("First night", "2026-02-27")
+  tab.type("Last night", "2026-03-27")
+  set_aside_as(tab, "Repairs")
+  tab.click("Close")
+  for next in ["All hotels", "4 weeks", "1 week"] {
+    expect tab.has_text(
+      css(".unmatched"),
+      "No ordinary night to compare with: Harbor (Fri Mar 12).",
+    )
+    expect tab.count(css("#night-{march(12)} .swapped")) == 0
+    tab.click(next)
+  }
+
+  expect tab.count(css(".unmatched")) == 0
+  tab.click("4 weeks")
+  tab.click(choice("Airport"))
+  expect tab.count(css(".unmatched")) == 0
+}
+
+test "saying that there's no ordinary night doesn't move the calendar under the pointer" {
+  set_time_limit(120s)
+  tab = open_tab("/")
+  tab.click(opener())
+  tab.type("First night", "2026-02-27")
+  tab.type("Last night", "2026-03-27")
+  set_aside_as(tab, "Lockdown")
+  tab.click("Close")
+  for (width, height) in [(832, 800), (1200, 600)] {
+    tab.resize(width, height)
+    tab.click("1 week")
+    before = tab.bounding_box("Nights").height
+    tab.click("2 weeks")
+    expect tab.count(css(".unmatched")) == 1 and tab.bounding_box("Nights").height == before
+  }
 }

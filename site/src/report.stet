@@ -4,6 +4,7 @@ import fields
 import time
 import ./days { Day, Span }
 import ./hotels { Scope }
+import ./like_nights
 import ./meaning
 import ./outlook { Outlook }
 import ./pace { Pace, Standing }
@@ -16,6 +17,8 @@ pub data NightRow {
   gap: Int,
   still_to_come: Int,
   empty: Int,
+  // How long before the night its last year's night is. It's none if the chosen hotels differ.
+  days_back: Int?,
 }
 
 pub NightRow is fields.Fields
@@ -26,6 +29,9 @@ spec fn NightRow.is_true_of(self, outlook: Outlook, scope: Scope, night: Int) ->
     and (@standing is :behind) == meaning.is_behind(book, aside, today, scope, night)
     and @standing == @pace.standing()
     and @night.day_number() == night
+    and every ago: Int {
+      (@days_back == ago) == every hotel in meaning.hotels_in(scope) { meaning.days_back(aside, hotel, night) == ago }
+    }
     and @gap == @pace.sold - @pace.sold_last_year
     and @still_to_come == @pace.projected - @pace.sold
     and @empty
@@ -51,12 +57,13 @@ fn row_for(outlook: Outlook, scope: Scope, night: Day) -> NightRow {
     gap: pace.gap(),
     still_to_come: pace.still_to_come(),
     empty: outlook.left_empty(scope, Span.single(night)),
+    days_back: like_nights.shared_days_back(outlook.aside, scope, Span.single(night)),
   }
 }
 
 const headings: List<Text> = [
   "Night", "Hotel", "Channel", "Pace", "Sold", "Last year then", "Projected", "Last year's end",
-  "Available", "Left empty",
+  "Available", "Left empty", "Compared with",
 ]
 
 pub fn as_csv(nights: [NightRow], scope: Scope) -> Text {
@@ -79,6 +86,8 @@ pub fn as_csv(nights: [NightRow], scope: Scope) -> Text {
       sheet.write_cell("{rooms}")
     }
 
+    compared = row.days_back.map(ago => "{days.date_of(row.night.day_number() - ago)}")
+    sheet.write_cell(compared else "Mixed")
     sheet.end_row()
   }
 
