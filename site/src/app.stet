@@ -9,6 +9,7 @@ import ./brush { Choice }
 import ./days
 import ./hotels { Channel, Hotel, Scope }
 import ./kept_list
+import ./list_notices { ListNotices }
 import ./masthead { Masthead }
 import ./night_picker { NightPicker }
 import ./night_table { NightTable }
@@ -55,9 +56,12 @@ view Dashboard(
 
   <Masthead today={@outlook.today}/>
   <main>
-    <WarningCards outlook={@outlook} scope={@scope} span={@span} on.open={open(value)}>
-      <AsideEditor list={@list} today={@book.today} hotel={@hotel} span={@span}/>
-    </WarningCards>
+    <div>
+      <ListNotices list={@list}/>
+      <WarningCards outlook={@outlook} scope={@scope} span={@span} on.open={open(value)}>
+        <AsideEditor list={@list} today={@book.today} hotel={@hotel} span={@span}/>
+      </WarningCards>
+    </div>
     <div class="board">
       <NightPicker outlook={@outlook} scope={@scope} choice={@choice} on.choose={choose(value)}/>
       <PacePanel outlook={@outlook} scope={@scope} span={@span}/>

@@ -5,6 +5,7 @@ import widgets/dialog
 import ./days { Day, Span }
 import ./hotels { Hotel }
 import ./kept_list { keeper }
+import ./list_notices { SavingNotice }
 import ./set_aside { Entry, Refusal }
 import ./wording
 
@@ -28,6 +29,7 @@ pub view AsideEditor(list: keeper, today: Day, hotel: Hotel?, span: Span) {
         <button class="small" on.click={@is_open = false}>"Close"</button>
       </header>
       <p class="hint">"Set last year’s unusual nights aside, to compare with ordinary ones."</p>
+      <SavingNotice list={list}/>
       <Entries list={list}/>
       <EntryForm list={list} today={today} chosen={hotel} span={span}/>
       <Offers list={list} offered={set_aside.offered(today)}/>

@@ -1,4 +1,5 @@
 // The rules count in whole days, and a night is known by the day on which it begins.
+import json { Json }
 import time
 
 // A count of days from January 1, 1970, which was a Thursday.
@@ -28,6 +29,8 @@ pub fn date_of(day: Day) -> time.Date { time.Date.from_day_number(day) }
 
 // A run of nights, with both ends included.
 pub data Span { first: Day, last: Day } where first <= last
+
+pub Span is Json
 
 pub fn Span.single(night: Day) -> Span { Span { first: night, last: night } }
 

@@ -1,4 +1,5 @@
 // The group's hotels, and the ways in which their rooms are sold.
+import json { Json }
 
 pub table Hotel | label: Str  | rooms: Size {
   airport       | "Airport"   | 120
@@ -8,6 +9,8 @@ pub table Hotel | label: Str  | rooms: Size {
   campus        | "Campus"    | 68
   ring_road     | "Ring Road" | 60
 }
+
+pub Hotel is Json
 
 pub table Channel | label: Str {
   website         | "Our website"

@@ -1,10 +1,15 @@
 // The list of nights set aside that the page goes by.
+import storage
 import ./set_aside { AsideList, Entry }
 
 pub helper keeper() {
-  pub var shown = AsideList()
+  live saved = storage.slot("set-aside", AsideList(), shows_notice: false)
 
-  pub fn add(entries: [Entry]) { @shown.add(entries) }
+  pub live shown = @saved.value
+  pub live is_unsaved = @saved.has_failed
+  pub live is_unreadable = @saved.is_unreadable
 
-  pub fn remove(entry: Entry) { @shown.remove(entry) }
+  pub fn add(entries: [Entry]) { @saved.change(list => list.add(entries)) }
+
+  pub fn remove(entry: Entry) { @saved.change(list => list.remove(entry)) }
 }

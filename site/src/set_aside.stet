@@ -1,4 +1,5 @@
 // The list of last year's unusual nights, which a manager has set aside.
+import json { Json }
 import unicode
 import ./days { Day, Span }
 import ./demand
@@ -12,6 +13,8 @@ pub type Name = Text where 1 <= it.char_count() <= max_name_size
 
 // With no `hotel`, it covers them all.
 pub data Entry { name: Name, hotel: Hotel?, nights: Span }
+
+pub Entry is Json
 
 pub type Refusal = no_name | long_name | no_first | no_last | backward | too_late | too_many
 
@@ -67,6 +70,8 @@ pub type AsideList { pub readonly entries: List<Entry> }
   claim every later in 0..@entries.size {
     every earlier in 0..later { @entries[earlier] != @entries[later] }
   }
+
+pub AsideList is Json
 
 pub fn AsideList.new() -> AsideList { AsideList { entries: [] } }
 
