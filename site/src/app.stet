@@ -9,6 +9,7 @@ import ./brush { Choice }
 import ./days
 import ./hotels { Channel, Hotel, Scope }
 import ./kept_list
+import ./links
 import ./list_notices { ListNotices }
 import ./masthead { Masthead }
 import ./night_picker { NightPicker }
@@ -35,12 +36,19 @@ view Dashboard(
   edit channel: Channel? = none,
   edit from: time.Date? = none,
   edit to: time.Date? = none,
+  edit aside: Text? = none,
 ) at "/" {
-  live list = kept_list.keeper()
+  live list = kept_list.keeper(@aside, @book.today)
   live outlook = @book.outlook(@list.shown)
   live scope = Scope { hotel: @hotel, channel: @channel }
   live choice = Choice { from: @from?.day_number(), to: @to?.day_number() }
   live span = brush.restore(@outlook.nights(), @choice)
+
+  task keep_list_in_address {
+    restart on @list.shown
+
+    if @aside is not none or not @list.shown.entries.is_empty() { @aside = links.write(@list.shown) }
+  }
 
   fn narrow(next: Scope) { (@hotel, @channel) = (next.hotel, next.channel) }
 

@@ -28,7 +28,10 @@ pub view AsideEditor(list: keeper, today: Day, hotel: Hotel?, span: Span) {
         <h2 tabindex="-1" autofocus>"Nights set aside"</h2>
         <button class="small" on.click={@is_open = false}>"Close"</button>
       </header>
-      <p class="hint">"Set last year’s unusual nights aside, to compare with ordinary ones."</p>
+      <p class="hint">
+        "Set last year’s unusual nights aside, to compare with ordinary ones."
+        if list.is_foreign { <strong>" This is a link’s list, so changes aren’t saved."</strong> }
+      </p>
       <SavingNotice list={list}/>
       <Entries list={list}/>
       <EntryForm list={list} today={today} chosen={hotel} span={span}/>

@@ -1,4 +1,4 @@
-import test_tabs { BrowserTab, css, open_tab, wait }
+import test_tabs { BrowserTab, css, open_tab, role, wait }
 import ./bookings { Bookings }
 import ./samples { FiveFridays, add_offer, entry_names, opener, set_aside_as }
 
@@ -70,4 +70,109 @@ test "a saved list that can't be read starts empty, and the page says so" {
   expect notices(tab) == ["Your saved list couldn’t be read, so it starts empty."]
   add_offer(tab, "Trade fair")
   expect notices(tab).is_empty() and listed(tab) == ["Trade fair"]
+}
+
+fn link_of(tab: BrowserTab) -> Text {
+  wait(1s)
+  tab.address()
+}
+
+const concerts = "Stadium+concerts.arena.2026-03-19.2026-03-21"
+const fair = "Trade+fair.all.2026-03-03.2026-03-05"
+
+// Opens a link in a browser that has saved only the trade fair.
+fn with_fair_saved(link: Str) -> BrowserTab {
+  tab = open_tab("/")
+  add_offer(tab, "Trade fair")
+  tab.visit(link)
+  tab
+}
+
+test "a name is the same after a reload, and in a link" {
+  set_time_limit(120s)
+  name = each(`Rock & roll, 50%; "live"`, "a+b ~ #1 %7E <i>é.🎸")
+  tab = open_tab("/")
+  tab.click(opener())
+  set_aside_as(tab, name)
+  link = link_of(tab)
+  tab.reload()
+  expect listed(tab) == [name] and notices(tab).is_empty()
+  tab.visit("/")
+  expect link_of(tab) == link
+  expect listed(open_tab(link.replace("/?", "/index.html?"), browser: "other")) == [name]
+}
+
+test "a link shows the sender's figures" with Bookings = bookings.Invented {} {
+  set_time_limit(120s)
+  sender = open_tab("/?from=2027-03-19&to=2027-03-26&hotel=arena", browser: "sender")
+  add_offer(sender, "Stadium concerts")
+  tab = with_fair_saved(link_of(sender))
+  parts = css(".warnings, .board, .night-table")
+  expect tab.texts(parts) == sender.texts(parts) and tab.is_visible("Show all 36")
+  expect tab.has_text(css(".notice"), "isn’t your saved one")
+}
+
+test "a link changes the saved list only if it's added to it" {
+  set_time_limit(120s)
+  (pick, shown, saved) = each(
+    ("Use mine", "Trade fair", "Trade fair"),
+    ("Add to mine", "Trade fair, Stadium concerts", "Trade fair, Stadium concerts"),
+    ("1 week", "Stadium concerts", "Trade fair"),
+  )
+
+  tab = with_fair_saved("/?aside={concerts}")
+  tab.click(pick)
+  for address in [link_of(tab), "/"] {
+    expect listed(tab).join(", ") == shown and tab.is_visible("Use mine") == (shown != saved)
+    tab.visit(address)
+  }
+
+  expect listed(tab).join(", ") == saved
+}
+
+test "until one is picked, changes affect only the address, even if the lists come to match" {
+  set_time_limit(120s)
+  tab = with_fair_saved("/?aside={concerts}~{fair}")
+  tab.click(opener())
+  set_aside_as(tab, "Gig")
+  for row in [3, 1, 1] { tab.click(css(".entries li:nth-child({row}) button")) }
+  expect link_of(tab) == "/?aside=none"
+  tab.reload()
+  expect listed(tab).is_empty()
+  tab.click("Use mine")
+  add_offer(tab, "Conference")
+  tab.visit("/")
+  expect listed(tab) == ["Trade fair", "Conference"]
+}
+
+test "a link with the saved entries in another order is the saved list" {
+  set_time_limit(120s)
+  tab = with_fair_saved("/?aside={concerts}")
+  tab.click("Add to mine")
+  tab.visit("/?aside={concerts}~{fair}")
+  expect notices(tab).is_empty()
+}
+
+test "the page says how many of a link's entries it skipped" {
+  set_time_limit(120s)
+  tab = with_fair_saved("/?aside=Gig.ritz~{fair}~{each("Gig.all.2026-0", "Rock%2", "Caf%C3")}")
+  expect notices(tab) == ["Skipped 2 damaged entries in this link’s list of nights set aside."]
+  expect listed(tab) == ["Trade fair"]
+}
+
+test "every way of adding refuses a fifty-first entry" {
+  set_time_limit(120s)
+  fifty = List.filled_by(50, i => "Gig{i}.arena.2026-03-19.2026-03-21").join("~")
+  tab = with_fair_saved("/?aside={fifty}")
+  tab.click("Add to mine")
+  tab.click(opener())
+  set_aside_as(tab, "Storm")
+  tab.click("Add them all")
+  tab.click(css(".offers li:first-child button"))
+  refusals = tab.texts(role(:alert))
+  expect refusals.count(it => it == "The list can have at most 50 entries, so nothing was added.")
+    == 4
+  expect entry_names(tab).size == 50
+  tab.visit("/")
+  expect listed(tab) == ["Trade fair"]
 }

@@ -104,3 +104,10 @@ pub fn AsideList.remove(edit self, unwanted: Entry) {
 
   if @entries.find(unwanted) is some(at) { _ = @entries.remove(at) }
 }
+
+// The order makes no difference to any figure.
+pub fn AsideList.has_same_entries(self, other: AsideList) -> Bool {
+  claim result == every entry: Entry { @entries.has(entry) == other.entries.has(entry) }
+
+  @entries.all(it => other.entries.has(it)) and other.entries.all(it => @entries.has(it))
+}
