@@ -47,7 +47,9 @@ view Dashboard(
   task keep_list_in_address {
     restart on @list.shown
 
-    if @aside is not none or not @list.shown.entries.is_empty() { @aside = links.write(@list.shown) }
+    if @aside is not none or not @list.shown.entries.is_empty() {
+      @aside = links.write(@list.shown)
+    }
   }
 
   fn narrow(next: Scope) { (@hotel, @channel) = (next.hotel, next.channel) }

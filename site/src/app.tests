@@ -110,6 +110,7 @@ test "the explanation opens and closes" with Bookings = SmallBook {} {
   tab = open_tab("/")
   tab.click("How it works")
   expect tab.has_text(css("dialog"), "at least 10% less, and at least 5 rooms fewer")
+  expect tab.has_text(css("dialog"), "52, 53, 51, 54 or 50 weeks ago that isn’t set aside")
   tab.click("Close")
   expect tab.count(css("dialog")) == 0
 }

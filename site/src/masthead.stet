@@ -34,6 +34,19 @@ view Explanation(on.close) {
         "their cancellations. They are last year’s matching night and its weekday for two weeks on "
         "each side. If a hotel would overflow, its channels share the rooms that are left."
       </dd>
+      <dt>"Nights set aside"</dt>
+      <dd>
+        "Set last year’s unusual nights aside with the button beside the warnings. Each hotel’s "
+        "night is then compared with the first of 52, 53, 51, 54 or 50 weeks ago that isn’t set "
+        "aside, and the projection averages only the like nights that are left. If all five are "
+        "set aside, the night is worked out as if none were. A dark corner marks a night that’s "
+        "compared with another week. Point at it, or press its date in the table, to see why."
+      </dd>
+      <dt>"Keeping and sharing the list"</dt>
+      <dd>
+        "The list is saved in this browser. It’s also in the address, so a link shows your "
+        "figures. Opening a link never changes your saved list, unless you pick “Add to mine”."
+      </dd>
       <dt>"Flags"</dt>
       <dd>
         "A night is behind when it has sold at least {min_gap_percent}% less, and at least "
