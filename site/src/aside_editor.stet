@@ -30,7 +30,9 @@ pub view AsideEditor(list: keeper, today: Day, hotel: Hotel?, span: Span) {
       </header>
       <p class="hint">
         "Set last year’s unusual nights aside, to compare with ordinary ones."
-        if list.is_foreign { <strong>" This is a link’s list, so changes aren’t saved."</strong> }
+        if list.is_foreign {
+          <strong>" This is a link’s list, so changes aren’t saved."</strong>
+        }
       </p>
       <SavingNotice list={list}/>
       <Entries list={list}/>

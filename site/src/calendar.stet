@@ -17,7 +17,8 @@ pub view Calendar(outlook: Outlook, scope: Scope, choice: Choice, on.choose: Cho
   live grid = brush.grid(@shown)
   live chosen = brush.restore(@shown, choice)
   live paces = outlook.by_night(scope)
-  live swaps = List.filled_by(@shown.size(), i => like_nights.swaps(outlook.aside, scope, @shown.first + i))
+  live swaps =
+    List.filled_by(@shown.size(), i => like_nights.swaps(outlook.aside, scope, @shown.first + i))
 
   // With Shift held, the anchor stays where it is and the cursor moves.
   live anchor = brush.ends(@shown, choice).0

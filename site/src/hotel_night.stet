@@ -91,7 +91,8 @@ fn sold_by(reservations: [Reservation], hotel: Hotel, channel: Channel) -> List<
 
 spec fn all_have_history(
   channels: [Curves],
-  reservations: [Reservation], aside: [Entry],
+  reservations: [Reservation],
+  aside: [Entry],
   hotel: Hotel,
   today: Int,
   night: Int,
@@ -104,20 +105,31 @@ spec fn all_have_history(
 
 // What has happened is counted, and the rest is projected. The hotel's projection is what its
 // channels expect between them, or else all of its rooms.
-pub spec fn HotelNight.follows(self, reservations: [Reservation], aside: [Entry], today: Int) -> Bool {
+pub spec fn HotelNight.follows(
+  self,
+  reservations: [Reservation],
+  aside: [Entry],
+  today: Int,
+) -> Bool {
   opaque
 
   night = today + @days_left
-  all_have_history(@channels, reservations, aside, @hotel, today, night) and every lead in 0..@days_left {
-    sold = each_sold(reservations, @hotel, today, night)
-    expected = each_expected(reservations, aside, @hotel, today, night, lead)
-    @channels.sum(curves => curves.this_year[lead]) == min(expected.sum(), @hotel.rooms)
-      and is_shared_out(@channels, lead, sold, expected, @hotel.rooms)
-  }
+  all_have_history(@channels, reservations, aside, @hotel, today, night)
+    and every lead in 0..@days_left {
+      sold = each_sold(reservations, @hotel, today, night)
+      expected = each_expected(reservations, aside, @hotel, today, night, lead)
+      @channels.sum(curves => curves.this_year[lead]) == min(expected.sum(), @hotel.rooms)
+        and is_shared_out(@channels, lead, sold, expected, @hotel.rooms)
+    }
 }
 
 // Returns the hotel's coming nights, beginning with tomorrow's.
-pub fn project(reservations: [Reservation], aside: [Entry], hotel: Hotel, today: Day) -> List<HotelNight> {
+pub fn project(
+  reservations: [Reservation],
+  aside: [Entry],
+  hotel: Hotel,
+  today: Day,
+) -> List<HotelNight> {
   claim result.size == nights_ahead
   claim every i, night in result { night.hotel == hotel and night.days_left == i + 1 }
   claim every night in result { night.follows(reservations, aside, today) }
@@ -127,7 +139,12 @@ pub fn project(reservations: [Reservation], aside: [Entry], hotel: Hotel, today:
 }
 
 // Returns each channel's demand, for each coming night.
-fn demand_by_night(reservations: [Reservation], aside: [Entry], hotel: Hotel, today: Day) -> List<List<Curves>> {
+fn demand_by_night(
+  reservations: [Reservation],
+  aside: [Entry],
+  hotel: Hotel,
+  today: Day,
+) -> List<List<Curves>> {
   claim result.size == nights_ahead and result.all(wanted => wanted.size == Channel.all.size)
   claim every i, wanted in result {
     all_have_history(wanted, reservations, aside, hotel, today, today + 1 + i)
@@ -145,8 +162,9 @@ fn demand_by_night(reservations: [Reservation], aside: [Entry], hotel: Hotel, to
       == each_sold(reservations, hotel, today, today + 1 + i)
   }
 
-  forecasts =
-    Channel.all.map(channel => demand.forecast(sold_by(reservations, hotel, channel), aside, hotel, today))
+  forecasts = Channel.all.map(
+    channel => demand.forecast(sold_by(reservations, hotel, channel), aside, hotel, today)
+  )
   List.filled_by(nights_ahead, i => forecasts.map(nights => nights[i]))
 }
 
@@ -189,7 +207,13 @@ pub fn HotelNight.excess(self, channel: Channel?, lead: Int) -> Int {
 }
 
 // At a point that's known, each channel has what the reservations give.
-pub proof fn known_point_is_counted(night: HotelNight, book: [Reservation], aside: [Entry], today: Int, lead: Int) {
+pub proof fn known_point_is_counted(
+  night: HotelNight,
+  book: [Reservation],
+  aside: [Entry],
+  today: Int,
+  lead: Int,
+) {
   require night.follows(book, aside, today) and night.days_left <= lead <= max_lead
 
   spec date = today + night.days_left
@@ -200,7 +224,8 @@ pub proof fn known_point_is_counted(night: HotelNight, book: [Reservation], asid
 // The curves of one channel, or of all of them, add up to what the reservations give.
 pub proof fn curves_add_up(
   night: HotelNight,
-  book: [Reservation], aside: [Entry],
+  book: [Reservation],
+  aside: [Entry],
   today: Int,
   channel: Channel?,
   lead: Int,

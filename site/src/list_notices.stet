@@ -21,9 +21,13 @@ view LinkNotice(list: keeper) {
     <span role="status">
       "This link’s list of nights set aside isn’t your saved one. Until you pick, changes affect only the address."
     </span>
-    <button class="small" on.click={list.add_to_mine() catch why { @refusal = why }}>"Add to mine"</button>
+    <button class="small" on.click={list.add_to_mine() catch why { @refusal = why }}>
+      "Add to mine"
+    </button>
     <button class="small" on.click={list.use_mine()}>"Use mine"</button>
-    if @refusal is some(why) { <strong class="danger" role="alert">{why.reason()}</strong> }
+    if @refusal is some(why) {
+      <strong class="danger" role="alert">{why.reason()}</strong>
+    }
   </div>
 }
 

@@ -10,7 +10,8 @@ import ./set_aside { Entry }
 
 pub spec fn is_set_aside(aside: [Entry], hotel: Hotel, night: Int) -> Bool {
   any entry in aside {
-    (entry.hotel is none or entry.hotel == hotel) and entry.nights.first <= night <= entry.nights.last
+    (entry.hotel is none or entry.hotel == hotel)
+      and entry.nights.first <= night <= entry.nights.last
   }
 }
 
@@ -21,6 +22,7 @@ pub spec fn has_ordinary_night(aside: [Entry], hotel: Hotel, night: Int) -> Bool
 // How many days before `night` each of the nights is that its projection averages.
 pub spec fn like_nights(aside: [Entry], hotel: Hotel, night: Int) -> [Int] {
   opaque
+
   claim result.size > 0
 
   all = [364, 371, 357, 378, 350]
@@ -39,7 +41,8 @@ pub spec fn each_sold(book: [Reservation], hotel: Hotel, today: Int, night: Int)
 }
 
 pub spec fn each_expected(
-  book: [Reservation], aside: [Entry],
+  book: [Reservation],
+  aside: [Entry],
   hotel: Hotel,
   today: Int,
   night: Int,
@@ -54,7 +57,8 @@ pub spec fn each_expected(
 // A hotel's projection is what its channels expect between them, or else all of its rooms. One
 // channel's is its share of that.
 pub spec fn projected_in(
-  book: [Reservation], aside: [Entry],
+  book: [Reservation],
+  aside: [Entry],
   hotel: Hotel,
   channel: Channel?,
   today: Int,
@@ -67,7 +71,14 @@ pub spec fn projected_in(
 }
 
 // A point on one night's curve is a count if its day has come, and is otherwise projected.
-pub spec fn this_year(book: [Reservation], aside: [Entry], scope: Scope, today: Int, night: Int, lead: Int) -> Int {
+pub spec fn this_year(
+  book: [Reservation],
+  aside: [Entry],
+  scope: Scope,
+  today: Int,
+  night: Int,
+  lead: Int,
+) -> Int {
   if night - lead <= today { return rooms_sold(within(book, scope), night, night - lead) }
   if scope.hotel is some(hotel) {
     return projected_in(book, aside, hotel, scope.channel, today, night, lead)
@@ -93,7 +104,8 @@ pub spec fn housed_in(
 // What one night counts for on the curve of chosen nights that end with `last`. Where that one is
 // still projected, a night that's known counts only the guests who have a room.
 pub spec fn plotted(
-  book: [Reservation], aside: [Entry],
+  book: [Reservation],
+  aside: [Entry],
   scope: Scope,
   today: Int,
   last: Int,
@@ -108,7 +120,13 @@ pub spec fn plotted(
 }
 
 // Each hotel has its own night of last year.
-pub spec fn last_year(book: [Reservation], aside: [Entry], scope: Scope, night: Int, lead: Int) -> Int {
+pub spec fn last_year(
+  book: [Reservation],
+  aside: [Entry],
+  scope: Scope,
+  night: Int,
+  lead: Int,
+) -> Int {
   hotels_in(scope).sum(hotel => {
     compared = night - days_back(aside, hotel, night)
     rooms_sold(within(book, Scope { ..scope, hotel }), compared, compared - lead)
@@ -124,7 +142,8 @@ pub spec fn rooms(scope: Scope) -> Int { hotels_in(scope).sum(hotel => hotel.roo
 // Whether these are the figures for the nights from `first` to `last`.
 pub spec fn is_pace_of(
   figures: Pace,
-  book: [Reservation], aside: [Entry],
+  book: [Reservation],
+  aside: [Entry],
   today: Int,
   scope: Scope,
   first: Int,
@@ -133,7 +152,8 @@ pub spec fn is_pace_of(
   (nights, own) = (range_list(first, last + 1), within(book, scope))
   figures.available == nights.size * rooms(scope)
     and figures.sold == nights.sum(night => rooms_sold(own, night, today))
-    and figures.sold_last_year == nights.sum(night => last_year(book, aside, scope, night, night - today))
+    and figures.sold_last_year
+      == nights.sum(night => last_year(book, aside, scope, night, night - today))
     and figures.projected == nights.sum(night => this_year(book, aside, scope, today, night, 0))
     and figures.final_last_year == nights.sum(night => last_year(book, aside, scope, night, 0))
 }
@@ -141,7 +161,8 @@ pub spec fn is_pace_of(
 // Whether these are the curves for those nights, lined up by the days before each.
 pub spec fn are_curves_of(
   curves: Curves,
-  book: [Reservation], aside: [Entry],
+  book: [Reservation],
+  aside: [Entry],
   today: Int,
   scope: Scope,
   first: Int,
@@ -149,20 +170,33 @@ pub spec fn are_curves_of(
 ) -> Bool {
   nights = range_list(first, last + 1)
   every lead in 0..=max_lead {
-    curves.this_year[lead] == nights.sum(night => plotted(book, aside, scope, today, last, night, lead))
+    curves.this_year[lead]
+        == nights.sum(night => plotted(book, aside, scope, today, last, night, lead))
       and curves.last_year[lead] == nights.sum(night => last_year(book, aside, scope, night, lead))
   }
 }
 
 // How many fewer rooms those nights have sold than at this point last year.
-pub spec fn shortfall(book: [Reservation], aside: [Entry], today: Int, scope: Scope, span: Span) -> Int {
+pub spec fn shortfall(
+  book: [Reservation],
+  aside: [Entry],
+  today: Int,
+  scope: Scope,
+  span: Span,
+) -> Int {
   (nights, own) = (range_list(span.first, span.last + 1), within(book, scope))
   nights.sum(night => last_year(book, aside, scope, night, night - today))
     - nights.sum(night => rooms_sold(own, night, today))
 }
 
 // Whether it's a coming night that should be flagged.
-pub spec fn is_behind(book: [Reservation], aside: [Entry], today: Int, scope: Scope, night: Int) -> Bool {
+pub spec fn is_behind(
+  book: [Reservation],
+  aside: [Entry],
+  today: Int,
+  scope: Scope,
+  night: Int,
+) -> Bool {
   now = rooms_sold(within(book, scope), night, today)
   then = last_year(book, aside, scope, night, night - today)
   today < night <= today + 84 and now <= then - 5 and 10 * now <= 9 * then
@@ -177,7 +211,8 @@ pub spec fn was_overbooked(book: [Reservation], hotel: Hotel, today: Int, night:
 
 // Only rooms that were really sold can take a night's curve above a full house.
 pub proof fn only_overbooking_passes_full(
-  book: [Reservation], aside: [Entry],
+  book: [Reservation],
+  aside: [Entry],
   hotel: Hotel?,
   today: Int,
   night: Int,
@@ -201,14 +236,15 @@ pub proof fn hotels_add_up(book: [Reservation], channel: Channel?, night: Int, d
 }
 
 pub proof fn hotels_curves_add_up(
-  book: [Reservation], aside: [Entry],
+  book: [Reservation],
+  aside: [Entry],
   scope: Scope,
   today: Int,
   night: Int,
   lead: Int,
 ) {
-  claim this_year(book, aside, scope, today, night, lead)
-    == hotels_in(scope).sum(hotel => this_year(book, aside, Scope { ..scope, hotel }, today, night, lead))
+  claim this_year(book, aside, scope, today, night, lead) == hotels_in(scope)
+    .sum(hotel => this_year(book, aside, Scope { ..scope, hotel }, today, night, lead))
   claim last_year(book, aside, scope, night, lead)
     == hotels_in(scope).sum(hotel => last_year(book, aside, Scope { ..scope, hotel }, night, lead))
 
@@ -222,7 +258,8 @@ pub proof fn hotels_curves_add_up(
 
 // At every point of the curves, the hotels add up to the group, and the channels to their hotel.
 pub proof fn plotted_hotels_add_up(
-  book: [Reservation], aside: [Entry],
+  book: [Reservation],
+  aside: [Entry],
   scope: Scope,
   today: Int,
   last: Int,
@@ -237,15 +274,17 @@ pub proof fn plotted_hotels_add_up(
 }
 
 pub proof fn plotted_channels_add_up(
-  book: [Reservation], aside: [Entry],
+  book: [Reservation],
+  aside: [Entry],
   hotel: Hotel,
   today: Int,
   last: Int,
   night: Int,
   lead: Int,
 ) {
-  spec parts =
-    Channel.all.map(channel => plotted(book, aside, Scope { hotel, channel }, today, last, night, lead))
+  spec parts = Channel.all.map(
+    channel => plotted(book, aside, Scope { hotel, channel }, today, last, night, lead)
+  )
   claim plotted(book, aside, Scope { hotel }, today, last, night, lead) == parts.sum()
   claim last_year(book, aside, Scope { hotel }, night, lead)
     == Channel.all.sum(channel => last_year(book, aside, Scope { hotel, channel }, night, lead))
@@ -268,7 +307,8 @@ pub proof fn plotted_channels_add_up(
 
 // Unless a hotel has been overbooked, a night counts the same whichever others are chosen with it.
 pub proof fn only_overbooking_is_cut(
-  book: [Reservation], aside: [Entry],
+  book: [Reservation],
+  aside: [Entry],
   scope: Scope,
   today: Int,
   last: Int,
@@ -276,7 +316,8 @@ pub proof fn only_overbooking_is_cut(
   lead: Int,
 ) {
   require every hotel in hotels_in(scope) { not was_overbooked(book, hotel, today, night) }
-  claim plotted(book, aside, scope, today, last, night, lead) == this_year(book, aside, scope, today, night, lead)
+  claim plotted(book, aside, scope, today, last, night, lead)
+    == this_year(book, aside, scope, today, night, lead)
 
   if night - lead <= today {
     prove every hotel in hotels_in(scope) {

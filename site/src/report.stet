@@ -30,7 +30,8 @@ spec fn NightRow.is_true_of(self, outlook: Outlook, scope: Scope, night: Int) ->
     and @standing == @pace.standing()
     and @night.day_number() == night
     and every ago: Int {
-      (@days_back == ago) == every hotel in meaning.hotels_in(scope) { meaning.days_back(aside, hotel, night) == ago }
+      (@days_back == ago)
+        == every hotel in meaning.hotels_in(scope) { meaning.days_back(aside, hotel, night) == ago }
     }
     and @gap == @pace.sold - @pace.sold_last_year
     and @still_to_come == @pace.projected - @pace.sold
