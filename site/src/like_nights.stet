@@ -38,8 +38,14 @@ pub fn shared_days_back(aside: [Entry], scope: Scope, span: Span) -> Int? {
 
   chosen = scope.hotels()
   first = used(aside, chosen[0], span.first)[0]
-  for hotel in chosen {
+  for i, hotel in chosen {
+    invariant every done in chosen[..i] {
+      every night in span.first..=span.last { meaning.days_back(aside, done, night) == first }
+    }
+
     for night in span.first..=span.last {
+      invariant every done in span.first..night { meaning.days_back(aside, hotel, done) == first }
+
       if used(aside, hotel, night)[0] != first { return none }
     }
   }

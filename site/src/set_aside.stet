@@ -60,13 +60,13 @@ pub fn Entry.covers(self, hotel: Hotel, night: Day) -> Bool {
 
 // The known events, good or bad, that touch any coming night's like nights.
 pub fn offered(today: Day) -> List<Entry> {
-  diary.events_touching(demand.history_needed(today)).map(((event, nights)) => {
-    Entry { name: event.label, hotel: event.hotel, nights }
-  })
+  diary.events_touching(demand.history_needed(today))
+    .map(((event, nights)) => { Entry { name: event.label, hotel: event.hotel, nights } })
 }
 
 pub type AsideList { pub readonly entries: List<Entry> }
   claim @entries.size <= 50
+  // allow(slow-guard): the claim above keeps the list small.
   claim every later in 0..@entries.size {
     every earlier in 0..later { @entries[earlier] != @entries[later] }
   }
@@ -89,7 +89,10 @@ pub fn AsideList.add(edit self, more: [Entry]) {
   claim if old @entries.size + more.count(it => not (old @entries).has(it)) <= 50 { succeeds }
 
   var entries = @entries
-  for entry in more {
+  for i, entry in more {
+    invariant every kept in @entries { entries.has(kept) }
+    invariant entries.size <= @entries.size + more[..i].count(it => not @entries.has(it))
+
     if not entries.has(entry) { entries.push(entry) }
   }
 

@@ -9,7 +9,13 @@ import ./wording
 const shown_at_first = 4
 
 // `children` go beside the heading.
-pub view WarningCards(outlook: Outlook, scope: Scope, span: Span, on.open: Warning, children: view()) {
+pub view WarningCards(
+  outlook: Outlook,
+  scope: Scope,
+  span: Span,
+  on.open: Warning,
+  children: view(),
+) {
   var shows_all = false
   live all = warnings.find(outlook)
   live count = if @shows_all { @all.size } else { min(@all.size, shown_at_first) }

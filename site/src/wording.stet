@@ -83,7 +83,9 @@ pub fn dates(span: Span) -> Text {
 
 pub fn hotel_or_all(hotel: Hotel?) -> Text { hotel?.label else "All hotels" }
 
-pub fn entry(one: Entry) -> Text { "{one.name} ({hotel_or_all(one.hotel)}, {dates(one.nights)})" }
+pub fn entry(one: Entry) -> Text {
+  "{one.name} ({hotel_or_all(one.hotel)}, {dates(one.nights)})"
+}
 
 // Gives a sentence for each date and cause, with all the hotels that share them.
 pub fn swaps(all: [Swap]) -> List<Text> {
