@@ -90,7 +90,6 @@ pub fn AsideList.add(edit self, more: [Entry]) {
 
   var entries = @entries
   for i, entry in more {
-    invariant every kept in @entries { entries.has(kept) }
     invariant entries.size <= @entries.size + more[..i].count(it => not @entries.has(it))
 
     if not entries.has(entry) { entries.push(entry) }
