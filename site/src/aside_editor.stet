@@ -43,6 +43,7 @@ pub view AsideEditor(list: keeper, today: Day, hotel: Hotel?, span: Span) {
 }
 
 view Entries(list: keeper) {
+  <h3 class="size" aria-live="polite">{list.shown.entries.size.with_noun("entry", "entries")}</h3>
   <ul class="entries" aria-label="Entries" tabindex="-1">
     for entry in list.shown.entries key entry {
       <Row entry={entry}>

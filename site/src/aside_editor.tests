@@ -101,6 +101,8 @@ test "with the concerts set aside, the Arena is compared with ordinary nights"
   expect (figures_in(tab, 1), figures_in(tab, 8)) == ("45 54 69", "38 39 71")
   tab.click("All hotels")
   expect tab.texts(css("tbody tr"))[0].starts_with("Fri Mar 19 On pace 234 249 ")
+  tab.click("Download CSV")
+  expect tab.downloads()[0].text().lines()[1].ends_with(",Mixed")
 
   tab.click("Show all 36")
   cards = tab.texts(css(".warning-card", showing: "Arena"))
@@ -137,4 +139,13 @@ test "ten events are offered, and one button adds them all" with Bookings = book
   expect cards[0].starts_with("Arena −19 room nights Tue Apr 6 – Thu Apr 8")
   expect cards[1].starts_with("Ring Road −17 room nights Tue Apr 6 – Thu Apr 8")
   expect cards[1].ends_with("Rival's price cut")
+}
+
+test "the offers stay under the pointer as the list grows" {
+  set_time_limit(120s)
+  tab = open_tab("/")
+  tab.click(opener())
+  before = tab.bounding_box("Add them all").y
+  tab.click("Add them all")
+  expect tab.is_visible("10 entries") and tab.bounding_box("Add them all").y == before
 }
