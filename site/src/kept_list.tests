@@ -28,6 +28,9 @@ test "the list is saved, and keeps its dates as days pass" with Bookings = booki
     expect tab.has_text(css(".pace header"), "against Fri Mar 13, 2026")
     tab.reload()
   }
+
+  tab.click(opener())
+  expect tab.texts(css(".entries .hint")) == ["Arena · Thu Mar 19 – Sat Mar 21, 2026"]
 }
 
 test "two tabs that change the list keep each other's changes" {

@@ -76,6 +76,11 @@ test "the page names a chosen hotel that has no ordinary night" with Bookings = 
   expect tab.count(css(".unmatched")) == 0
 }
 
+test "the page counts each hotel's chosen nights that have no ordinary one" {
+  tab = open_tab("/?aside=A.harbor.2026-02-27.2026-03-27~B.arena.0001-01-01.2027-03-01")
+  expect tab.has_text(css(".unmatched"), ": Arena (14 nights), Harbor (Fri Mar 12).")
+}
+
 test "saying that there's no ordinary night doesn't move the calendar under the pointer" {
   set_time_limit(120s)
   tab = open_tab("/")
