@@ -44,23 +44,30 @@ From 1000 pixels wide, every column of the table fits. From 320, each night's da
 14. A card names an event of last year only if it fell on a night that the card compares with.
 15. The list is saved in the browser, where it keeps its dates and is the same in every tab. It's in the address too, and an address with no list uses the saved one. A list that has been emptied is in the address as `aside=none`. One that was empty from the start is left out, so whoever opens that link sees their own.
 16. Opening a link never changes the saved list. If their entries differ, in more than their order, the page offers "Add to mine" and "Use mine". Until one is picked, changes affect only the address, even if the two lists come to match along the way.
-17. A link's entry is skipped if it can't be read, breaks rule 10 or comes after the fiftieth, and the page says how many were. But it may end tomorrow, since that may be the sender's today. If saving fails, the page says so and keeps working.
+17. A link's entry is skipped if it can't be read, breaks rule 10 or comes after the fiftieth, and the page says how many were. But it may end tomorrow, since that may be the sender's today. If saving fails, the page says so and keeps working. If the saved list can't be read, it says so and starts empty.
+
+Fifty entries with the longest names make an address of about 3.5 KB in plain letters, and up to 26 KB in other scripts or emoji. Many hosts refuse one that's over 8 KB.
 
 ## What's proved, and what's only tested
 
-These are proved for any reservations, and any choice of coming nights, hotel and channel, short of a calculation that panics, as on a number too large to hold. meaning.stet says what each figure means in terms of the reservations, and calls none of the code that works it out.
+These are proved for any reservations, any list of nights set aside, and any choice of coming nights, hotel and channel, short of a calculation that panics, as on a number too large to hold. meaning.stet says what each figure means in terms of the reservations and the list, and calls none of the code that works it out.
 
 - **The figures.** What's sold, last year's count at this point and at the end, the projection, the rooms available and those left empty are what rules 1 to 5 give. So are the figures for each night of the calendar and each row of the table, and they're flagged just when rule 6 says. Each row has its own night's date.
 - **The curves.** Every point of both follows the same rules and rule 8, so last year's has the reservations that were canceled later. For each night at each point, the channels add up to their hotel, and the hotels to the group. Rule 8 changes nothing for a night on which none of the chosen hotels has been overbooked.
 - **The cap.** The projected total is between nothing and the chosen hotels' rooms. Wherever any chosen night is projected, no hotel's night counts for more than its own rooms, so the curve is no higher than their total. On the solid line, a night's curve for all channels passes them only if a hotel has really been overbooked.
 - **A full hotel.** No channel gets more than it would sell. Unless the hotel is overbooked, none loses a room that it has sold by today and expects to keep. Its share of the rest is less than a room from its exact proportion.
 - **The warnings.** Each coming night on which a hotel is behind is in exactly one, and no other night is in any. Each is a whole run, has that run's figures, and names a channel that has lost at least as much as any other. They're in order of shortfall, and then of first night.
-- **The supply.** The figures come from the very reservations that were loaded for the day. Of those invented for the weeks that the page asks for, only the bookings and cancellations after today are hidden.
+- **Nights set aside.** What a hotel sold on a past night that's set aside changes none of its figures, curves or flags for a coming night, unless all five like nights are set aside. No list changes this year's sales, and no entry changes the figures of a hotel that it doesn't cover. With an empty list, last year is 52 weeks ago and the projection averages all five.
+- **What's compared.** The date behind a hotel's mark, the heading and a row of the CSV is the one that rule 3 gives, and there's no shared date just when the chosen hotels or nights differ. A night is found to have no ordinary one just when all five are set aside.
+- **The list.** An entry is accepted just when rule 10 allows. The list never has more than 50, or the same one twice. Adding and removing change no other entry, entries that fit aren't refused, and a refusal changes nothing.
+- **The supply.** A day's book holds the very reservations that were loaded for it, and the figures come from the book and the list that they're given. Of those invented for the weeks that the page asks for, only the bookings and cancellations after today are hidden.
 - **Smaller things.** A stroke of the brush or a link chooses just the coming nights between its ends, if there are any, and a link with none gets the first two weeks. A percent of the rooms is the nearest one, but is never rounded up to 100. A change on last year is a percent just when rule 9 says. It's to the nearest tenth of a percent, but is never rounded up to the 10% of rule 6.
 
 The proofs stop at the values that the views ask for. These are only tested:
 
 - All that the page draws and does. That includes asking for the right day, nights, hotel and channel, putting each figure under the right label and date, and writing the CSV. Page tests read it back against a small book that was worked out by hand (samples.tests).
+- Saving the list, writing and reading its link, and which list the page goes by (rules 15 to 17).
+- Which events are offered, gathering the chosen hotels' marks, and which entries a mark names.
 - The warnings' wording and notes, and rule 7's other ties.
 - Inventing the reservations: that they cover every night of last year that's read, include cancellations, and never overbook a hotel. One test plays the invented future out from a fixed day, and checks that the projection misses a hotel's night by under 6% of its rooms on average. That says nothing about real hotels.
 
@@ -68,19 +75,22 @@ That a view asks only for coming nights is checked at run time.
 
 ## The code
 
-It's all in site/src.
+It's all in site/src. saved/ records the layout of the list that browsers keep, so run `stet accept` after changing it.
 
 | Part | Files |
 |-|-|
-| The rules, in reading order | days, hotels, reservations, demand, capacity, hotel_night, pace, outlook, warnings |
-| What the figures mean, for the proofs | meaning |
+| The rules, in reading order | days, hotels, reservations, set_aside, like_nights, demand, capacity, hotel_night, pace, outlook, warnings |
+| What the figures mean, for the proofs | meaning, aside_promises |
+| Keeping and sharing the list | kept_list, links |
 | The invented world | market, diary, invented, and bookings, which is the port that supplies the page |
 | Plain helpers for the views | brush, plot, report, wording |
-| The views | app, masthead, warning_cards, night_picker, calendar, pace_panel, chart, breakdown, pace_bar, night_table |
+| The views | app, masthead, list_notices, warning_cards, aside_editor, night_picker, calendar, pace_panel, chart, breakdown, pace_bar, night_table |
 
-It uses Stet's look, data_table, dialog, tooltips and icons. Stet has no part for a chart. These parts might have fitted, and were left out:
+It uses Stet's look, data_table, dialog, menus, tooltips and icons. Stet has no part for a chart. These parts might have fitted, and were left out:
 
 - data_table's cards for phones, since only three nights fit on a screen, and can't be compared down a column.
+- data_table for the entries and offers, since they're short lists that have to fit a phone, with nothing to sort.
+- toasts, since a notice about the list has to stay for as long as it's true.
 - range_slider, since nights are brushed on a calendar.
 - combobox and tabs, since the hotel and channel rows show figures side by side, and none need be chosen.
 - list_keys and shortcuts, since the calendar's keys move in two directions, and no key applies to the whole page.
