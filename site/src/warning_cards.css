@@ -16,6 +16,7 @@ header p { margin: 0 auto 0 0; font-size: 0.78rem; color: var(--muted-foreground
 
 @media (width < 40rem) {
   header p { order: 1; width: 100% }
+  header .link { order: 2 }
   h2 { margin-right: auto }
   .cards { grid-template-columns: none; grid-auto-flow: column; grid-auto-columns: 85%; overflow-x: auto }
 }

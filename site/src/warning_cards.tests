@@ -51,6 +51,19 @@ test "the worst four show until all are asked for, with the diary's notes" {
   expect tab.count(css(".warning-card")) == 4
 }
 
+test "on a phone, the button that shows all comes after the heading's sentence" {
+  set_time_limit(120s)
+  tab = open_tab("/")
+  for width in [390, 320, 639] {
+    tab.resize(width, 800)
+    [heading, sentence, button] = ["h2", "p", ".link"].map(part => {
+      tab.bounding_box(css(".warnings > header > {part}"))
+    }) else panic("there are three")
+
+    expect heading.y + heading.height <= sentence.y and sentence.y + sentence.height <= button.y
+  }
+}
+
 data EmptyBook {}
 
 EmptyBook is Bookings {
