@@ -13,6 +13,9 @@ const reach = 14
 // `this_year` is what was sold for the leads that have passed, and is projected for the rest.
 pub data Curves { this_year: Curve, last_year: Curve }
 
+// `gains` has what each like night gained from this point to its end, less cancellations.
+pub data Forecast { curves: Curves, gains: List<Int> }
+
 // The rooms that some like nights had sold between them, at one lead. `like` says how many days
 // before `night` each of them is.
 pub spec fn sold_on_similar_nights(
@@ -68,10 +71,10 @@ pub fn forecast(
   aside: [Entry],
   hotel: Hotel,
   today: Day,
-) -> List<Curves> {
+) -> List<Forecast> {
   claim result.size == nights_ahead
   claim every i in 0..nights_ahead {
-    result[i].has_history(
+    result[i].curves.has_history(
       reservations,
       meaning.days_back(aside, hotel, today + 1 + i),
       today,
@@ -82,7 +85,7 @@ pub fn forecast(
   claim every i in 0..nights_ahead {
     like = meaning.like_nights(aside, hotel, today + 1 + i)
     every lead in 0..=i {
-      result[i].this_year[lead] == expected(reservations, like, today, today + 1 + i, lead)
+      result[i].curves.this_year[lead] == expected(reservations, like, today, today + 1 + i, lead)
     }
   }
 
@@ -91,15 +94,18 @@ pub fn forecast(
   List.filled_by(nights_ahead, i => {
     night = today + 1 + i
     like = like_nights.used(aside, hotel, night)
-    similar = similar_nights(history, night - past.first, like)
+    at = night - past.first
+    similar = similar_nights(history, at, like)
     prove every lead in 0..=max_lead {
       similar[lead] == sold_on_similar_nights(reservations, like, night, lead)
     }
 
-    Curves {
+    curves = Curves {
       this_year: add_late_bookings(booking_curve(reservations, night), similar, like.size, i + 1),
-      last_year: history[night - past.first - like[0]],
+      last_year: history[at - like[0]],
     }
+
+    Forecast { curves, gains: like.map(ago => history[at - ago][0] - history[at - ago][i + 1]) }
   })
 }
 

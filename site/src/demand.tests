@@ -5,7 +5,7 @@ const night = 1010
 const matching = 646
 
 fn demand_for(reservations: [Reservation]) -> Curves {
-  forecast(reservations, [], :harbor, today)[9]
+  forecast(reservations, [], :harbor, today)[9].curves
 }
 
 test "late bookings are the average of five like nights, and of no others" {

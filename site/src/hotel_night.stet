@@ -5,6 +5,7 @@ import ./demand { Curves }
 import ./hotels { Channel, Hotel, Scope }
 import ./meaning { each_expected, each_sold }
 import ./pace { Pace }
+import ./projected_range { ProjectedRange }
 import ./reservations { Reservation, max_lead, within }
 import ./set_aside { Entry }
 
@@ -13,6 +14,8 @@ pub type HotelNight {
   pub readonly days_left: Int,
   // These are in the order of `Channel.all`.
   pub readonly channels: List<Curves>,
+  // What each like night gained from this point to its end, over all channels together.
+  pub readonly gains: List<Int>,
 }
   claim 1 <= @days_left <= max_lead and @channels.size == Channel.all.size
   // No point of the projection is above the hotel's rooms, or below nothing.
@@ -36,7 +39,7 @@ spec fn is_shared_out(
   }
 }
 
-fn HotelNight.new(hotel: Hotel, days_left: Int, wanted: [Curves]) -> HotelNight {
+fn HotelNight.new(hotel: Hotel, days_left: Int, wanted: [Curves], gains: [Int]) -> HotelNight {
   require 1 <= days_left <= max_lead and wanted.size == Channel.all.size
   claim result.hotel == hotel and result.days_left == days_left
 
@@ -80,7 +83,7 @@ fn HotelNight.new(hotel: Hotel, days_left: Int, wanted: [Curves]) -> HotelNight 
     channels.map(curves => curves.this_year[lead]) == fitted[lead]
   }
 
-  HotelNight { hotel, days_left, channels }
+  HotelNight { hotel, days_left, channels, gains }
 }
 
 fn sold_by(reservations: [Reservation], hotel: Hotel, channel: Channel) -> List<Reservation> {
@@ -135,37 +138,48 @@ pub fn project(
   claim every night in result { night.follows(reservations, aside, today) }
 
   wanted = demand_by_night(reservations, aside, hotel, today)
-  List.filled_by(nights_ahead, i => HotelNight(hotel, i + 1, wanted[i]))
+  List.filled_by(nights_ahead, i => HotelNight(hotel, i + 1, wanted[i].channels, wanted[i].gains))
 }
 
-// Returns each channel's demand, for each coming night.
+// One night's demand. It has each channel's curves, and each like night's gain over them all.
+data Demand { channels: List<Curves>, gains: List<Int> }
+
+// Returns the demand for each coming night.
 fn demand_by_night(
   reservations: [Reservation],
   aside: [Entry],
   hotel: Hotel,
   today: Day,
-) -> List<List<Curves>> {
-  claim result.size == nights_ahead and result.all(wanted => wanted.size == Channel.all.size)
+) -> List<Demand> {
+  claim result.size == nights_ahead
+    and result.all(wanted => wanted.channels.size == Channel.all.size)
   claim every i, wanted in result {
-    all_have_history(wanted, reservations, aside, hotel, today, today + 1 + i)
+    all_have_history(wanted.channels, reservations, aside, hotel, today, today + 1 + i)
   }
 
   claim every i, wanted in result {
     every lead in 0..=i {
-      wanted.map(curves => curves.this_year[lead])
+      wanted.channels.map(curves => curves.this_year[lead])
         == each_expected(reservations, aside, hotel, today, today + 1 + i, lead)
     }
   }
 
   claim every i, wanted in result {
-    wanted.map(curves => curves.this_year[i + 1])
+    wanted.channels.map(curves => curves.this_year[i + 1])
       == each_sold(reservations, hotel, today, today + 1 + i)
   }
 
   forecasts = Channel.all.map(
     channel => demand.forecast(sold_by(reservations, hotel, channel), aside, hotel, today)
   )
-  List.filled_by(nights_ahead, i => forecasts.map(nights => nights[i]))
+  List.filled_by(nights_ahead, i => {
+    Demand {
+      channels: forecasts.map(nights => nights[i].curves),
+      gains: List.filled_by(forecasts[0][i].gains.size, like => {
+        forecasts.sum(nights => nights[i].gains[like])
+      }),
+    }
+  })
 }
 
 // The figures for one channel, or for the whole hotel. Either way, all its rooms are available.
@@ -180,6 +194,11 @@ pub fn HotelNight.pace(self, channel: Channel?) -> Pace {
     projected: chosen.sum(curves => curves.this_year[0]),
     final_last_year: chosen.sum(curves => curves.last_year[0]),
   }
+}
+
+pub fn HotelNight.range(self) -> ProjectedRange {
+  whole = @pace(none)
+  ProjectedRange.around(whole.projected, whole.sold, @gains, @hotel.rooms)
 }
 
 pub fn HotelNight.curves(self, channel: Channel?) -> [Curves] {

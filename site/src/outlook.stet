@@ -5,6 +5,7 @@ import ./hotel_night { HotelNight }
 import ./hotels { Channel, Hotel, Scope }
 import ./meaning
 import ./pace { Pace }
+import ./projected_range { ProjectedRange }
 import ./reservations { Reservation, max_lead }
 import ./set_aside { Entry }
 
@@ -124,6 +125,22 @@ pub fn Outlook.left_empty(self, scope: Scope, span: Span) -> Int {
 
   whole = @pace(Scope { hotel: scope.hotel }, span)
   whole.available - whole.projected
+}
+
+// The range is for whole hotels, so a channel has none.
+pub fn Outlook.range(self, scope: Scope, span: Span) -> ProjectedRange? {
+  require @nights().has(span.first) and @nights().has(span.last)
+
+  if scope.channel is not none { return none }
+  var total = ProjectedRange {}
+  for night in span.first..=span.last { total = total.plus(@range_on(scope, night)) }
+  total
+}
+
+fn Outlook.range_on(self, scope: Scope, night: Day) -> ProjectedRange {
+  var total = ProjectedRange {}
+  for hotel in scope.hotels() { total = total.plus(@at(hotel, night).range()) }
+  total
 }
 
 // Adds up the nights' curves, lined up by the days before each night.

@@ -90,6 +90,13 @@ pub fn five_fridays() -> List<Reservation> {
   book
 }
 
+// The same 30 rooms are sold, but each like night had one late booking, from a channel of its own.
+pub fn five_channels() -> List<Reservation> {
+  var book = stays(30, march(12), 30)
+  for i, channel in Channel.all { book += stays(1, last_march(7 * i - 1), 2, channel: channel) }
+  book
+}
+
 fn crew_stay(arrival: Day) -> Reservation {
   Reservation {
     hotel: :airport,
