@@ -7,9 +7,20 @@ header strong { color: var(--foreground) }
 dt { font-size: 0.78rem; font-weight: 600; color: var(--foreground) }
 dd { margin: 0; font-size: 0.72rem; line-height: 1.3; color: var(--tone, var(--muted-foreground)) }
 dt + dd { font-size: 1.6rem; font-weight: 600; color: var(--foreground) }
+.range { color: var(--foreground) }
+.range span { white-space: nowrap }
+
+/* This is the height of the range's line, so that a channel's row doesn't move when it's clicked. */
+.no-range { padding-bottom: calc(0.72rem * 1.3) }
 
 /* If the panel grew as a drag reached a night with no ordinary one, it would stretch the calendar
    under the pointer. So it keeps room for that notice. */
 @media (width >= 52rem) { .roomy { min-height: 44rem } }
+
+/* Here the range takes two lines, so the panel keeps room for those too. */
+@media (52rem <= width < 58rem) {
+  .pace { min-height: 39.5rem }
+  .roomy { min-height: 46rem }
+}
 
 @media (width < 34rem) { .figures { grid-template-columns: 1fr 1fr } }

@@ -6,10 +6,12 @@ import ./hotels { Scope }
 import ./like_nights
 import ./outlook { Outlook }
 import ./pace { Pace }
+import ./projected_range { ProjectedRange }
 import ./wording { percent, signed }
 
 pub view PacePanel(outlook: Outlook, scope: Scope, span: Span) {
   live pace = outlook.pace(scope, span)
+  live range = outlook.range(scope, span)
   live empty = outlook.left_empty(scope, span)
   live compared = if like_nights.shared_days_back(outlook.aside, scope, span) is some(ago) {
     wording.nights_with_year(Span { first: span.first - ago, last: span.last - ago })
@@ -44,7 +46,7 @@ pub view PacePanel(outlook: Outlook, scope: Scope, span: Span) {
         ": {@unmatched.join(", ")}. All five like nights are set aside, so all five are used."
       </p>
     }
-    <Figures pace={@pace} empty={@empty} is_one_channel={scope.channel is not none}/>
+    <Figures pace={@pace} range={@range} empty={@empty} is_one_channel={scope.channel is not none}/>
     <Chart
       curves={outlook.curves(scope, span)}
       nearest={span.first - outlook.today}
@@ -62,7 +64,7 @@ pub view Verdict(pace: Pace) {
   </span>
 }
 
-view Figures(pace: Pace, empty: Int, is_one_channel: Bool) {
+view Figures(pace: Pace, range: ProjectedRange?, empty: Int, is_one_channel: Bool) {
   <dl class="figures">
     <div>
       <dt>"Sold so far"</dt>
@@ -76,9 +78,16 @@ view Figures(pace: Pace, empty: Int, is_one_channel: Bool) {
       <dd>{signed(pace.still_to_come())}</dd>
       <dd>"Usual late bookings, less cancellations"</dd>
     </div>
-    <div>
+    <div class.no-range={range is none}>
       <dt>"Projected to fill"</dt>
       <dd>"{percent(pace.projected, pace.available)}%"</dd>
+      if range is some(ends) {
+        <dd class="range">
+          <span>"Low {percent(ends.low, pace.available)}%,"</span>
+          " "
+          <span>"high {percent(ends.high, pace.available)}%"</span>
+        </dd>
+      }
       <dd>"Of the rooms. Last year ended at {percent(pace.final_last_year, pace.available)}%"</dd>
     </div>
     <div>

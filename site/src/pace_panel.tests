@@ -1,6 +1,10 @@
-import test_tabs { css, open_tab }
+import test_tabs { BrowserTab, css, open_tab }
 import ./bookings { Bookings }
-import ./samples { FiveFridays, SmallBook, add_offer, cell, choice, march, opener, set_aside_as }
+import ./days { Day }
+import ./reservations { Reservation }
+import ./samples {
+  FiveFridays, SmallBook, add_offer, cell, choice, five_channels, march, opener, set_aside_as,
+}
 
 with test_tabs, Bookings = SmallBook {}
 
@@ -12,7 +16,7 @@ test "the figures add up the chosen nights" {
   expect tab.texts(css(".figures div")) == [
     "Sold so far 184 1 fewer than at this point last year",
     "Still to come +31 Usual late bookings, less cancellations",
-    "Projected to fill 3% Of the rooms. Last year ended at 4%",
+    "Projected to fill 3% Low 3%, high 5% Of the rooms. Last year ended at 4%",
     "Left empty 6,785 Of 7,000 room nights",
   ]
 }
@@ -96,4 +100,81 @@ test "saying that there's no ordinary night doesn't move the calendar under the 
     tab.click("2 weeks")
     expect tab.count(css(".unmatched")) == 1 and tab.bounding_box("Nights").height == before
   }
+}
+
+fn range_line(tab: BrowserTab) -> List<Text> { tab.texts(css(".figures .range")) }
+
+const harbor_friday = "/?from=2027-03-12&to=2027-03-12&hotel=harbor"
+
+test "the low and the high show under the projection, unless a channel is chosen"
+    with Bookings = FiveFridays {} {
+  tab = open_tab(harbor_friday)
+  expect tab.texts(css(".figures div"))[2]
+    == "Projected to fill 54% Low 44%, high 68% Of the rooms. Last year ended at 100%"
+  tab.click(choice("Our website"))
+  expect tab.texts(css(".figures div"))[2]
+    == "Projected to fill 54% Of the rooms. Last year ended at 100%"
+}
+
+test "the low and the high follow the list, and both show when they're equal"
+    with Bookings = FiveFridays {} {
+  (aside, line) = each(
+    ("A.harbor.2026-03-13.2026-03-13~B.harbor.2026-03-27.2026-03-27", "Low 47%, high 56%"),
+    ("A.harbor.2026-02-27.2026-03-20", "Low 68%, high 68%"),
+    ("A.harbor.2026-02-27.2026-03-20~B.harbor.2026-03-27.2026-03-27", "Low 44%, high 68%"),
+  )
+
+  expect range_line(open_tab("{harbor_friday}&aside={aside}")) == [line]
+}
+
+data FiveChannels {}
+
+FiveChannels is Bookings {
+  fn known_on(self, _today: Day) -> List<Reservation> { five_channels() }
+}
+
+test "the low that shows has moved to meet the projection" with Bookings = FiveChannels {} {
+  expect range_line(open_tab(harbor_friday)) == ["Low 42%, high 43%"]
+}
+
+test "the invented nights show their low and high" with Bookings = bookings.Invented {} {
+  set_time_limit(120s)
+  tab = open_tab("/?from=2027-03-14&to=2027-03-15")
+  expect tab.texts(css(".figures div"))[2].starts_with("Projected to fill 62% Low 57%, high 66% ")
+  tab.visit("/?from=2027-03-26&to=2027-03-26&hotel=arena")
+  expect range_line(tab) == ["Low 68%, high 92%"]
+  add_offer(tab, "Stadium concerts")
+  expect range_line(tab) == ["Low 76%, high 92%"]
+}
+
+test "the longest range stays in its column, and is on one line on a phone" {
+  set_time_limit(120s)
+  tab = open_tab(
+    "/?from=2027-03-13&to=2027-03-13&hotel=harbor&aside=A.all.2026-02-28.2026-03-07~B.all.2026-03-21.2026-03-28"
+  )
+  expect range_line(tab) == ["Low 100%, high 100%"]
+  for width in [320, 390, 544, 832, 1200] {
+    tab.resize(width, 800)
+    expect not tab.overflows_horizontally(css("html, .figures div, .range"))
+    halves = tab.bounding_boxes(css(".range span"))
+    if width <= 390 { expect halves[0].y == halves[1].y }
+  }
+}
+
+test "the range's line doesn't move the calendar or a channel under the pointer"
+    with Bookings = bookings.Invented {} {
+  set_time_limit(120s)
+  tab = open_tab("/")
+  for width in [832, 880, 928, 1200] {
+    tab.resize(width, 600)
+    tab.click(cell(march(12)))
+    before = tab.bounding_box("Nights").height
+    tab.click("12 weeks")
+    expect tab.bounding_box("Nights").height == before
+  }
+
+  tab.resize(390, 800)
+  before = tab.bounding_box(css(".figures")).height
+  tab.click(choice("Groups"))
+  expect (tab.bounding_box(css(".figures")).height - before).abs() < 1.0
 }
