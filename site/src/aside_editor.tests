@@ -102,7 +102,7 @@ test "with the concerts set aside, the Arena is compared with ordinary nights"
   tab.click("All hotels")
   expect tab.texts(css("tbody tr"))[0].starts_with("Fri Mar 19 On pace 234 249 ")
   tab.click("Download CSV")
-  expect tab.downloads()[0].text().lines()[1].ends_with(",Mixed")
+  expect tab.downloads()[0].text().lines()[1].split(',').list()[10] == "Mixed"
 
   tab.click("Show all 36")
   cards = tab.texts(css(".warning-card", showing: "Arena"))

@@ -25,10 +25,10 @@ test "the nights that are behind can be sorted, and download as they show" {
   expect tab.texts(css("tbody tr > :first-child")) == ["Fri Mar 12", "Wed Mar 10", "Thu Mar 11"]
   tab.click("Download CSV")
   expect tab.downloads()[0].text().lines() == [
-    "Night,Hotel,Channel,Pace,Sold,Last year then,Projected,Last year's end,Available,Left empty,Compared with",
-    "2027-03-12,All,All,Behind,36,45,43,80,500,457,2026-03-13",
-    "2027-03-10,All,All,Behind,40,60,40,60,500,460,2026-03-11",
-    "2027-03-11,All,All,Behind,40,60,40,60,500,460,2026-03-12",
+    "Night,Hotel,Channel,Pace,Sold,Last year then,Projected,Last year's end,Available,Left empty,Compared with,Low,High",
+    "2027-03-12,All,All,Behind,36,45,43,80,500,457,2026-03-13,36,71",
+    "2027-03-10,All,All,Behind,40,60,40,60,500,460,2026-03-11,40,40",
+    "2027-03-11,All,All,Behind,40,60,40,60,500,460,2026-03-12,40,40",
   ]
 }
 
@@ -54,7 +54,7 @@ test "a channel's row doesn't count other channels' rooms as empty" {
   expect tab.texts(css("tbody tr")) == ["Fri Mar 12 Behind 6 25 −19 −3 4% 3 10 29"]
   tab.click("Download CSV")
   expect tab.downloads()[0].text().lines()[1]
-    == "2027-03-12,Harbor,Travel sites,Behind,6,25,3,10,72,29,2026-03-13"
+    == "2027-03-12,Harbor,Travel sites,Behind,6,25,3,10,72,29,2026-03-13,,"
 }
 
 test "a night's bar is drawn against the rooms available" {
@@ -104,7 +104,7 @@ test "on a phone, the other figures can be scrolled to and sorted, and the downl
     == ["Sat Mar 13 Ahead 100% 72 0 68 20 +48 +4 70", "Fri Mar 12 Behind 60% 43 29 36 45 −9 +7 80"]
   tab.click("Download CSV")
   expect tab.downloads()[0].text().lines()[2]
-    == "2027-03-12,Harbor,All,Behind,36,45,43,80,72,29,2026-03-13"
+    == "2027-03-12,Harbor,All,Behind,36,45,43,80,72,29,2026-03-13,36,71"
 }
 
 test "the first invented night shows without scrolling sideways"
@@ -192,8 +192,28 @@ test "the download says what each night is compared with" with Bookings = FiveFr
   tab.click("Close")
   tab.click("Download CSV")
   expect tab.downloads().map(file => "{file.text().lines()[1]}") == [
-    "2027-03-12,Harbor,All,On pace,30,33,41,42,72,31,2026-03-06",
-    "2027-03-12,All,All,On pace,30,33,41,42,500,459,Mixed",
-    "2027-03-12,Harbor,All,Behind,30,70,39,72,72,33,2026-03-13",
+    "2027-03-12,Harbor,All,On pace,30,33,41,42,72,31,2026-03-06,34,49",
+    "2027-03-12,All,All,On pace,30,33,41,42,500,459,Mixed,34,49",
+    "2027-03-12,Harbor,All,Behind,30,70,39,72,72,33,2026-03-13,32,49",
   ]
+}
+
+test "the download ends with the low and the high, unless a channel is chosen"
+    with Bookings = FiveFridays {} {
+  tab = open_tab("/?from=2027-03-12&to=2027-03-12&hotel=harbor")
+  tab.click("Download CSV")
+  tab.click(choice("Our website"))
+  tab.click("Download CSV")
+  expect tab.downloads().map(file => "{file.text().lines()[1]}") == [
+    "2027-03-12,Harbor,All,Behind,30,70,39,72,72,33,2026-03-13,32,49",
+    "2027-03-12,Harbor,Our website,Behind,30,70,39,72,72,33,2026-03-13,,",
+  ]
+}
+
+test "each invented night downloads with the group's low and high"
+    with Bookings = bookings.Invented {} {
+  tab = open_tab("/?from=2027-03-14&to=2027-03-15")
+  tab.click("Download CSV")
+  sheet = tab.downloads()[0].text()
+  expect sheet.lines()[1].ends_with(",239,290") and sheet.lines()[2].ends_with(",335,372")
 }

@@ -8,6 +8,7 @@ import ./like_nights
 import ./meaning
 import ./outlook { Outlook }
 import ./pace { Pace, Standing }
+import ./projected_range { ProjectedRange }
 
 // The table sorts by fields, so a row also holds some figures that follow from its `pace`.
 pub data NightRow {
@@ -19,6 +20,8 @@ pub data NightRow {
   empty: Int,
   // How long before the night its last year's night is. It's none if the chosen hotels differ.
   days_back: Int?,
+  // This is none if a channel is chosen.
+  range: ProjectedRange?,
 }
 
 pub NightRow is fields.Fields
@@ -59,12 +62,13 @@ fn row_for(outlook: Outlook, scope: Scope, night: Day) -> NightRow {
     still_to_come: pace.still_to_come(),
     empty: outlook.left_empty(scope, Span.single(night)),
     days_back: like_nights.shared_days_back(outlook.aside, scope, Span.single(night)),
+    range: outlook.range(scope, Span.single(night)),
   }
 }
 
 const headings: List<Text> = [
   "Night", "Hotel", "Channel", "Pace", "Sold", "Last year then", "Projected", "Last year's end",
-  "Available", "Left empty", "Compared with",
+  "Available", "Left empty", "Compared with", "Low", "High",
 ]
 
 pub fn as_csv(nights: [NightRow], scope: Scope) -> Text {
@@ -89,6 +93,8 @@ pub fn as_csv(nights: [NightRow], scope: Scope) -> Text {
 
     compared = row.days_back.map(ago => "{days.date_of(row.night.day_number() - ago)}")
     sheet.write_cell(compared else "Mixed")
+    sheet.write_cell(row.range.map(range => "{range.low}") else "")
+    sheet.write_cell(row.range.map(range => "{range.high}") else "")
     sheet.end_row()
   }
 
