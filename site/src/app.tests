@@ -111,6 +111,7 @@ test "the explanation opens and closes" with Bookings = SmallBook {} {
   tab.click("How it works")
   expect tab.has_text(css("dialog"), "at least 10% less, and at least 5 rooms fewer")
   expect tab.has_text(css("dialog"), "52, 53, 51, 54 or 50 weeks ago that isn’t set aside")
+  expect tab.has_text(css("dialog"), "A night can still end outside the range.")
   tab.click("Close")
   expect tab.count(css("dialog")) == 0
 }

@@ -34,6 +34,14 @@ view Explanation(on.close) {
         "their cancellations. They are last year’s matching night and its weekday for two weeks on "
         "each side. If a hotel would overflow, its channels share the rooms that are left."
       </dd>
+      <dt>"The low and the high"</dt>
+      <dd>
+        "The low is what’s sold plus the least that one of those like nights gained, and the high "
+        "is what’s sold plus the most. If the projection falls outside them, the nearer one moves "
+        "to meet it. Neither goes past full, or below empty. For several nights or hotels, the "
+        "lows are added up, and so are the highs. They’re for whole hotels, so they’re left out "
+        "when a channel is chosen. A night can still end outside the range."
+      </dd>
       <dt>"Nights set aside"</dt>
       <dd>
         "Set last year’s unusual nights aside with the button beside the warnings. Each hotel’s "
