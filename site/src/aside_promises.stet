@@ -1,7 +1,9 @@
 // What setting nights aside can never do. These are about meaning.stet, which the code agrees with.
 import ./demand
 import ./hotels { Channel, Hotel, Scope }
-import ./meaning { has_ordinary_night, is_behind, is_set_aside, last_year, plotted, this_year }
+import ./meaning {
+  has_ordinary_night, high_in, is_behind, is_set_aside, last_year, low_in, plotted, this_year,
+}
 import ./reservations { Reservation, max_lead, rooms_sold, within }
 import ./set_aside { Entry }
 
@@ -78,6 +80,48 @@ pub proof fn sales_that_are_set_aside_change_nothing(
   totals_are_alike(book, other, hotel, channel, night, today)
 }
 
+// They give the same low and high too.
+pub proof fn sales_that_are_set_aside_change_no_range(
+  book: [Reservation],
+  other: [Reservation],
+  aside: [Entry],
+  hotel: Hotel,
+  today: Int,
+  night: Int,
+) {
+  require night.abs() <= 1_000_000_000 and today.abs() <= 1_000_000_000
+  require today < night and has_ordinary_night(aside, hotel, night)
+  require every stayed: Int {
+    (stayed <= today and is_set_aside(aside, hotel, stayed))
+      or sold_alike(book, other, hotel, stayed)
+  }
+
+  claim low_in(book, aside, hotel, today, night) == low_in(other, aside, hotel, today, night)
+  claim high_in(book, aside, hotel, today, night) == high_in(other, aside, hotel, today, night)
+
+  sales_that_are_set_aside_change_nothing(book, other, aside, hotel, none, today, night, night, 0)
+  totals_are_alike(book, other, hotel, none, night, today)
+
+  like = meaning.like_nights(aside, hotel, night)
+  unfold meaning.like_nights(aside, hotel, night)
+  prove every ago in like {
+    350 <= ago <= 378 and not is_set_aside(aside, hotel, night - ago)
+  }
+
+  prove every ago in like {
+    demand.gained(within(book, Scope { hotel }), ago, today, night)
+      == demand.gained(within(other, Scope { hotel }), ago, today, night)
+  } by {
+    totals_are_alike(book, other, hotel, none, night - ago, night - ago)
+    totals_are_alike(book, other, hotel, none, night - ago, today - ago)
+  }
+
+  prove identical(
+    meaning.gains(book, aside, hotel, today, night),
+    meaning.gains(other, aside, hotel, today, night),
+  )
+}
+
 proof fn sums_are_alike(
   book: [Reservation],
   other: [Reservation],
@@ -146,6 +190,8 @@ pub proof fn other_hotels_entries_change_nothing(
     == this_year(book, other, scope, today, night, lead)
   claim plotted(book, aside, scope, today, last, night, lead)
     == plotted(book, other, scope, today, last, night, lead)
+  claim low_in(book, aside, hotel, today, night) == low_in(book, other, hotel, today, night)
+  claim high_in(book, aside, hotel, today, night) == high_in(book, other, hotel, today, night)
 
   prove every stayed: Int {
     is_set_aside(aside, hotel, stayed) == is_set_aside(other, hotel, stayed)

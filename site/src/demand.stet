@@ -43,6 +43,12 @@ pub spec fn expected(
   max(0, rooms_sold(reservations, night, today) + (2 * gain + like.size).floor_div(2 * like.size))
 }
 
+// What the like night `ago` days before `night` gained from this point to its end.
+pub spec fn gained(reservations: [Reservation], ago: Int, today: Int, night: Int) -> Int {
+  rooms_sold(reservations, night - ago, night - ago)
+    - rooms_sold(reservations, night - ago, today - ago)
+}
+
 // Every point that has already happened counts just the reservations that were live then. Last
 // year's night is `ago` days before this one.
 pub spec fn Curves.has_history(
@@ -87,6 +93,11 @@ pub fn forecast(
     every lead in 0..=i {
       result[i].curves.this_year[lead] == expected(reservations, like, today, today + 1 + i, lead)
     }
+  }
+
+  claim every i in 0..nights_ahead {
+    like = meaning.like_nights(aside, hotel, today + 1 + i)
+    result[i].gains == like.map(ago => gained(reservations, ago, today, today + 1 + i))
   }
 
   past = history_needed(today)

@@ -41,7 +41,7 @@ spec fn is_shared_out(
 
 fn HotelNight.new(hotel: Hotel, days_left: Int, wanted: [Curves], gains: [Int]) -> HotelNight {
   require 1 <= days_left <= max_lead and wanted.size == Channel.all.size
-  claim result.hotel == hotel and result.days_left == days_left
+  claim result.hotel == hotel and result.days_left == days_left and result.gains == gains
 
   // What has already happened is left as it was, even if the hotel is overbooked.
   claim every i, curves in result.channels {
@@ -118,6 +118,7 @@ pub spec fn HotelNight.follows(
 
   night = today + @days_left
   all_have_history(@channels, reservations, aside, @hotel, today, night)
+    and @gains == meaning.gains(reservations, aside, @hotel, today, night)
     and every lead in 0..@days_left {
       sold = each_sold(reservations, @hotel, today, night)
       expected = each_expected(reservations, aside, @hotel, today, night, lead)
@@ -169,17 +170,56 @@ fn demand_by_night(
       == each_sold(reservations, hotel, today, today + 1 + i)
   }
 
+  claim every i, wanted in result {
+    wanted.gains == meaning.gains(reservations, aside, hotel, today, today + 1 + i)
+  }
+
   forecasts = Channel.all.map(
     channel => demand.forecast(sold_by(reservations, hotel, channel), aside, hotel, today)
   )
   List.filled_by(nights_ahead, i => {
-    Demand {
-      channels: forecasts.map(nights => nights[i].curves),
-      gains: List.filled_by(forecasts[0][i].gains.size, like => {
-        forecasts.sum(nights => nights[i].gains[like])
-      }),
-    }
+    parts = forecasts.map(nights => nights[i].gains)
+    gains = add_gains(parts)
+    proof gains_add_up(gains, parts, reservations, aside, hotel, today, today + 1 + i)
+    Demand { channels: forecasts.map(nights => nights[i].curves), gains }
   })
+}
+
+// Adds up the channels' gains, for each like night.
+fn add_gains(parts: [List<Int>]) -> List<Int> {
+  claim result.size == parts[0].size
+  claim every like, gain in result { gain == parts.sum(part => part[like]) }
+
+  List.filled_by(parts[0].size, like => parts.sum(part => part[like]))
+}
+
+proof fn gains_add_up(
+  gains: [Int],
+  parts: [List<Int>],
+  book: [Reservation],
+  aside: [Entry],
+  hotel: Hotel,
+  today: Int,
+  night: Int,
+) {
+  spec like = meaning.like_nights(aside, hotel, night)
+
+  require parts.size == Channel.all.size and every i, channel in Channel.all {
+    parts[i]
+      == like.map(ago => demand.gained(within(book, Scope { hotel, channel }), ago, today, night))
+  }
+
+  require gains.size == parts[0].size
+    and every i, gain in gains { gain == parts.sum(part => part[i]) }
+
+  claim gains == meaning.gains(book, aside, hotel, today, night)
+
+  prove every i, ago in like {
+    gains[i] == demand.gained(within(book, Scope { hotel }), ago, today, night)
+  } by {
+    meaning.channels_add_up(book, hotel, night - ago, night - ago)
+    meaning.channels_add_up(book, hotel, night - ago, today - ago)
+  }
 }
 
 // The figures for one channel, or for the whole hotel. Either way, all its rooms are available.

@@ -87,6 +87,62 @@ pub spec fn this_year(
   Hotel.all.sum(hotel => projected_in(book, aside, hotel, scope.channel, today, night, lead))
 }
 
+// What each of a hotel's like nights gained, over all channels together.
+pub spec fn gains(
+  book: [Reservation],
+  aside: [Entry],
+  hotel: Hotel,
+  today: Int,
+  night: Int,
+) -> [Int] {
+  own = within(book, Scope { hotel })
+  like_nights(aside, hotel, night).map(ago => demand.gained(own, ago, today, night))
+}
+
+pub spec fn smallest(numbers: [Int]) -> Int {
+  require numbers.size > 0
+  claim numbers.has(result) and every number in numbers { result <= number }
+
+  if numbers.size == 1 { numbers[0] } else { min(numbers[0], smallest(numbers[1..])) }
+}
+
+pub spec fn largest(numbers: [Int]) -> Int {
+  require numbers.size > 0
+  claim numbers.has(result) and every number in numbers { result >= number }
+
+  if numbers.size == 1 { numbers[0] } else { max(numbers[0], largest(numbers[1..])) }
+}
+
+// What's sold plus the smallest gain, but no more than the projection, and no less than nothing.
+pub spec fn low_in(
+  book: [Reservation],
+  aside: [Entry],
+  hotel: Hotel,
+  today: Int,
+  night: Int,
+) -> Int {
+  opaque
+
+  slow = rooms_sold(within(book, Scope { hotel }), night, today)
+    + smallest(gains(book, aside, hotel, today, night))
+  min(max(slow, 0), projected_in(book, aside, hotel, none, today, night, 0))
+}
+
+// What's sold plus the largest gain, but no less than the projection, and no more than the rooms.
+pub spec fn high_in(
+  book: [Reservation],
+  aside: [Entry],
+  hotel: Hotel,
+  today: Int,
+  night: Int,
+) -> Int {
+  opaque
+
+  strong = rooms_sold(within(book, Scope { hotel }), night, today)
+    + largest(gains(book, aside, hotel, today, night))
+  max(min(strong, hotel.rooms), projected_in(book, aside, hotel, none, today, night, 0))
+}
+
 // What a hotel had sold for `night` at the end of `day`, or else all of its rooms. One channel's is
 // its share of that, in proportion to what it had sold.
 pub spec fn housed_in(
@@ -156,6 +212,33 @@ pub spec fn is_pace_of(
       == nights.sum(night => last_year(book, aside, scope, night, night - today))
     and figures.projected == nights.sum(night => this_year(book, aside, scope, today, night, 0))
     and figures.final_last_year == nights.sum(night => last_year(book, aside, scope, night, 0))
+}
+
+// These two are the ends of the range for those nights.
+pub spec fn low(
+  book: [Reservation],
+  aside: [Entry],
+  today: Int,
+  scope: Scope,
+  first: Int,
+  last: Int,
+) -> Int {
+  range_list(first, last + 1).sum(night => {
+    hotels_in(scope).sum(hotel => low_in(book, aside, hotel, today, night))
+  })
+}
+
+pub spec fn high(
+  book: [Reservation],
+  aside: [Entry],
+  today: Int,
+  scope: Scope,
+  first: Int,
+  last: Int,
+) -> Int {
+  range_list(first, last + 1).sum(night => {
+    hotels_in(scope).sum(hotel => high_in(book, aside, hotel, today, night))
+  })
 }
 
 // Whether these are the curves for those nights, lined up by the days before each.
@@ -254,6 +337,35 @@ pub proof fn hotels_curves_add_up(
     prove identical(scope, Scope { channel: scope.channel })
     hotels_add_up(book, scope.channel, night, night - lead)
   }
+}
+
+// The group's low and high are the sums of its hotels', for any nights.
+pub proof fn hotels_ranges_add_up(
+  book: [Reservation],
+  aside: [Entry],
+  today: Int,
+  first: Int,
+  last: Int,
+) {
+  claim low(book, aside, today, Scope {}, first, last)
+    == Hotel.all.sum(hotel => low(book, aside, today, Scope { hotel }, first, last))
+  claim high(book, aside, today, Scope {}, first, last)
+    == Hotel.all.sum(hotel => high(book, aside, today, Scope { hotel }, first, last))
+
+  sum_by_rows_or_columns(
+    range_list(first, last + 1),
+    Hotel.all,
+    (night, hotel) => low_in(book, aside, hotel, today, night),
+    night => hotels_in(Scope {}).sum(hotel => low_in(book, aside, hotel, today, night)),
+    hotel => low(book, aside, today, Scope { hotel }, first, last),
+  )
+  sum_by_rows_or_columns(
+    range_list(first, last + 1),
+    Hotel.all,
+    (night, hotel) => high_in(book, aside, hotel, today, night),
+    night => hotels_in(Scope {}).sum(hotel => high_in(book, aside, hotel, today, night)),
+    hotel => high(book, aside, today, Scope { hotel }, first, last),
+  )
 }
 
 // At every point of the curves, the hotels add up to the group, and the channels to their hotel.

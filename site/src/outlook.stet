@@ -130,17 +130,89 @@ pub fn Outlook.left_empty(self, scope: Scope, span: Span) -> Int {
 // The range is for whole hotels, so a channel has none.
 pub fn Outlook.range(self, scope: Scope, span: Span) -> ProjectedRange? {
   require @nights().has(span.first) and @nights().has(span.last)
+  claim (result is none) == (scope.channel is not none)
+  claim if result is some(range) {
+    range.low == meaning.low(@book, @aside, @today, scope, span.first, span.last)
+      and range.high == meaning.high(@book, @aside, @today, scope, span.first, span.last)
+  }
+
+  // The projection is never outside the range, and the range is never past empty or full.
+  spec projected = range_list(span.first, span.last + 1)
+    .sum(night => meaning.this_year(@book, @aside, scope, @today, night, 0))
+  claim if result is some(range) {
+    0 <= range.low <= projected <= range.high <= span.size() * meaning.rooms(scope)
+  }
 
   if scope.channel is not none { return none }
   var total = ProjectedRange {}
-  for night in span.first..=span.last { total = total.plus(@range_on(scope, night)) }
+  for night in span.first..=span.last {
+    invariant total.low == meaning.low(@book, @aside, @today, scope, span.first, night - 1)
+    invariant total.high == meaning.high(@book, @aside, @today, scope, span.first, night - 1)
+    invariant 0
+      <= total.low
+      <= range_list(span.first, night)
+        .sum(it => meaning.this_year(@book, @aside, scope, @today, it, 0))
+      <= total.high
+      <= (night - span.first) * meaning.rooms(scope)
+
+    total = total.plus(@range_on(scope, night))
+  }
+
   total
 }
 
 fn Outlook.range_on(self, scope: Scope, night: Day) -> ProjectedRange {
+  require @nights().has(night) and scope.channel is none
+  spec hotels = meaning.hotels_in(scope)
+  claim result.low == hotels.sum(it => meaning.low_in(@book, @aside, it, @today, night))
+  claim result.high == hotels.sum(it => meaning.high_in(@book, @aside, it, @today, night))
+  claim 0
+    <= result.low
+    <= meaning.this_year(@book, @aside, scope, @today, night, 0)
+    <= result.high
+    <= meaning.rooms(scope)
+
+  chosen = scope.hotels()
   var total = ProjectedRange {}
-  for hotel in scope.hotels() { total = total.plus(@at(hotel, night).range()) }
+  for i, hotel in chosen {
+    spec done = chosen[..i]
+
+    invariant total.low == done.sum(it => meaning.low_in(@book, @aside, it, @today, night))
+    invariant total.high == done.sum(it => meaning.high_in(@book, @aside, it, @today, night))
+    invariant 0
+      <= total.low
+      <= done.sum(it => meaning.projected_in(@book, @aside, it, none, @today, night, 0))
+      <= total.high
+      <= done.sum(it => it.rooms)
+
+    total = total.plus(@range_in(hotel, night))
+  }
+
+  prove identical(chosen[..], hotels)
   total
+}
+
+fn Outlook.range_in(self, hotel: Hotel, night: Day) -> ProjectedRange {
+  require @nights().has(night)
+  claim result.low == meaning.low_in(@book, @aside, hotel, @today, night)
+  claim result.high == meaning.high_in(@book, @aside, hotel, @today, night)
+  claim 0
+    <= result.low
+    <= meaning.projected_in(@book, @aside, hotel, none, @today, night, 0)
+    <= result.high
+    <= hotel.rooms
+
+  at = @at(hotel, night)
+  proof hotel_night.curves_add_up(at, @book, @aside, @today, none, 0)
+  proof hotel_night.curves_add_up(at, @book, @aside, @today, none, at.days_left)
+  prove at.gains == meaning.gains(@book, @aside, hotel, @today, night) by {
+    unfold at.follows(@book, @aside, @today)
+  }
+
+  prove identical(at.gains[..], meaning.gains(@book, @aside, hotel, @today, night))
+  proof unfold meaning.low_in(@book, @aside, hotel, @today, night)
+  proof unfold meaning.high_in(@book, @aside, hotel, @today, night)
+  at.range()
 }
 
 // Adds up the nights' curves, lined up by the days before each night.

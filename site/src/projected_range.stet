@@ -1,4 +1,5 @@
 // How some nights would end after a slow finish, and after a strong one.
+import ./meaning
 
 // Each figure is a number of room nights.
 pub data ProjectedRange { low: Int = 0, high: Int = 0 }
@@ -11,6 +12,8 @@ pub fn ProjectedRange.around(
   rooms: Int,
 ) -> ProjectedRange {
   require 0 <= projected <= rooms and gains.size > 0
+  claim result.low == min(max(sold + meaning.smallest(gains), 0), projected)
+  claim result.high == max(min(sold + meaning.largest(gains), rooms), projected)
 
   smallest = gains.min() else panic("there's always a like night")
   largest = gains.max() else panic("there's always a like night")

@@ -36,6 +36,11 @@ spec fn NightRow.is_true_of(self, outlook: Outlook, scope: Scope, night: Int) ->
       (@days_back == ago)
         == every hotel in meaning.hotels_in(scope) { meaning.days_back(aside, hotel, night) == ago }
     }
+    and (@range is none) == (scope.channel is not none)
+    and (if @range is some(range) {
+      range.low == meaning.low(book, aside, today, scope, night, night)
+        and range.high == meaning.high(book, aside, today, scope, night, night)
+    })
     and @gap == @pace.sold - @pace.sold_last_year
     and @still_to_come == @pace.projected - @pace.sold
     and @empty
