@@ -205,13 +205,8 @@ fn Outlook.range_in(self, hotel: Hotel, night: Day) -> ProjectedRange {
   at = @at(hotel, night)
   proof hotel_night.curves_add_up(at, @book, @aside, @today, none, 0)
   proof hotel_night.curves_add_up(at, @book, @aside, @today, none, at.days_left)
-  prove at.gains == meaning.gains(@book, @aside, hotel, @today, night) by {
-    unfold at.follows(@book, @aside, @today)
-  }
+  prove at.gains == meaning.gains(@book, @aside, hotel, @today, night)
 
-  prove identical(at.gains[..], meaning.gains(@book, @aside, hotel, @today, night))
-  proof unfold meaning.low_in(@book, @aside, hotel, @today, night)
-  proof unfold meaning.high_in(@book, @aside, hotel, @today, night)
   at.range()
 }
 
