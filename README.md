@@ -1,6 +1,6 @@
 # Hotel Booking Pace
 
-A dashboard that gives the managers of six budget hotels early warning of empty nights. It compares the rooms sold for the next twelve weeks with the same point last year, and projects how full each hotel will be. The reservations are invented in the browser, for whatever day you open it. No invented stay has both a Sunday night and the Monday after it.
+A dashboard that gives the managers of six budget hotels early warning of empty nights. It compares the rooms sold for the next twelve weeks with the same point last year, and projects how full each hotel will be, with a low and a high. The reservations are invented in the browser, for whatever day you open it. No invented stay has both a Sunday night and the Monday after it.
 
 It's written in Stet, whose pages are experimental, and it has only been tried in Chromium.
 
@@ -14,6 +14,7 @@ It's written in Stet, whose pages are experimental, and it has only been tried i
 - **Pick a warning** to see a run of nights on which a hotel is behind, and the channel that lost most.
 - **Drag across the calendar** to redraw the curves. The arrow keys work too, Shift extends the choice, and Escape abandons a drag. With a finger, begin the drag sideways.
 - **Click a hotel or a channel** to narrow the page to it, and again to widen it.
+- **Read the low and the high** under "Projected to fill", to see a slow finish and a strong one.
 - **Point at the curves** to read them. The table below has each night, to sort or download.
 - **Set aside last year's unusual nights,** with the button beside the warnings, to compare with ordinary ones.
 
@@ -51,7 +52,7 @@ Fifty entries with the longest names make an address of about 3.5 KB in plain le
 ### The low and the high
 
 18. Each like night that a hotel's projection averages has a gain: what it gained from the same point to its end, less cancellations, over all channels together. The night's low is what's sold plus the smallest gain, and its high is what's sold plus the largest. If the projection falls outside them, as rounding by channel can cause, the nearer one moves to meet it.
-19. The low and the high are projections too, so rule 5 holds for them: in any hotel on any night, neither is above the rooms available, or below nothing.
+19. The low and the high are projections too, so rule 5 holds for them: in any hotel on any night, neither is above the rooms available. Nor is either below nothing.
 20. For several nights or hotels, the lows are added up, and so are the highs. Both show under "Projected to fill", even when they're equal, rounded like the other percents. The CSV's last two columns have them in rooms. They're for whole hotels, so when a channel is chosen, the line is left out and those cells are empty.
 
 A night can still end outside the range. It shows only how five nights or fewer finished last year.
@@ -65,7 +66,8 @@ These are proved for any reservations, any list of nights set aside, and any cho
 - **The cap.** The projected total is between nothing and the chosen hotels' rooms. Wherever any chosen night is projected, no hotel's night counts for more than its own rooms, so the curve is no higher than their total. On the solid line, a night's curve for all channels passes them only if a hotel has really been overbooked.
 - **A full hotel.** No channel gets more than it would sell. Unless the hotel is overbooked, none loses a room that it has sold by today and expects to keep. Its share of the rest is less than a room from its exact proportion.
 - **The warnings.** Each coming night on which a hotel is behind is in exactly one, and no other night is in any. Each is a whole run, has that run's figures, and names a channel that has lost at least as much as any other. They're in order of shortfall, and then of first night.
-- **Nights set aside.** What a hotel sold on a past night that's set aside changes none of its figures, curves or flags for a coming night, unless all five like nights are set aside. No list changes this year's sales, and no entry changes the figures of a hotel that it doesn't cover. With an empty list, last year is 52 weeks ago and the projection averages all five.
+- **The low and the high.** They're what rules 18 to 20 give, for the chosen nights and for each row of the CSV, and there are none just when a channel is chosen. The projection is never below the low or above the high, and rounding to percents keeps that order. Neither is below nothing or above the rooms, in any hotel on any night. The group's are the sums of its hotels'.
+- **Nights set aside.** What a hotel sold on a past night that's set aside changes none of its figures, curves, flags, lows or highs for a coming night, unless all five like nights are set aside. No list changes this year's sales, and no entry changes the figures, low or high of a hotel that it doesn't cover. With an empty list, last year is 52 weeks ago and the projection averages all five.
 - **What's compared.** The date behind a hotel's mark, the heading and a row of the CSV is the one that rule 3 gives, and there's no shared date just when the chosen hotels or nights differ. A night is found to have no ordinary one just when all five are set aside.
 - **The list.** An entry is accepted just when rule 10 allows. The list never has more than 50, or the same one twice. Adding and removing change no other entry, entries that fit aren't refused, and a refusal changes nothing.
 - **The supply.** A day's book holds the very reservations that were loaded for it, and the figures come from the book and the list that they're given. Of those invented for the weeks that the page asks for, only the bookings and cancellations after today are hidden.
@@ -87,7 +89,7 @@ It's all in site/src. saved/ records the layout of the list that browsers keep, 
 
 | Part | Files |
 |-|-|
-| The rules, in reading order | days, hotels, reservations, set_aside, like_nights, demand, capacity, hotel_night, pace, outlook, warnings |
+| The rules, in reading order | days, hotels, reservations, set_aside, like_nights, demand, capacity, projected_range, hotel_night, pace, outlook, warnings |
 | What the figures mean, for the proofs | meaning, aside_promises |
 | Keeping and sharing the list | kept_list, links |
 | The invented world | market, diary, invented, and bookings, which is the port that supplies the page |

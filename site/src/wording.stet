@@ -19,6 +19,12 @@ pub fn percent(part: Int, whole: Int) -> Int {
   if part < whole { min(nearest, 99) } else { nearest }
 }
 
+// So the projection's percent is never outside those of its low and its high.
+pub proof fn rounding_keeps_order(less: Size, more: Size, whole: Size) {
+  require less <= more <= whole and whole > 0
+  claim percent(less, whole) <= percent(more, whole)
+}
+
 pub fn signed(number: Int) -> Text { "{sign(number)}{number.abs().with_commas()}" }
 
 fn sign(number: Int) -> Str {
