@@ -66,7 +66,7 @@ These are proved for any reservations, any list of nights set aside, and any cho
 - **The cap.** The projected total is between nothing and the chosen hotels' rooms. Wherever any chosen night is projected, no hotel's night counts for more than its own rooms, so the curve is no higher than their total. On the solid line, a night's curve for all channels passes them only if a hotel has really been overbooked.
 - **A full hotel.** No channel gets more than it would sell. Unless the hotel is overbooked, none loses a room that it has sold by today and expects to keep. Its share of the rest is less than a room from its exact proportion.
 - **The warnings.** Each coming night on which a hotel is behind is in exactly one, and no other night is in any. Each is a whole run, has that run's figures, and names a channel that has lost at least as much as any other. They're in order of shortfall, and then of first night.
-- **The low and the high.** They're what rules 18 to 20 give, for the chosen nights and for each row of the CSV, and there are none just when a channel is chosen. The projection is never below the low or above the high, and rounding to percents keeps that order. Neither is below nothing or above the rooms, in any hotel on any night. The group's are the sums of its hotels'.
+- **The low and the high.** Their numbers of rooms are what rules 18 to 20 give, for the chosen nights and for each row, and there are none just when a channel is chosen. Showing them and writing them to the CSV are only tested. The projection is never below the low or above the high, and rounding to percents keeps that order. Neither is below nothing or above the rooms, in any hotel on any night. The group's are the sums of its hotels'.
 - **Nights set aside.** What a hotel sold on a past night that's set aside changes none of its figures, curves, flags, lows or highs for a coming night, unless all five like nights are set aside. No list changes this year's sales, and no entry changes the figures, low or high of a hotel that it doesn't cover. With an empty list, last year is 52 weeks ago and the projection averages all five.
 - **What's compared.** The date behind a hotel's mark, the heading and a row of the CSV is the one that rule 3 gives, and there's no shared date just when the chosen hotels or nights differ. A night is found to have no ordinary one just when all five are set aside.
 - **The list.** An entry is accepted just when rule 10 allows. The list never has more than 50, or the same one twice. Adding and removing change no other entry, entries that fit aren't refused, and a refusal changes nothing.
