@@ -63,25 +63,26 @@ These are proved for any reservations, any list of nights set aside, and any cho
 
 - **The figures.** What's sold, last year's count at this point and at the end, the projection, the rooms available and those left empty are what rules 1 to 5 give. So are the figures for each night of the calendar and each row of the table, and they're flagged just when rule 6 says. Each row has its own night's date.
 - **The curves.** Every point of both follows the same rules and rule 8, so last year's has the reservations that were canceled later. For each night at each point, the channels add up to their hotel, and the hotels to the group. Rule 8 changes nothing for a night on which none of the chosen hotels has been overbooked.
-- **The cap.** The projected total is between nothing and the chosen hotels' rooms. Wherever any chosen night is projected, no hotel's night counts for more than its own rooms, so the curve is no higher than their total. On the solid line, a night's curve for all channels passes them only if a hotel has really been overbooked.
+- **The cap.** The projected total is between nothing and the chosen hotels' rooms. At each projected point of the curve, no hotel's night counts for more than its own rooms. With no channel chosen, a night's solid line goes above full only if a hotel has really been overbooked.
 - **A full hotel.** No channel gets more than it would sell. Unless the hotel is overbooked, none loses a room that it has sold by today and expects to keep. Its share of the rest is less than a room from its exact proportion.
 - **The warnings.** Each coming night on which a hotel is behind is in exactly one, and no other night is in any. Each is a whole run, has that run's figures, and names a channel that has lost at least as much as any other. They're in order of shortfall, and then of first night.
-- **The low and the high.** Their numbers of rooms are what rules 18 to 20 give, for the chosen nights and for each row, and there are none just when a channel is chosen. Showing them and writing them to the CSV are only tested. The projection is never below the low or above the high, and rounding to percents keeps that order. Neither is below nothing or above the rooms, in any hotel on any night. The group's are the sums of its hotels'.
+- **The low and the high.** In rooms, they're what rules 18 to 20 give, for the chosen nights and for each row. They're left out when a channel is chosen, and only then. The projection is never below the low or above the high, and rounding to percents keeps that order. Neither is below nothing or above the rooms, in any hotel on any night. The group's are the sums of its hotels'.
 - **Nights set aside.** What a hotel sold on a past night that's set aside changes none of its figures, curves, flags, lows or highs for a coming night, unless all five like nights are set aside. No list changes this year's sales, and no entry changes the figures, low or high of a hotel that it doesn't cover. With an empty list, last year is 52 weeks ago and the projection averages all five.
-- **What's compared.** The date behind a hotel's mark, the heading and a row of the CSV is the one that rule 3 gives, and there's no shared date just when the chosen hotels or nights differ. A night is found to have no ordinary one just when all five are set aside.
-- **The list.** An entry is accepted just when rule 10 allows. The list never has more than 50, or the same one twice. Adding and removing change no other entry, entries that fit aren't refused, and a refusal changes nothing.
-- **The supply.** A day's book holds the very reservations that were loaded for it, and the figures come from the book and the list that they're given. Of those invented for the weeks that the page asks for, only the bookings and cancellations after today are hidden.
-- **Smaller things.** A stroke of the brush or a link chooses just the coming nights between its ends, if there are any, and a link with none gets the first two weeks. A percent of the rooms is the nearest one, but is never rounded up to 100. A change on last year is a percent just when rule 9 says. It's to the nearest tenth of a percent, but is never rounded up to the 10% of rule 6.
+- **What's compared.** A hotel's mark has the date that rule 3 gives. The heading and each row of the CSV go back by rule 3's number of weeks, and count as mixed just when that differs among their hotels or nights. Turning those weeks into dates is only tested. A night has "no ordinary night" just when all five are set aside.
+- **The list.** An entry is accepted just when rule 10 allows, given the latest night on which it may end. That this is today in the form, and tomorrow in a link, is only tested. The list never has more than 50, or the same one twice. Adding and removing change no other entry, entries that fit aren't refused, and a refusal changes nothing.
+- **The reservations.** The figures are worked out from all the reservations that are loaded for the day, and no others. Of the invented ones, only bookings and cancellations after today are held back.
+- **Choosing nights.** A drag or a link chooses just the coming nights between its two ends. A link with no coming nights gets the next two weeks. Finding the night under the pointer is only tested.
+- **Percents.** A percent of the rooms is the nearest one, but is never rounded up to 100. A change on last year is a percent just when rule 9 says. Its size is to the nearest tenth, but is never rounded up to the 10% of rule 6. Its sign and wording are only tested.
 
-The proofs stop at the values that the views ask for. These are only tested:
+The proofs cover how the numbers are worked out, and not how they reach the screen. So these are only tested too:
 
 - All that the page draws and does. That includes asking for the right day, nights, hotel and channel, putting each figure under the right label and date, and writing the CSV. Page tests read it back against a small book that was worked out by hand (samples.tests).
-- Saving the list, writing and reading its link, and which list the page goes by (rules 15 to 17).
+- Saving the list, writing and reading its link, and which list the page goes by (rules 15 to 17). If two tabs save within a few milliseconds, one change can be lost.
 - Which events are offered, gathering the chosen hotels' marks, and which entries a mark names.
 - The warnings' wording and notes, and rule 7's other ties.
-- Inventing the reservations: that they cover every night of last year that's read, include cancellations, and never overbook a hotel. One test plays the invented future out from a fixed day, and checks that the projection misses a hotel's night by under 6% of its rooms on average. That says nothing about real hotels.
+- Inventing the reservations: that they cover every night that's read, include cancellations, and never overbook a hotel. One test plays the invented future out from a fixed day, and checks that the projection misses a hotel's night by under 6% of its rooms on average. That says nothing about real hotels.
 
-That a view asks only for coming nights is checked at run time.
+That the page asks only for coming nights is checked on every call.
 
 ## The code
 
