@@ -115,6 +115,39 @@ test "a link shows the sender's figures" with Bookings = bookings.Invented {} {
   expect tab.has_text(css(".notice"), "isn’t your saved one")
 }
 
+// Gives the figures for what's chosen, as in "164, 100 fewer, 70%, Low 59%, high 80%".
+fn main_figures(tab: BrowserTab) -> Text {
+  large = tab.texts(css(".figures dt + dd"))
+  gap = tab.texts(css(".figures .toned"))[0].cut_text(" than").0
+  "{large[0]}, {gap}, {large[2]}, {tab.texts(css(".range"))[0]}"
+}
+
+test "a link from someone who has never had a list shows their figures too"
+    with Bookings = bookings.Invented {} {
+  set_time_limit(180s)
+  sender = open_tab("/", browser: "sender")
+  expect link_of(sender) == "/"
+  sender.click(css(".warning-card:first-child"))
+  link = link_of(sender)
+
+  reader = open_tab("/")
+  reader.click(opener())
+  reader.click("Add them all")
+  reader.visit(link)
+  expect main_figures(reader) == "164, 100 fewer, 70%, Low 59%, high 80%"
+  expect reader.is_visible("Add to mine")
+  reader.click("Use mine")
+  expect reader.texts(opener()) == ["Set aside: 10 entries"]
+  expect main_figures(reader).starts_with("164, 30 fewer, ")
+
+  third = open_tab(link, browser: "third")
+  expect main_figures(third).starts_with("164, 100 fewer, ") and notices(third).is_empty()
+
+  // An address with no list still stands for the saved one.
+  reader.visit("/?hotel=arena&from=2027-03-18&to=2027-03-21")
+  expect main_figures(reader).starts_with("164, 30 fewer, ") and notices(reader).is_empty()
+}
+
 test "a link changes the saved list only if it's added to it" {
   set_time_limit(120s)
   (pick, shown, saved) = each(
