@@ -1,6 +1,6 @@
 import test_tabs { BrowserTab, css, open_tab, role, wait }
 import ./bookings { Bookings }
-import ./samples { FiveFridays, add_offer, entry_names, opener, set_aside_as }
+import ./samples { FiveFridays, add_offer, choice, entry_names, opener, set_aside_as }
 
 with test_tabs, Bookings = FiveFridays {}
 
@@ -146,6 +146,49 @@ test "a link from someone who has never had a list shows their figures too"
   // An address with no list still stands for the saved one.
   reader.visit("/?hotel=arena&from=2027-03-18&to=2027-03-21")
   expect main_figures(reader).starts_with("164, 30 fewer, ") and notices(reader).is_empty()
+}
+
+type History = never_had_one | has_one | emptied_it | took_a_links | dropped_a_links
+
+fn sender_who(history: History) -> BrowserTab {
+  came_by_link = history is :took_a_links | :dropped_a_links
+  tab = open_tab(if came_by_link { "/?aside={fair}" } else { "/" }, browser: "sender")
+  if history is :has_one | :emptied_it { add_offer(tab, "Trade fair") }
+  if history is :dropped_a_links { tab.click("Use mine") }
+  if history is :emptied_it {
+    for target in [opener(), css(".entries button"), "Close"] { tab.click(target) }
+  }
+
+  tab
+}
+
+type Way = night | weeks | warning | hotel | channel | typed_address
+
+fn choose_by(tab: BrowserTab, way: Way) {
+  match way {
+    :night => tab.press_in("Nights", "down")
+    :weeks => tab.click("4 weeks")
+    :warning => tab.click(css(".warning-card:first-child"))
+    :hotel => tab.click(choice("Harbor"))
+    :channel => tab.click(choice("Our website"))
+    :typed_address => tab.visit("/index.html?hotel=harbor")
+  }
+}
+
+test "a link to anything chosen shows the sender's figures, and leaves the reader's list alone" {
+  set_time_limit(180s)
+  sender = sender_who(History.all[each(0..History.all.size)])
+  choose_by(sender, Way.all[each(0..Way.all.size)])
+
+  // By the reader's own list, the Harbor's March 12 has other figures than by any sender's.
+  reader = open_tab("/?aside=Regatta.harbor.2026-03-13.2026-03-13")
+  reader.click("Add to mine")
+  saved = reader.stored(:local, "set-aside")
+  reader.visit(link_of(sender))
+  parts = css(".warnings, .board, .night-table")
+  expect reader.texts(parts) == sender.texts(parts) and reader.is_visible("Use mine")
+  wait(1s)
+  expect saved is not none and reader.stored(:local, "set-aside") == saved
 }
 
 test "a link changes the saved list only if it's added to it" {
