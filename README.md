@@ -43,7 +43,7 @@ From 1000 pixels wide, every column of the table fits. From 320, each night's da
 12. Each event in the diary that touches a like night of any coming night is offered, with its whole dates. The form starts with the chosen hotel, and the chosen nights less 52 weeks.
 13. The calendar and the table mark a night on which a chosen hotel is compared with another week. The mark gives the date, and names each entry that covers a like night that was passed over. The heading over the curves gives last year's dates only if every chosen night and hotel goes back by the same number of weeks. The CSV's "Compared with" is the date, or "Mixed" if the chosen hotels differ. A night with all five set aside has no mark, and when it's chosen the page says "No ordinary night to compare with", naming the hotel.
 14. A card names an event of last year only if it fell on a night that the card compares with.
-15. The list is saved in the browser, where it keeps its dates and is the same in every tab. It's in the address too, and an address with no list uses the saved one. A list that has been emptied is in the address as `aside=none`. One that was empty from the start is left out, so whoever opens that link sees their own.
+15. The list is saved in the browser, where it keeps its dates and is the same in every tab. It's in the address too, where an empty one is `aside=none`. So on the same day, a link to chosen nights, a hotel or a channel shows its reader the sender's figures. The list is left out only while nothing is chosen, if the page opened with no list and hasn't had one since. An address with no list uses the saved one.
 16. Opening a link never changes the saved list. If their entries differ, in more than their order, the page offers "Add to mine" and "Use mine". Until one is picked, changes affect only the address, even if the two lists come to match along the way.
 17. A link's entry is skipped if it can't be read, breaks rule 10 or comes after the fiftieth, and the page says how many were. But it may end tomorrow, since that may be the sender's today. If saving fails, the page says so and keeps working. If the saved list can't be read, it says so and starts empty.
 

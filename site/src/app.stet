@@ -43,13 +43,15 @@ view Dashboard(
   live scope = Scope { hotel: @hotel, channel: @channel }
   live choice = Choice { from: @from?.day_number(), to: @to?.day_number() }
   live span = brush.restore(@outlook.nights(), @choice)
+  live has_chosen = @scope != Scope {} or @choice != Choice {}
+  var has_had_list = @aside is not none
 
+  // An address with no list shows its reader their own, so a choice needs even an empty one.
   task keep_list_in_address {
-    restart on @list.shown
+    restart on @list.shown, @has_chosen
 
-    if @aside is not none or not @list.shown.entries.is_empty() {
-      @aside = links.write(@list.shown)
-    }
+    if not @list.shown.entries.is_empty() { @has_had_list = true }
+    @aside = if @has_chosen or @has_had_list { links.write(@list.shown) } else { none }
   }
 
   fn narrow(next: Scope) { (@hotel, @channel) = (next.hotel, next.channel) }

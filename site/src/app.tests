@@ -21,7 +21,7 @@ test "what's chosen is in the address, and lasts through a reload" with Bookings
   tab = open_tab("/")
   for target in [cell(march(12)), choice("Harbor"), choice("Groups")] { tab.click(target) }
   wait(1s)
-  expect tab.address() == "/?from=2027-03-12&to=2027-03-12&hotel=harbor&channel=groups"
+  expect tab.address() == "/?from=2027-03-12&to=2027-03-12&aside=none&hotel=harbor&channel=groups"
   tab.reload()
   expect (chosen_scope(tab), chosen_nights(tab)) == ("Harbor · Groups", "Fri Mar 12")
 }
@@ -112,6 +112,8 @@ test "the explanation opens and closes" with Bookings = SmallBook {} {
   expect tab.has_text(css("dialog"), "at least 10% less, and at least 5 rooms fewer")
   expect tab.has_text(css("dialog"), "52, 53, 51, 54 or 50 weeks ago that isn’t set aside")
   expect tab.has_text(css("dialog"), "A night can still end outside the range.")
+  expect tab.has_text(css("dialog"), "the address carries the list too, even an empty one")
+  expect tab.has_text(css("dialog"), "An address with no list uses the saved one")
   tab.click("Close")
   expect tab.count(css("dialog")) == 0
 }

@@ -1,3 +1,4 @@
+import sim { always }
 import test_tabs { BrowserTab, css, open_tab, role, wait }
 import ./bookings { Bookings }
 import ./samples { FiveFridays, add_offer, choice, entry_names, opener, set_aside_as }
@@ -189,6 +190,22 @@ test "a link to anything chosen shows the sender's figures, and leaves the reade
   expect reader.texts(parts) == sender.texts(parts) and reader.is_visible("Use mine")
   wait(1s)
   expect saved is not none and reader.stored(:local, "set-aside") == saved
+}
+
+test "a list that has always been empty is in the address just while something is chosen" {
+  tab = open_tab("/")
+  always(
+    () => tab.address() == "/" or tab.address().contains("aside=none"),
+    () => {
+      for address in ["/?hotel=harbor&aside=none", "/"] {
+        tab.click(choice("Harbor"))
+        expect link_of(tab) == address
+      }
+    },
+  )
+
+  expect tab.stored(:local, "set-aside") is none
+  expect link_of(sender_who(:emptied_it)) == "/?aside=none"
 }
 
 test "a link changes the saved list only if it's added to it" {

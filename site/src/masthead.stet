@@ -52,8 +52,11 @@ view Explanation(on.close) {
       </dd>
       <dt>"Keeping and sharing the list"</dt>
       <dd>
-        "The list is saved in this browser. It’s also in the address, so a link shows your "
-        "figures. Opening a link never changes your saved list, unless you pick “Add to mine”."
+        "The list is saved in this browser. Whenever nights, a hotel or a channel are chosen, the "
+        "address carries the list too, even an empty one, so a link shows your figures. With "
+        "nothing chosen and a list that has always been empty, the address stays plain. An "
+        "address with no list uses the saved one of whoever opens it. Opening a link never "
+        "changes your saved list, unless you pick “Add to mine”."
       </dd>
       <dt>"Flags"</dt>
       <dd>
