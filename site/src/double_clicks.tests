@@ -1,20 +1,31 @@
-import test_tabs { BrowserTab, css, open_tab, wait }
-import ./samples { cell, chosen_nights, chosen_scope, march }
+import test_tabs { BrowserTab, css, open_blank_tab, open_tab, wait }
+import ./bookings { Bookings }
+import ./hotels { Channel, Hotel }
+import ./samples { SmallBook, cell, choice, chosen_nights, chosen_scope, march, opener }
 
 with test_tabs
 
-// Clicks twice without moving, whatever has come under the pointer in between.
-fn click_twice(tab: BrowserTab, target: Str) {
-  tab.hover(target)
-  for _ in 0..2 {
-    tab.pointer_down()
-    tab.pointer_up()
-    wait(150ms)
-  }
-}
-
 fn shown(tab: BrowserTab) -> Text {
   "{chosen_scope(tab)}, {chosen_nights(tab)}, {tab.texts(css(".pace .verdict")).join("")}"
+}
+
+fn click_in_place(tab: BrowserTab) {
+  tab.pointer_down()
+  tab.pointer_up()
+  wait(150ms)
+}
+
+// Clicks twice without moving, whatever has come under the pointer in between. The second click
+// must leave what the first one chose, except that a row's may undo it.
+fn click_twice(tab: BrowserTab, target: Str, may_undo: Bool = false) {
+  wait(1s)
+  before = shown(tab)
+  tab.hover(target)
+  click_in_place(tab)
+  first = shown(tab)
+  click_in_place(tab)
+  second = shown(tab)
+  if not (may_undo and second == before) { expect second == first }
 }
 
 test "a double click on a warning shows that warning, and a later click still counts" {
@@ -25,7 +36,6 @@ test "a double click on a warning shows that warning, and a later click still co
   tab = open_tab("/")
   tab.resize(1440, 900)
   tab.click("Show all 35")
-  wait(1s)
   click_twice(tab, css(".warning-card:nth-child({card})"))
   expect shown(tab) == "{hotel} · All channels, {night}, Behind"
   curves = tab.bounding_box(css(".plot"))
@@ -34,4 +44,67 @@ test "a double click on a warning shows that warning, and a later click still co
   wait(1s)
   tab.click(cell(march(31)))
   expect shown(tab) == "{hotel} · All channels, Wed Mar 31, {later}"
+}
+
+test "no warning's second click chooses anything else" {
+  set_time_limit(300s)
+  (width, height) = each((1440, 900), (1366, 650), (900, 700))
+  tab = open_tab("/")
+  tab.resize(width, height)
+  tab.click("Show all 35")
+  for card in 1..=35 by 3 {
+    tab.scroll_by(css(".pace h2"), 0.0, -5000.0)
+    click_twice(tab, css(".warning-card:nth-child({card})"))
+  }
+}
+
+// The Harbor has no ordinary night, so the panels change size as it comes and goes.
+const unsteady = "/?aside=Repairs.harbor.2026-02-01.2026-04-15"
+
+test "nor does a row's, a night's or a shortcut's, as the panels change size" {
+  set_time_limit(300s)
+  (width, height) = each((1366, 768), (1024, 768), (390, 700))
+  tab = open_blank_tab()
+  tab.resize(width, height)
+  for label in Hotel.all.map(it => it.label) + Channel.all.map(it => it.label) {
+    tab.visit(unsteady)
+    click_twice(tab, choice(label), may_undo: true)
+  }
+
+  for target in ["12 weeks", cell(march(80)), cell(march(12)), "1 week"] {
+    click_twice(tab, target)
+  }
+}
+
+test "nor does a click on something that then goes away" with Bookings = SmallBook {} {
+  set_time_limit(300s)
+  (width, height) = each((1440, 900), (1024, 768), (390, 700))
+  tab = open_blank_tab()
+  tab.resize(width, height)
+  for button in ["Use mine", "Add to mine", "All hotels", "All channels"] {
+    tab.visit("{unsteady}&hotel=campus&channel=groups")
+    click_twice(tab, button)
+  }
+
+  for button in ["How it works", opener()] {
+    tab.click(button)
+    click_twice(tab, "Close")
+  }
+}
+
+test "a double tap is the same, though a finger doesn't land in quite the same place" {
+  set_time_limit(180s)
+  tab = open_tab("/")
+  tab.resize(1440, 900)
+  tab.click("Show all 35")
+  wait(1s)
+  card = tab.bounding_box(css(".warning-card:nth-child(17)"))
+  for slip in [0.0, 12.0] {
+    page = tab.bounding_box(css("main"))
+    tab.finger_down(css("main"), card.x - page.x + 150.0 + slip, card.y - page.y + 30.0 + slip)
+    tab.finger_up()
+    wait(150ms)
+  }
+
+  expect shown(tab) == "Ring Road · All channels, Sat Mar 13, Behind"
 }
