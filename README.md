@@ -57,6 +57,10 @@ Fifty entries with the longest names make an address of about 3.5 KB in plain le
 
 A night can still end outside the range. It shows only how five nights or fewer finished last year.
 
+### Pointing, seeing and hearing
+
+21. A double click or tap never chooses a night, hotel or channel that its first half didn't point at. If the page has moved in between, the second half is dropped. It counts as a second half if it's within half a second and 8 pixels of the first, or 30 for a finger, or if the browser counts it as one. Two clicks on one row still narrow the page and widen it again.
+
 ## What's proved, and what's only tested
 
 These are proved for any reservations, any list of nights set aside, and any choice of coming nights, hotel and channel, short of a calculation that panics, as on a number too large to hold. meaning.stet says what each figure means in terms of the reservations and the list, and calls none of the code that works it out.
@@ -94,7 +98,7 @@ It's all in site/src. saved/ records the layout of the list that browsers keep, 
 | What the figures mean, for the proofs | meaning, aside_promises |
 | Keeping and sharing the list | kept_list, links |
 | The invented world | market, diary, invented, and bookings, which is the port that supplies the page |
-| Plain helpers for the views | brush, plot, report, wording |
+| Helpers for the views | brush, double_clicks, plot, report, wording |
 | The views | app, masthead, list_notices, warning_cards, aside_editor, night_picker, calendar, pace_panel, chart, breakdown, pace_bar, night_table |
 
 It uses Stet's look, data_table, dialog, menus, tooltips and icons. Stet has no part for a chart. These parts might have fitted, and were left out:

@@ -74,7 +74,7 @@ view Dashboard(
         <AsideEditor list={@list} today={@book.today} hotel={@hotel} span={@span}/>
       </WarningCards>
     </div>
-    <div class="board">
+    <div class="board" data-chooses="">
       <NightPicker outlook={@outlook} scope={@scope} choice={@choice} on.choose={choose(value)}/>
       <PacePanel outlook={@outlook} scope={@scope} span={@span}/>
       <Breakdown outlook={@outlook} scope={@scope} span={@span} on.narrow={narrow(value)}/>

@@ -2,6 +2,7 @@
 import icons { Icon }
 import ./brush { Choice }
 import ./days { Day, Span }
+import ./double_clicks
 import ./hotels { Scope }
 import ./like_nights { Swap }
 import ./outlook { Outlook }
@@ -74,6 +75,7 @@ pub view Calendar(outlook: Outlook, scope: Scope, choice: Choice, on.choose: Cho
     aria-multiselectable="true"
     aria-activedescendant="night-{@cursor}"
     on.pointerdown={press(event)}
+    on.mousedown={if double_clicks.has_strayed { abandon() }}
     on.pointermove={follow(event)}
     on.pointerup={release(event)}
     on.pointercancel={abandon()}

@@ -1,4 +1,4 @@
-import test_tabs { BrowserTab, css, open_blank_tab, open_tab, wait }
+import test_tabs { BrowserTab, css, open_blank_tab, open_tab, role, wait }
 import ./bookings { Bookings }
 import ./hotels { Channel, Hotel }
 import ./samples { SmallBook, cell, choice, chosen_nights, chosen_scope, march, opener }
@@ -66,9 +66,12 @@ test "nor does a row's, a night's or a shortcut's, as the panels change size" {
   (width, height) = each((1366, 768), (1024, 768), (390, 700))
   tab = open_blank_tab()
   tab.resize(width, height)
+  tab.visit(unsteady)
   for label in Hotel.all.map(it => it.label) + Channel.all.map(it => it.label) {
-    tab.visit(unsteady)
     click_twice(tab, choice(label), may_undo: true)
+    for all in ["All hotels", "All channels"] {
+      if tab.count(role(:button, all)) == 1 { tab.press_in(all, "enter") }
+    }
   }
 
   for target in ["12 weeks", cell(march(80)), cell(march(12)), "1 week"] {
@@ -98,13 +101,45 @@ test "a double tap is the same, though a finger doesn't land in quite the same p
   tab.resize(1440, 900)
   tab.click("Show all 35")
   wait(1s)
-  card = tab.bounding_box(css(".warning-card:nth-child(17)"))
-  for slip in [0.0, 12.0] {
-    page = tab.bounding_box(css("main"))
-    tab.finger_down(css("main"), card.x - page.x + 150.0 + slip, card.y - page.y + 30.0 + slip)
+  card = css(".warning-card:nth-child(17)")
+  aim = tab.bounding_box(card)
+  for (under, slip) in [(card, 0.0), (css(".nights"), 12.0)] {
+    box = tab.bounding_box(under)
+    tab.finger_down(under, aim.x - box.x + 150.0 + slip, aim.y - box.y + 30.0 + slip)
     tab.finger_up()
     wait(150ms)
   }
 
   expect shown(tab) == "Ring Road · All channels, Sat Mar 13, Behind"
+}
+
+test "a deliberate click counts: later in the same place, at once in another, or by a key" {
+  set_time_limit(180s)
+  tab = open_tab("/")
+  tab.resize(1440, 900)
+  tab.click("Show all 35")
+  aim = tab.bounding_box(css(".warning-card:nth-child(17)"))
+  click_twice(tab, css(".warning-card:nth-child(17)"))
+  wait(500ms)
+  night = tab.bounding_box(cell(march(31)))
+  tab.point_at(
+    cell(march(31)),
+    aim.x + aim.width / 2.0 - night.x,
+    aim.y + aim.height / 2.0 - night.y,
+  )
+  tab.click(cell(march(31)))
+  expect chosen_nights(tab) == "Wed Mar 31"
+  tab.click(cell(march(30)))
+  expect chosen_nights(tab) == "Tue Mar 30"
+
+  // A second press on the same night may begin a drag, and one on the same row widens the page.
+  tab.drag(cell(march(30)), cell(march(33)))
+  tab.double_click(choice("Groups"))
+  expect (chosen_scope(tab), chosen_nights(tab))
+    == ("Ring Road · All channels", "Tue Mar 30 – Fri Apr 2")
+
+  tab.scroll_by(css(".pace h2"), 0.0, -5000.0)
+  click_twice(tab, css(".warning-card:nth-child(17)"))
+  tab.press_in("4 weeks", "enter")
+  expect chosen_nights(tab) == "Tue Mar 2 – Mon Mar 29"
 }

@@ -37,7 +37,7 @@ pub view WarningCards(
         </button>
       }
     </header>
-    <div class="cards">
+    <div class="cards" data-chooses="">
       for i, warning in @all[..@count] key i {
         <Card
           warning={warning}
