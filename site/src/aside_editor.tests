@@ -141,6 +141,23 @@ test "ten events are offered, and one button adds them all" with Bookings = book
   expect cards[1].ends_with("Rival's price cut")
 }
 
+test "with every known event set aside, the Sunday after the concerts is on pace"
+    with Bookings = bookings.Invented {} {
+  set_time_limit(120s)
+  tab = open_tab("/?from=2027-03-21&to=2027-03-21&hotel=arena")
+  tab.click(opener())
+  tab.click("Add them all")
+  tab.click("Close")
+  expect tab.texts(css(".pace header"))
+    == ["Sun Mar 21 On pace Arena · All channels, against Sun Mar 15, 2026"]
+  expect tab.texts(css(".figures dd"))[..2] == ["29", "4 fewer than at this point last year"]
+  expect tab.texts(css(".figures dt + dd"))[2] == "54%"
+  expect tab.texts(css(".range")) == ["Low 48%, high 55%"]
+  expect tab.is_visible("Show all 34")
+  expect tab.texts(css(".warning-card"))[3]
+    .starts_with("Airport −14 room nights Sat Apr 17 – Sun Apr 18")
+}
+
 test "the offers stay under the pointer as the list grows" {
   set_time_limit(120s)
   tab = open_tab("/")
