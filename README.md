@@ -40,7 +40,7 @@ From 1000 pixels wide, every column of the table fits. From 320, each night's da
 
 10. An entry has a name, one hotel or all, and a first and last night, both included. It covers every channel. A name loses the spaces at its ends, and must then have 1 to 40 characters, counted as Unicode code points. The last night can't be before the first, or after today.
 11. The list starts empty, and holds up to 50 entries. They may overlap, and adding an identical one changes nothing. If adding several at once would pass 50, none is added.
-12. Each event in the diary that touches a like night of any coming night is offered, with its whole dates. The form starts with the chosen hotel, and the chosen nights less 52 weeks.
+12. Each event in the diary that touches a like night of any coming night is offered, with its whole dates. If it brought extra guests, as the concerts, the conference, the festival and the trade fair do, its offer runs through the night after it too. Later nights may still be swollen by guests who stayed longer. The extra night doesn't count toward which events are offered, or a card's notes, and entries that are already saved keep their dates. The form starts with the chosen hotel, and the chosen nights less 52 weeks.
 13. The calendar and the table mark a night on which a chosen hotel is compared with another week. The mark gives the date, and names each entry that covers a like night that was passed over. The heading over the curves gives last year's dates only if every chosen night and hotel goes back by the same number of weeks. The CSV's "Compared with" is the date, or "Mixed" if the chosen hotels differ. A night with all five set aside has no mark, and when it's chosen the page says "No ordinary night to compare with", naming the hotel.
 14. A card names an event of last year only if it fell on a night that the card compares with.
 15. The list is saved in the browser, where it keeps its dates and is the same in every tab. It's in the address too, where an empty one is `aside=none`. So on the same day, a link to chosen nights, a hotel or a channel shows its reader the sender's figures. The list is left out only while nothing is chosen, if the page opened with no list and hasn't had one since. An address with no list uses the saved one.

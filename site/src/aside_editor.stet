@@ -109,6 +109,9 @@ view Offers(list: keeper, offered: List<Entry>) {
   <header class="offers">
     <h3>"Known events"</h3>
     <AddButton list={list} entries={offered}>"Add them all"</AddButton>
+    <p class="hint">
+      "An event that brought extra guests runs through the night after it, since some stayed on."
+    </p>
   </header>
   <ul class="offers" aria-label="Known events">
     for entry in offered key entry {

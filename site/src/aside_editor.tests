@@ -104,12 +104,10 @@ test "with the concerts set aside, the Arena is compared with ordinary nights"
   tab.click("Download CSV")
   expect tab.downloads()[0].text().lines()[1].split(',').list()[10] == "Mixed"
 
-  tab.click("Show all 36")
+  tab.click("Show all 35")
   cards = tab.texts(css(".warning-card", showing: "Arena"))
-  for start in ["Arena −14 room nights Sun Mar 21 ·", "Arena −9 room nights Fri Mar 19 ·"] {
-    expect cards.count(card => card.starts_with(start)) == 1
-  }
-
+  expect cards.count(card => card.starts_with("Arena −9 room nights Fri Mar 19 ·")) == 1
+  expect not cards.any(card => card.contains("Mar 21"))
   expect not cards.any(card => card.contains("−100") or card.contains("concerts"))
 }
 
@@ -127,14 +125,25 @@ test "ten events are offered, and one button adds them all" with Bookings = book
   offers = tab.texts(css(".offers li"))
   expect offers.size == 10
   expect offers[0] == "Rival's price cut Ring Road · Mon Feb 9 – Tue Feb 17, 2026 Add"
-  expect offers[9] == "Conference Campus · Mon Jun 8 – Thu Jun 11, 2026 Add"
+  expect offers[9] == "Conference Campus · Mon Jun 8 – Fri Jun 12, 2026 Add"
+  for offer in [
+    "Trade fair All hotels · Tue Mar 3 – Fri Mar 6",
+    "Stadium concerts Arena · Thu Mar 19 – Sun Mar 22",
+    "Harbor festival Harbor · Fri May 15 – Mon May 18",
+    "Conference Campus · Mon Feb 23 – Fri Feb 27",
+    "Rail strike All hotels · Fri Apr 3 – Sat Apr 4",
+  ] {
+    expect offers.has("{offer}, 2026 Add")
+  }
+
+  expect tab.has_text(css("header.offers"), "extra guests runs through the night after it")
   tab.click("Add them all")
   expect tab.texts(css(".entries div")) == tab.texts(css(".offers div"))
   expect tab.count(css(".offers button", text: "Added")) == 10
   tab.click("Close")
 
   figures = tab.texts(css(".figures dd"))
-  expect figures[..2] == ["4,244", "34 more than at this point last year"] and figures[7] == "1,892"
+  expect figures[..2] == ["4,244", "25 more than at this point last year"] and figures[7] == "1,882"
   cards = tab.texts(css(".warning-card"))
   expect cards[0].starts_with("Arena −19 room nights Tue Apr 6 – Thu Apr 8")
   expect cards[1].starts_with("Ring Road −17 room nights Tue Apr 6 – Thu Apr 8")

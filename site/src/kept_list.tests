@@ -20,7 +20,7 @@ test "the list is saved, and keeps its dates as days pass" with Bookings = booki
   add_offer(first, "Stadium concerts")
   first.close()
   tab = open_tab("/")
-  expect tab.is_visible("Show all 36") and notices(tab).is_empty()
+  expect tab.is_visible("Show all 35") and notices(tab).is_empty()
 
   tab.visit("/?from=2027-03-19&to=2027-03-19&hotel=arena")
   wait(15h + 1m)
@@ -31,7 +31,16 @@ test "the list is saved, and keeps its dates as days pass" with Bookings = booki
   }
 
   tab.click(opener())
-  expect tab.texts(css(".entries .hint")) == ["Arena · Thu Mar 19 – Sat Mar 21, 2026"]
+  expect tab.texts(css(".entries .hint")) == ["Arena · Thu Mar 19 – Sun Mar 22, 2026"]
+}
+
+test "an entry that was saved from an older offer keeps its nights and its figures"
+    with Bookings = bookings.Invented {} {
+  set_time_limit(120s)
+  tab = open_tab("/?aside=Stadium+concerts.arena.2026-03-19.2026-03-21")
+  tab.click("Add to mine")
+  tab.visit("/?hotel=arena&from=2027-03-21&to=2027-03-21")
+  expect main_figures(tab).starts_with("29, 14 fewer, ") and tab.is_visible("Show all 36")
 }
 
 test "two tabs that change the list keep each other's changes" {
@@ -60,7 +69,7 @@ test "if saving fails, the page says so and keeps working" {
   tab.click(css(".entries li:nth-child(2) button"))
   tab.click("Close")
   expect tab.has_text(css(".notice"), "couldn’t save your list")
-  expect tab.has_text(css(".pace header"), "against Fri Mar 6, 2026")
+  expect tab.has_text(css(".pace header"), "against Fri Mar 20, 2026")
 
   tab.set_storage_full(false)
   add_offer(tab, "Conference")
@@ -82,7 +91,7 @@ fn link_of(tab: BrowserTab) -> Text {
 }
 
 const concerts = "Stadium+concerts.arena.2026-03-19.2026-03-21"
-const fair = "Trade+fair.all.2026-03-03.2026-03-05"
+const fair = "Trade+fair.all.2026-03-03.2026-03-06"
 
 // Opens a link in a browser that has saved only the trade fair.
 fn with_fair_saved(link: Str) -> BrowserTab {
@@ -112,7 +121,7 @@ test "a link shows the sender's figures" with Bookings = bookings.Invented {} {
   add_offer(sender, "Stadium concerts")
   tab = with_fair_saved(link_of(sender))
   parts = css(".warnings, .board, .night-table")
-  expect tab.texts(parts) == sender.texts(parts) and tab.is_visible("Show all 36")
+  expect tab.texts(parts) == sender.texts(parts) and tab.is_visible("Show all 35")
   expect tab.has_text(css(".notice"), "isn’t your saved one")
 }
 
@@ -139,14 +148,14 @@ test "a link from someone who has never had a list shows their figures too"
   expect reader.is_visible("Add to mine")
   reader.click("Use mine")
   expect reader.texts(opener()) == ["Set aside: 10 entries"]
-  expect main_figures(reader).starts_with("164, 30 fewer, ")
+  expect main_figures(reader) == "164, 20 fewer, 75%, Low 69%, high 78%"
 
   third = open_tab(link, browser: "third")
   expect main_figures(third).starts_with("164, 100 fewer, ") and notices(third).is_empty()
 
   // An address with no list still stands for the saved one.
   reader.visit("/?hotel=arena&from=2027-03-18&to=2027-03-21")
-  expect main_figures(reader).starts_with("164, 30 fewer, ") and notices(reader).is_empty()
+  expect main_figures(reader).starts_with("164, 20 fewer, ") and notices(reader).is_empty()
 }
 
 type History = never_had_one | has_one | emptied_it | took_a_links | dropped_a_links

@@ -140,8 +140,9 @@ test "the table and the calendar mark the nights on which a chosen hotel has ano
   add_offer(tab, "Stadium concerts")
   why = "Arena: compared with Fri Mar 13, 2026, because of “Stadium concerts”."
   for next in ["Arena", "Harbor"] {
-    expect tab.texts(css("tbody .swapped")) == ["Thu Mar 18", "Fri Mar 19", "Sat Mar 20"]
-    expect tab.texts(css(".tile.swapped .date")) == ["18", "19", "20"]
+    expect tab.texts(css("tbody .swapped"))
+      == ["Thu Mar 18", "Fri Mar 19", "Sat Mar 20", "Sun Mar 21"]
+    expect tab.texts(css(".tile.swapped .date")) == ["18", "19", "20", "21"]
     expect (tab.attribute(cell(march(19)), "data-tip") else "").ends_with("%. {why}")
     tab.press_in("Fri Mar 19, compared with another week", "enter")
     expect tab.texts(css(".reason")) == [why]

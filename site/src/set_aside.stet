@@ -60,8 +60,11 @@ pub fn Entry.covers(self, hotel: Hotel, night: Day) -> Bool {
 
 // The known events, good or bad, that touch any coming night's like nights.
 pub fn offered(today: Day) -> List<Entry> {
-  diary.events_touching(demand.history_needed(today))
-    .map(((event, nights)) => { Entry { name: event.label, hotel: event.hotel, nights } })
+  diary.events_touching(demand.history_needed(today)).map(((event, nights)) => {
+    // If it brought extra guests, some of them stayed on.
+    last = if event.factor > 1.0 { nights.last + 1 } else { nights.last }
+    Entry { name: event.label, hotel: event.hotel, nights: Span { ..nights, last } }
+  })
 }
 
 pub type AsideList { pub readonly entries: List<Entry> }
