@@ -1,0 +1,92 @@
+#!/usr/bin/env python3
+"""Judges the page by its pixels, with forced colors on, in a light theme and a dark one."""
+import base64
+import json
+import sys
+
+sys.dont_write_bytecode = True
+from support.chromium import open_tab
+
+# At this scale, even the thinnest letter has pixels of its own color.
+SCALE = 3
+
+# Defines `colors(box)`, which gives each color in a box of the picture and its share, most first.
+READ_PICTURE = """async (png, scale) => {
+  const picture = await createImageBitmap(new Blob([Uint8Array.from(atob(png), it => it.charCodeAt(0))]))
+  const pen = new OffscreenCanvas(picture.width, picture.height).getContext("2d", { willReadFrequently: true })
+  pen.drawImage(picture, 0, 0)
+  window.colors = box => {
+    const { data } = pen.getImageData(...[box.x, box.y, box.width, box.height].map(it => Math.round(it * scale)))
+    const counts = new Map()
+    for (const pixel of new Uint32Array(data.buffer)) counts.set(pixel, (counts.get(pixel) ?? 0) + 1)
+    return [...counts].sort((a, b) => b[1] - a[1])
+      .map(([pixel, count]) => [[0, 8, 16].map(shift => pixel >> shift & 255), 4 * count / data.length])
+  }
+}"""
+
+# Gives each piece of text in these elements that's in sight, with its colors.
+READ_TEXT = """selector => [...document.querySelectorAll(selector)].flatMap(element =>
+  [...element.childNodes].filter(node => node.nodeType == Node.TEXT_NODE && node.data.trim()).flatMap(node => {
+    const range = new Range()
+    range.selectNode(node)
+    const box = [...range.getClientRects()].sort((a, b) => b.width - a.width)[0]
+    const is_in_sight = box?.width > 1 && box.top >= 0 && box.bottom <= innerHeight && !element.closest(".sr-only")
+    return is_in_sight ? [[node.data, colors(box).slice(0, 2)]] : []
+  }))"""
+
+faults = []
+
+
+def check(is_right, fault):
+    if not is_right:
+        faults.append(f"{theme}: {fault}")
+
+
+def luminance(color):
+    linear = [part / 3294.6 if part <= 10 else ((part / 255 + 0.055) / 1.055) ** 2.4 for part in color]
+    return 0.2126 * linear[0] + 0.7152 * linear[1] + 0.0722 * linear[2]
+
+
+def contrast(one, other):
+    dark, light = sorted([luminance(one), luminance(other)])
+    return (light + 0.05) / (dark + 0.05)
+
+
+def look():
+    tab.run(f'({READ_PICTURE})("{base64.b64encode(tab.screenshot()).decode()}", {SCALE})')
+
+
+def colors(box):
+    return tab.run(f"colors({json.dumps(box)})")
+
+
+def ink(box):
+    """The share of a box that stands out from the page's background."""
+    return sum(share for color, share in colors(box) if contrast(color, paper) >= 3)
+
+
+def check_text(selector):
+    pieces = tab.run(f"({READ_TEXT})({json.dumps(selector)})")
+    assert pieces, f"there's no text in {selector}"
+    for text, commonest in pieces:
+        ratio = contrast(commonest[0][0], commonest[-1][0])
+        check(ratio >= 4.5, f"“{text}” has a contrast of {ratio:.1f} to 1")
+
+
+def check_the_arena():
+    tab.visit("/?hotel=arena")
+    look()
+    check_text(".choice[aria-pressed=true] :is(.name, .full), [aria-label^='Fri Mar 5:'] .full")
+    check(ink(tab.box("[aria-label=Hotels] .choice:nth-of-type(4) .sold")) > 0.8, "the Harbor has no bar")
+    samples = [colors(tab.box(f"figure .key.{line}"))[:2] for line in ["sold", "projected", "last-year"]]
+    check(all(samples.count(it) == 1 for it in samples), "the chart's key draws two lines alike")
+
+
+with open_tab() as tab:
+    tab.resize(1440, 1200, SCALE)
+    for theme, paper in [("light", [255, 255, 255]), ("dark", [0, 0, 0])]:
+        media = {"forced-colors": "active", "prefers-color-scheme": theme}
+        tab.call("Emulation.setEmulatedMedia", features=[{"name": k, "value": v} for k, v in media.items()])
+        check_the_arena()
+
+sys.exit("\n".join(faults) or None)
