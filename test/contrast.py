@@ -82,11 +82,93 @@ def check_the_arena():
     check(all(samples.count(it) == 1 for it in samples), "the chart's key draws two lines alike")
 
 
+# This has chosen nights of each standing, marked nights, a chosen row of each kind, and notices.
+BUSY = "/?hotel=arena&from=2027-03-02&to=2027-03-15&aside=Fair.all.2026-03-03.2026-03-05~damaged"
+FIRST_WARNING = "/?hotel=arena&channel=travel_sites&from=2027-03-18&to=2027-03-21"
+
+
+def check_all_text():
+    for address, pointed_at in [(BUSY, ".choice[aria-pressed=true]"), (FIRST_WARNING, "[aria-current=true]")]:
+        tab.visit(address)
+        tab.hover(tab.middle(pointed_at))
+        tab.settle()
+        look()
+        check_text("body *")
+
+    for target, opened in [
+        (".probe", ".readout"),
+        ("tbody .swapped", "[popover]:has(.reason):popover-open"),
+        (".masthead button", "dialog"),
+        (".opener", "dialog"),
+    ]:
+        tab.visit(BUSY)
+        tab.click(tab.middle(target))
+        tab.wait_for(opened)
+        look()
+        check_text(f"{opened} *")
+
+
+def check_what_is_chosen():
+    def inks(address, selectors):
+        tab.visit(address)
+        look()
+        return [ink(tab.box(it)) for it in selectors]
+
+    for address, selectors in [
+        (FIRST_WARNING, [".warning-card", "[aria-label=Hotels] .choice:nth-of-type(3)",
+                         "[aria-label=Channels] .choice:nth-of-type(2)", "[aria-label^='Fri Mar 19:']"]),
+        ("/?from=2027-03-02&to=2027-03-29", [".segmented :nth-child(3)", "[aria-label^='Tue Mar 16:']"]),
+    ]:
+        for selector, plain, chosen in zip(selectors, inks("/", selectors), inks(address, selectors)):
+            check(chosen > plain + 0.05, f"{selector} doesn't stand out when it's chosen")
+
+
+def corner(selector, side, size):
+    box = tab.box(selector)
+    return {"x": box["left"] if side == "left" else box["right"] - size, "y": box["top"], "width": size, "height": size}
+
+
+def check_key(name, sample, explained):
+    """A key's sample must show, in the color of what it explains, and be about as dense."""
+    strongest = [next((color for color, _ in colors(box) if contrast(color, paper) >= 3), None)
+                 for box in [sample, explained]]
+    check(strongest[0] and strongest[0] == strongest[1] and abs(ink(sample) - ink(explained)) < 0.15,
+          f"the key's {name} doesn't match what it explains")
+
+
+def check_keys():
+    tab.visit("/?hotel=arena&from=2027-03-08&to=2027-03-21&aside=Gig.all.2026-05-19.2026-05-19")
+    look()
+    for part in [".sold", ".changing", ".mark"]:
+        for bar in [".choice[aria-pressed=false]", ".choice[aria-pressed=true]", "tbody"]:
+            check_key(f"{part}, in {bar},", tab.box(f".breakdown .legend {part}"), tab.box(f"{bar} .bar {part}"))
+
+    plain = ".night[aria-selected=false]"
+    check_key("flag", tab.box(".legend .behind svg"), tab.box(f"{plain}.behind svg"))
+    check_key("“Ahead”", tab.box(".legend .ahead .swatch"), corner(f"{plain}.ahead .full", "left", 10))
+    check(ink(corner(f"{plain}.on_pace .full", "left", 10)) == 0, "a night that's on pace has a mark")
+    check_key("corner", corner(".legend .swapped", "right", 7), corner(".tile.swapped", "right", 7))
+
+    # A contrast theme may have only one color to draw in, so the lines must differ without it.
+    patterns = []
+    for line in ["sold", "projected", "last-year"]:
+        stroke, dashes = tab.run(f"""(it => [it.stroke.match(/\\d+/g).slice(0, 3).map(Number), it.strokeDasharray])
+          (getComputedStyle(document.querySelector("polyline.{line}")))""")
+        sample = tab.box(f"figure .key.{line}")
+        is_alike = stroke in [color for color, _ in colors(sample)[:2]] and (ink(sample) > 0.9) == (dashes == "none")
+        check(contrast(stroke, paper) >= 3 and is_alike, f"the key's {line} line doesn't match the chart's")
+        patterns.append(dashes)
+    check(len(set(patterns)) == 3, "two of the chart's lines differ only in color")
+
+
 with open_tab() as tab:
     tab.resize(1440, 1200, SCALE)
     for theme, paper in [("light", [255, 255, 255]), ("dark", [0, 0, 0])]:
         media = {"forced-colors": "active", "prefers-color-scheme": theme}
         tab.call("Emulation.setEmulatedMedia", features=[{"name": k, "value": v} for k, v in media.items()])
         check_the_arena()
+        check_all_text()
+        check_what_is_chosen()
+        check_keys()
 
 sys.exit("\n".join(faults) or None)
