@@ -53,3 +53,29 @@ main { display: grid; grid-template: auto auto minmax(calc(100vh - 3rem), auto) 
   .board { grid-template-columns: minmax(0, 1fr) }
   .panel { padding: 0.8rem 0.6rem }
 }
+
+/* A contrast theme takes away backgrounds, except in what's chosen, where Stet's look leaves our
+   colors alone. Whatever is drawn with a background has to ask for the same. So every color of
+   ours becomes one of the theme's, and what a tint would have said is said with a shape. */
+@media (forced-colors: active) {
+  .panel, .cards {
+    --paper: Canvas;
+    --card: Canvas;
+    --popover: Canvas;
+    --selected: Canvas;
+    --foreground: CanvasText;
+    --muted-foreground: CanvasText;
+    --border: CanvasText;
+    --this-year: LinkText;
+    --last-year: CanvasText;
+    --behind: CanvasText;
+    --ahead: CanvasText;
+  }
+
+  .legend { forced-color-adjust: none }
+  .swapped::after { forced-color-adjust: none; border-width: 4.5px }
+  .swatch.swapped { background: none; box-shadow: inset 0 0 0 1px var(--border) }
+
+  /* The calendar and its key mark a night that's ahead with a triangle. */
+  .ahead .swatch, .night.ahead .full::before { content: ""; flex: none; width: 10px; height: 10px; border-radius: 0; background: currentColor; clip-path: polygon(50% 0, 100% 100%, 0 100%) }
+}

@@ -95,6 +95,11 @@ def check_all_text():
         look()
         check_text("body *")
 
+    tab.hover(tab.middle(".night"))
+    tab.wait_for(":popover-open [role=tooltip]")
+    look()
+    check_text("[role=tooltip]")
+
     for target, opened in [
         (".probe", ".readout"),
         ("tbody .swapped", "[popover]:has(.reason):popover-open"),
@@ -122,10 +127,21 @@ def check_what_is_chosen():
         for selector, plain, chosen in zip(selectors, inks("/", selectors), inks(address, selectors)):
             check(chosen > plain + 0.05, f"{selector} doesn't stand out when it's chosen")
 
+    tab.run("scrollTo(0, document.body.scrollHeight)")
+    tab.settle()
+    look()
+    check_text("[aria-current=page]")
+    check(ink(tab.box("[aria-current=page]")) > 0.5, "the table's current page doesn't stand out")
+
 
 def corner(selector, side, size):
     box = tab.box(selector)
     return {"x": box["left"] if side == "left" else box["right"] - size, "y": box["top"], "width": size, "height": size}
+
+
+def along(box):
+    """A thin strip along the middle, which leaves out edges that fall between pixels."""
+    return {"x": box["x"] + 0.6, "y": box["y"] + box["height"] / 2 - 0.3, "width": box["width"] - 1.2, "height": 0.6}
 
 
 def check_key(name, sample, explained):
@@ -139,9 +155,13 @@ def check_key(name, sample, explained):
 def check_keys():
     tab.visit("/?hotel=arena&from=2027-03-08&to=2027-03-21&aside=Gig.all.2026-05-19.2026-05-19")
     look()
-    for part in [".sold", ".changing", ".mark"]:
-        for bar in [".choice[aria-pressed=false]", ".choice[aria-pressed=true]", "tbody"]:
-            check_key(f"{part}, in {bar},", tab.box(f".breakdown .legend {part}"), tab.box(f"{bar} .bar {part}"))
+    for bar in [".choice[aria-pressed=false]", ".choice[aria-pressed=true]", "tbody"]:
+        sold, changing, mark = [tab.box(f"{bar} .bar {part}") for part in [".sold", ".changing", ".mark"]]
+
+        # What's sold is drawn over the start of the hatching.
+        changing.update(x=sold["right"], width=changing["right"] - sold["right"])
+        for part, box in [(".sold", sold), (".changing", changing), (".mark", mark)]:
+            check_key(f"{part}, in {bar},", along(tab.box(f".breakdown .legend {part}")), along(box))
 
     plain = ".night[aria-selected=false]"
     check_key("flag", tab.box(".legend .behind svg"), tab.box(f"{plain}.behind svg"))
@@ -154,7 +174,7 @@ def check_keys():
     for line in ["sold", "projected", "last-year"]:
         stroke, dashes = tab.run(f"""(it => [it.stroke.match(/\\d+/g).slice(0, 3).map(Number), it.strokeDasharray])
           (getComputedStyle(document.querySelector("polyline.{line}")))""")
-        sample = tab.box(f"figure .key.{line}")
+        sample = along(tab.box(f"figure .key.{line}"))
         is_alike = stroke in [color for color, _ in colors(sample)[:2]] and (ink(sample) > 0.9) == (dashes == "none")
         check(contrast(stroke, paper) >= 3 and is_alike, f"the key's {line} line doesn't match the chart's")
         patterns.append(dashes)

@@ -16,3 +16,8 @@ header { display: flex; align-items: baseline; gap: 0.4rem; padding: 0 0.5rem 0.
 @media (52rem <= width < 75rem) {
   .breakdown { grid-column: 1 / -1; display: grid; grid-template-columns: 1fr 1fr }
 }
+
+@media (forced-colors: active) {
+  .choice[aria-pressed=true] { border-color: Highlight; color: CanvasText; box-shadow: inset 0 0 0 3px Highlight }
+  .narrowed .choice[aria-pressed=false] :global(.bar) { opacity: 1 }
+}

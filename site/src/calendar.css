@@ -19,6 +19,7 @@
 .full { display: flex; align-items: center; justify-content: end; font-size: 0.75rem }
 .behind .full, .ahead .full { font-weight: 600; color: var(--tone) }
 .full :global(svg) { flex: none; width: 10px; height: 10px; margin-right: auto; fill: currentColor }
+.full::before { margin-right: auto }
 
 @media (pointer: coarse) { .night { min-height: 44px } }
 
@@ -27,5 +28,11 @@
   .tile { padding-inline: 0 }
   .date { align-self: center }
   .full { flex-wrap: wrap; justify-content: center }
-  .full :global(svg) { margin-right: 0 }
+  .full :global(svg), .full::before { margin-right: 0 }
+}
+
+@media (forced-colors: active) {
+  .night { forced-color-adjust: none; color: CanvasText }
+  .night .tile { background: none; box-shadow: inset 0 0 0 1px var(--border) }
+  .night[aria-selected=true] { --tone: HighlightText; --foreground: HighlightText; --muted-foreground: HighlightText; --border: HighlightText; --selected: none; background: Highlight; color: HighlightText }
 }

@@ -48,3 +48,11 @@ polyline.projected { stroke-dasharray: 1 6 }
   /* There's no room beside the crosshair, so the readout goes in the plot's own corners. */
   .crosshair { position: static }
 }
+
+/* The theme's two colors may be much alike, so last year is dashed and its dot is hollow. */
+@media (forced-colors: active) {
+  .plot { forced-color-adjust: none }
+  .key.last-year { border-top: 2px dashed var(--line) }
+  polyline.last-year { stroke-dasharray: 6 4; stroke-linecap: butt }
+  .dot.last-year { border-color: var(--line); background: var(--card) }
+}

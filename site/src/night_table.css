@@ -16,3 +16,7 @@
   .night-table :global(th button) { gap: 0; margin-inline: 0; padding-inline: 0; font-size: 0.72rem }
   .night-table :global(.verdict) { gap: 0.2rem; padding-inline: 0.35rem; font-size: 0.72rem }
 }
+
+@media (forced-colors: active) {
+  .night-table :global(button[aria-current=page]) { background: Highlight; color: HighlightText }
+}

@@ -9,3 +9,10 @@
 .bar .mark { top: -2px; height: 11px; translate: -1px }
 
 @media (prefers-reduced-motion: no-preference) { .bar i { transition: width 0.2s, left 0.2s } }
+
+@media (forced-colors: active) {
+  .bar { forced-color-adjust: none; background: none; box-shadow: inset 0 0 0 1px var(--border) }
+
+  /* Cancellations lean the other way, so that they aren't taken for what's to come. */
+  .falling { scale: -1 1 }
+}

@@ -20,3 +20,7 @@ header p { margin: 0 auto 0 0; font-size: 0.78rem; color: var(--muted-foreground
   h2 { margin-right: auto }
   .cards { grid-template-columns: none; grid-auto-flow: column; grid-auto-columns: 85%; overflow-x: auto }
 }
+
+@media (forced-colors: active) {
+  .warning-card[aria-current=true] { forced-color-adjust: none; border-color: Highlight; background: Canvas; color: CanvasText; box-shadow: inset 0 0 0 3px Highlight }
+}

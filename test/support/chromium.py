@@ -97,7 +97,7 @@ class Tab:
         self.settle()
 
     def screenshot(self):
-        return base64.b64decode(self.call("Page.captureScreenshot")["data"])
+        return base64.b64decode(self.call("Page.captureScreenshot", optimizeForSpeed=True)["data"])
 
 
 @contextlib.contextmanager
