@@ -104,3 +104,14 @@ test "a hotel that's not quite 10% behind isn't said to be" with Bookings = Near
   expect tab.count(css(".choice svg")) == 0
   expect tab.texts(choice("Harbor")) == ["Harbor −9.9% 18%"]
 }
+
+test "a screen reader is told a row's standing, and which figure is which"
+    with Bookings = bookings.Invented {} {
+  set_time_limit(120s)
+  tab = open_tab("/")
+  expect tab.name_of(choice("Harbor")) == "Harbor: Behind. Pace −12.7%. Projected to fill 62%."
+  expect tab.name_of(choice("Arena")).starts_with("Arena: On pace. ")
+  tab.click(choice("Arena"))
+  expect tab.name_of(choice("Travel sites")).starts_with("Travel sites: Behind. ")
+  expect tab.name_of(choice("Corporate")).starts_with("Corporate: Ahead. ")
+}
