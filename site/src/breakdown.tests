@@ -1,6 +1,7 @@
 import test_tabs { BrowserTab, css, open_tab }
 import ./bookings { Bookings }
 import ./days { Day }
+import ./pace { Standing }
 import ./reservations { Reservation }
 import ./samples { SmallBook, cell, choice, chosen_scope, march, stays, steps, style_percent }
 
@@ -114,4 +115,25 @@ test "a screen reader is told a row's standing, and which figure is which"
   tab.click(choice("Arena"))
   expect tab.name_of(choice("Travel sites")).starts_with("Travel sites: Behind. ")
   expect tab.name_of(choice("Corporate")).starts_with("Corporate: Ahead. ")
+}
+
+test "whatever shows a standing by a flag or a tint also says it" {
+  tab = open_tab(each("/", "/?hotel=harbor&from=2027-03-12&to=2027-03-12", "/?channel=website"))
+  for standing in Standing.all {
+    shown = ":is(button, [role=option]):is(.{standing.name}, :has(.{standing.name}))"
+    expect tab.count(css(shown)) > 0
+    expect tab.count(css("{shown}[aria-label*=': {standing.label}. ']")) == tab.count(css(shown))
+  }
+}
+
+test "each row is read with the verdict and the projection that choosing it shows" {
+  set_time_limit(120s)
+  tab = open_tab(each("/", "/?from=2027-03-12&to=2027-03-13"))
+  for i, label in tab.texts(css(".choice .name")) {
+    (name, pace) = (tab.name_of(choice(label)), tab.texts(css(".choice .gap"))[i])
+    tab.press_in(choice(label), "enter")
+    verdict = tab.texts(css(".pace .verdict"))[0]
+    expect name == "{label}: {verdict}. Pace {pace}. Projected to fill {figures(tab)[2]}."
+    tab.press("enter")
+  }
 }
