@@ -61,6 +61,7 @@ A night can still end outside the range. It shows only how five nights or fewer 
 
 21. A double click or tap never chooses a night, hotel or channel that its first half didn't point at. If the page has moved in between, the second half is dropped. It counts as a second half if it's within half a second and 8 pixels of the first, or 30 for a finger, or if the browser counts it as one. Two clicks on one row still narrow the page and widen it again.
 22. With forced colors, as in a light or a dark contrast theme, the page is drawn in the theme's colors. All text can be read, and each key matches what it explains. Chosen nights are filled, and a chosen row or warning has a thick frame. A night that's ahead has a triangle, last year's line is dashed, and the hatching for cancellations leans the other way.
+23. A screen reader is told whether each hotel's or channel's row is behind, on pace or ahead, and which figure is its pace and which its projection.
 
 ## What's proved, and what's only tested
 

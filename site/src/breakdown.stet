@@ -70,16 +70,24 @@ view Choices(title: Str, all: Str, is_narrowed: Bool, on.clear, children: view()
 }
 
 view Choice(label: Str, pace: Pace, scale: Int, is_chosen: Bool, on.toggle) {
-  <button class="plain choice" aria-pressed={is_chosen} on.click={on.toggle()}>
+  live change = wording.change(pace.sold, pace.sold_last_year)
+  live full = wording.percent(pace.projected, pace.available)
+
+  <button
+    class="plain choice"
+    aria-label="{label}: {pace.standing().label}. Pace {@change}. Projected to fill {@full}%."
+    aria-pressed={is_chosen}
+    on.click={on.toggle()}
+  >
     <span class="name">{label}</span>
     <span
       class="gap toned {pace.standing().name}"
       data-tip="{pace.sold.with_commas()} sold, against {pace.sold_last_year.with_commas()} at this point last year"
     >
       if pace.standing() is :behind { <Icon name={icons.flag}/> }
-      {wording.change(pace.sold, pace.sold_last_year)}
+      {@change}
     </span>
-    <span class="full">"{wording.percent(pace.projected, pace.available)}%"</span>
+    <span class="full">"{@full}%"</span>
     <PaceBar pace={pace} scale={scale}/>
   </button>
 }
