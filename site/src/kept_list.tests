@@ -265,6 +265,19 @@ test "the page says how many of a link's entries it skipped" {
   expect listed(tab) == ["Trade fair"]
 }
 
+test "a link's sound entries after the fiftieth aren't called damaged" {
+  set_time_limit(120s)
+  entries = List.filled_by(52, i => "Gig{i}.arena.2026-03-19.2026-03-21").join("~")
+  full = "Skipped 2 entries in this link’s list of nights set aside, because a list holds only 50."
+  tab = open_tab("/?aside={entries}")
+  expect tab.texts(css("p.notice")) == [full]
+  expect listed(tab) == List.filled_by(50, i => "Gig{i}")
+
+  tab.visit("/?aside={entries}~Gig.ritz")
+  expect tab.texts(css("p.notice"))
+    == ["Skipped 1 damaged entry in this link’s list of nights set aside.", full]
+}
+
 test "every way of adding refuses a fifty-first entry" {
   set_time_limit(120s)
   fifty = List.filled_by(50, i => "Gig{i}.arena.2026-03-19.2026-03-21").join("~")
