@@ -46,3 +46,16 @@ test "entries after the fiftieth are skipped, and a repeated one isn't counted" 
   expect received.list.entries == List.filled_by(50, night => entry(night, night))
   expect received.skipped == 3
 }
+
+type Count = Int where 0 <= it <= 60
+
+test "just the damaged entries count as damaged, wherever they are" (
+  sound: Count,
+  places: List<u8>,
+) {
+  var parts = List.filled_by(sound, night => write_entry(entry(night, night)))
+  for place in places { parts.insert(Int(place) % (parts.size + 1), "Gig.ritz") }
+  received = receive(if parts.is_empty() { "none" } else { parts.join("~") }, march(1))
+  expect received.list.entries == List.filled_by(min(sound, 50), night => entry(night, night))
+  expect received.skipped == places.size
+}
