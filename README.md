@@ -45,7 +45,7 @@ From 1000 pixels wide, every column of the table fits. From 320, each night's da
 14. A card names an event of last year only if it fell on a night that the card compares with.
 15. The list is saved in the browser, where it keeps its dates and is the same in every tab. It's in the address too, where an empty one is `aside=none`. So on the same day, a link to chosen nights, a hotel or a channel shows its reader the sender's figures. The list is left out only while nothing is chosen, if the page opened with no list and hasn't had one since. An address with no list uses the saved one.
 16. Opening a link never changes the saved list. If their entries differ, in more than their order, the page offers "Add to mine" and "Use mine". Until one is picked, changes affect only the address, even if the two lists come to match along the way.
-17. A link's entry is skipped if it can't be read, breaks rule 10 or comes after the fiftieth, and the page says how many were. But it may end tomorrow, since that may be the sender's today. If saving fails, the page says so and keeps working. If the saved list can't be read, it says so and starts empty.
+17. A link's entry is skipped as damaged if it can't be read or breaks rule 10. But it may end tomorrow, since that may be the sender's today. Sound entries after the fiftieth are skipped because the list is full. The page says how many there were of each kind. If saving fails, the page says so and keeps working. If the saved list can't be read, it says so and starts empty.
 
 Fifty entries with the longest names make an address of about 3.5 KB in plain letters, and up to 26 KB in other scripts or emoji. Many hosts refuse one that's over 8 KB.
 

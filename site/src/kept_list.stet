@@ -19,7 +19,8 @@ pub helper keeper(address: Text?, today: Day) {
 
   pub live shown = @linked else @saved.value
   pub live is_foreign = not @shown.has_same_entries(@saved.value)
-  pub live skipped = @received?.skipped else 0
+  pub live damaged = @received?.damaged else 0
+  pub live left_out = @received?.left_out else 0
   pub live is_unsaved = @saved.has_failed
   pub live is_unreadable = @saved.is_unreadable
 

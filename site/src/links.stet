@@ -9,7 +9,8 @@ import ./set_aside { AsideList, Entry }
 const empty = "none"
 const all_hotels = "all"
 
-pub data Received { list: AsideList, skipped: Int }
+// `left_out` counts the sound entries that the list had no room for.
+pub data Received { list: AsideList, damaged: Int = 0, left_out: Int = 0 }
 
 pub fn write(list: AsideList) -> Text {
   if list.entries.is_empty() { return empty }
@@ -23,13 +24,13 @@ fn write_entry(entry: Entry) -> Text {
 }
 
 pub fn receive(text: Str, today: Day) -> Received {
-  var received = Received { list: AsideList(), skipped: 0 }
+  var received = Received { list: AsideList() }
   if text == empty { return received }
   for part in text.split('~') {
     if read_entry(part, today) is some(entry) {
-      received.list.add([entry]) catch _ { received.skipped += 1 }
+      received.list.add([entry]) catch _ { received.left_out += 1 }
     } else {
-      received.skipped += 1
+      received.damaged += 1
     }
   }
 

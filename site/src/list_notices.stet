@@ -1,12 +1,17 @@
 // What a manager has to know about where the list is kept.
 import ./kept_list { keeper }
-import ./set_aside { Refusal }
+import ./set_aside { Refusal, max_entries }
 
 pub view ListNotices(list: keeper) {
   <div class="notices" tabindex="-1">
-    if list.skipped > 0 {
+    if list.damaged > 0 {
       <p class="notice" role="status">
-        "Skipped {list.skipped.with_noun("damaged entry", "damaged entries")} in this link’s list of nights set aside."
+        "Skipped {list.damaged.with_noun("damaged entry", "damaged entries")} in this link’s list of nights set aside."
+      </p>
+    }
+    if list.left_out > 0 {
+      <p class="notice" role="status">
+        "Skipped {list.left_out.with_noun("entry", "entries")} in this link’s list of nights set aside, because a list holds only {max_entries}."
       </p>
     }
     if list.is_foreign { <LinkNotice list={list}/> }
