@@ -178,3 +178,12 @@ test "the range's line doesn't move the calendar or a channel under the pointer"
   tab.click(choice("Groups"))
   expect (tab.bounding_box(css(".figures")).height - before).abs() < 1.0
 }
+
+test "the projected percent is level with the other figures, with its caption straight after it" {
+  set_time_limit(120s)
+  tab = open_tab("/")
+  tab.resize(850, 900)
+  tops = tab.bounding_boxes(css(".figures dt + dd")).map(it => it.y)
+  expect tops == List.filled(4, tops[0])
+  expect tab.texts(css(".figures div"))[2].starts_with("Projected to fill 3% Of the rooms. Low 3%")
+}
