@@ -187,3 +187,18 @@ test "the projected percent is level with the other figures, with its caption st
   expect tops == List.filled(4, tops[0])
   expect tab.texts(css(".figures div"))[2].starts_with("Projected to fill 3% Of the rooms. Low 3%")
 }
+
+test "at every width, figures that are side by side are level" {
+  set_time_limit(180s)
+  tab = open_tab("/?from=2027-03-02&to=2027-05-24")
+  for width in List.filled_by(36, i => 320 + 32 * i) {
+    tab.resize(width, 900)
+    cells = tab.bounding_boxes(css(".figures div"))
+    drops = tab.bounding_boxes(css(".figures dt + dd"))
+    for i in 1..4 {
+      expect (drops[i].y - cells[i].y - drops[0].y + cells[0].y).abs() < 0.5
+    }
+
+    expect not tab.overflows_horizontally(css(".figures, .figures div"))
+  }
+}
