@@ -53,7 +53,7 @@ Fifty entries with the longest names make an address of about 3.5 KB in plain le
 
 18. Each like night that a hotel's projection averages has a gain: what it gained from the same point to its end, less cancellations, over all channels together. The night's low is what's sold plus the smallest gain, and its high is what's sold plus the largest. If the projection falls outside them, as rounding by channel can cause, the nearer one moves to meet it.
 19. The low and the high are projections too, so rule 5 holds for them: in any hotel on any night, neither is above the rooms available. Nor is either below nothing.
-20. For several nights or hotels, the lows are added up, and so are the highs. Both show under "Projected to fill", even when they're equal, rounded like the other percents. The CSV's last two columns have them in rooms. They're for whole hotels, so when a channel is chosen, the line is left out and those cells are empty.
+20. For several nights or hotels, the lows are added up, and so are the highs. Both show under "Projected to fill", after its percent and "Of the rooms.", even when they're equal, rounded like the other percents. The CSV's last two columns have them in rooms. They're for whole hotels, so when a channel is chosen, the line is left out and those cells are empty.
 
 A night can still end outside the range. It shows only how five nights or fewer finished last year.
 

@@ -143,7 +143,7 @@ test "ten events are offered, and one button adds them all" with Bookings = book
   tab.click("Close")
 
   figures = tab.texts(css(".figures dd"))
-  expect figures[..2] == ["4,244", "25 more than at this point last year"] and figures[7] == "1,882"
+  expect figures[..2] == ["4,244", "25 more than at this point last year"] and figures[8] == "1,882"
   cards = tab.texts(css(".warning-card"))
   expect cards[0].starts_with("Arena −19 room nights Tue Apr 6 – Thu Apr 8")
   expect cards[1].starts_with("Ring Road −17 room nights Tue Apr 6 – Thu Apr 8")

@@ -3,7 +3,7 @@ header strong { color: var(--foreground) }
 .unmatched strong { color: var(--behind) }
 .verdict { display: inline-flex; align-items: center; gap: 0.3rem; padding: 0.1rem 0.6rem; border-radius: 1rem; background: color-mix(in srgb, var(--tone) 13%, var(--card)); font-size: 0.78rem; font-weight: 600 }
 
-.figures { display: grid; grid-template-columns: repeat(4, minmax(0, 1fr)); gap: 0.6rem 1.1rem; margin: 0; padding: 0.7rem 0; border-block: 1px solid var(--border) }
+.figures { display: grid; grid-template-columns: repeat(4, 1fr); gap: 0.6rem 1.1rem; margin: 0; padding: 0.7rem 0; border-block: 1px solid var(--border) }
 dt { font-size: 0.78rem; font-weight: 600; color: var(--foreground) }
 dd { margin: 0; font-size: 0.72rem; line-height: 1.3; color: var(--tone, var(--muted-foreground)) }
 dt + dd { font-size: 1.6rem; font-weight: 600; color: var(--foreground) }
@@ -22,5 +22,8 @@ dt + dd { font-size: 1.6rem; font-weight: 600; color: var(--foreground) }
   .pace { min-height: 39.5rem }
   .roomy { min-height: 46rem }
 }
+
+/* A heading that wrapped would push its figure below the others. */
+@media (width >= 34rem) { dt { white-space: nowrap } }
 
 @media (width < 34rem) { .figures { grid-template-columns: 1fr 1fr } }

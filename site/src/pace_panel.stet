@@ -81,6 +81,7 @@ view Figures(pace: Pace, range: ProjectedRange?, empty: Int, is_one_channel: Boo
     <div class.no-range={range is none}>
       <dt>"Projected to fill"</dt>
       <dd>"{percent(pace.projected, pace.available)}%"</dd>
+      <dd>"Of the rooms."</dd>
       if range is some(ends) {
         <dd class="range">
           <span>"Low {percent(ends.low, pace.available)}%,"</span>
@@ -88,7 +89,7 @@ view Figures(pace: Pace, range: ProjectedRange?, empty: Int, is_one_channel: Boo
           <span>"high {percent(ends.high, pace.available)}%"</span>
         </dd>
       }
-      <dd>"Of the rooms. Last year ended at {percent(pace.final_last_year, pace.available)}%"</dd>
+      <dd>"Last year ended at {percent(pace.final_last_year, pace.available)}%"</dd>
     </div>
     <div>
       <dt>"Left empty"</dt>

@@ -16,7 +16,7 @@ test "the figures add up the chosen nights" {
   expect tab.texts(css(".figures div")) == [
     "Sold so far 184 1 fewer than at this point last year",
     "Still to come +31 Usual late bookings, less cancellations",
-    "Projected to fill 3% Low 3%, high 5% Of the rooms. Last year ended at 4%",
+    "Projected to fill 3% Of the rooms. Low 3%, high 5% Last year ended at 4%",
     "Left empty 6,785 Of 7,000 room nights",
   ]
 }
@@ -110,7 +110,7 @@ test "the low and the high show under the projection, unless a channel is chosen
     with Bookings = FiveFridays {} {
   tab = open_tab(harbor_friday)
   expect tab.texts(css(".figures div"))[2]
-    == "Projected to fill 54% Low 44%, high 68% Of the rooms. Last year ended at 100%"
+    == "Projected to fill 54% Of the rooms. Low 44%, high 68% Last year ended at 100%"
   tab.click(choice("Our website"))
   expect tab.texts(css(".figures div"))[2]
     == "Projected to fill 54% Of the rooms. Last year ended at 100%"
@@ -140,7 +140,8 @@ test "the low that shows has moved to meet the projection" with Bookings = FiveC
 test "the invented nights show their low and high" with Bookings = bookings.Invented {} {
   set_time_limit(120s)
   tab = open_tab("/?from=2027-03-14&to=2027-03-15")
-  expect tab.texts(css(".figures div"))[2].starts_with("Projected to fill 62% Low 57%, high 66% ")
+  expect tab.texts(css(".figures div"))[2]
+    .starts_with("Projected to fill 62% Of the rooms. Low 57%, high 66% ")
   tab.visit("/?from=2027-03-26&to=2027-03-26&hotel=arena")
   expect range_line(tab) == ["Low 68%, high 92%"]
   add_offer(tab, "Stadium concerts")
