@@ -6,6 +6,7 @@ It's written in Stet, whose pages are experimental, and it has only been tried i
 
     stet run --watch    # serves the page, and needs Node 22.15 or later
     stet test           # runs the tests, some of which need Chromium
+    stet test --scripts # also runs the scripts in test/, which need Python 3 too
     stet prove          # proves the claims
     stet release        # writes the site to site/dist
 
@@ -84,7 +85,8 @@ The proofs cover how the numbers are worked out, and not how they reach the scre
 
 - All that the page draws and does. That includes asking for the right day, nights, hotel and channel, putting each figure under the right label and date, and writing the CSV. Page tests read it back against a small book that was worked out by hand (samples.tests).
 - Saving the list, writing and reading its link, and which list the page goes by (rules 15 to 17). If two tabs save within a few milliseconds, one change can be lost.
-- Which events are offered, gathering the chosen hotels' marks, and which entries a mark names.
+- Double clicks, forced colors and the rows' spoken names (rules 21 to 23). Forced colors are Chromium's emulation, and neither Windows nor a real screen reader has been tried.
+- Which events are offered and for which nights, gathering the chosen hotels' marks, and which entries a mark names.
 - The warnings' wording and notes, and rule 7's other ties.
 - Inventing the reservations: that they cover every night that's read, include cancellations, and never overbook a hotel. One test plays the invented future out from a fixed day, and checks that the projection misses a hotel's night by under 6% of its rooms on average. That says nothing about real hotels.
 
@@ -92,7 +94,7 @@ That the page asks only for coming nights is checked on every call.
 
 ## The code
 
-It's all in site/src. saved/ records the layout of the list that browsers keep, so run `stet accept` after changing it.
+It's all in site/src. saved/ records the layout of the list that browsers keep, so run `stet accept` after changing it. test/ drives the built page in Chromium, for forced colors and slow double clicks, which Stet's page tests can't set up.
 
 | Part | Files |
 |-|-|
