@@ -17,8 +17,10 @@ dt + dd { font-size: 1.6rem; font-weight: 600; color: var(--foreground) }
    under the pointer. So it keeps room for that notice. */
 @media (width >= 52rem) { .roomy { min-height: 44rem } }
 
-/* Here the range takes two lines, so the panel keeps room for those too. */
+/* The panel is at its narrowest here. The range takes two lines, so it keeps room for those too. */
 @media (52rem <= width < 58rem) {
+  .figures { column-gap: 0.7rem }
+  dt + dd { font-size: 1.4rem }
   .pace { min-height: 39.5rem }
   .roomy { min-height: 46rem }
 }

@@ -189,7 +189,8 @@ test "the projected percent is level with the other figures, with its caption st
   expect tab.texts(css(".figures div"))[2].starts_with("Projected to fill 3% Of the rooms. Low 3%")
 }
 
-test "at every width, figures that are side by side are level" {
+test "at every width, figures that are side by side are level, and the longest ones fit"
+    with Bookings = bookings.Invented {} {
   set_time_limit(180s)
   tab = open_tab("/?from=2027-03-02&to=2027-05-24")
   for width in List.filled_by(36, i => 320 + 32 * i) {
