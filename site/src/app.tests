@@ -3,8 +3,9 @@ import test_tabs { BrowserTab, css, open_blank_tab, open_tab, wait }
 import ./bookings { Bookings }
 import ./days
 import ./invented
+import ./page_helpers { cell, choice, chosen_nights, chosen_scope }
 import ./reservations { Reservation }
-import ./samples { SmallBook, cell, choice, chosen_nights, chosen_scope, march }
+import ./samples { SmallBook, march }
 import ./wording
 
 with test_tabs

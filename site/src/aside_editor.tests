@@ -1,8 +1,9 @@
 import test_tabs { BrowserTab, css, open_tab, role }
 import ./bookings { Bookings }
-import ./samples {
-  FiveFridays, add_offer, chosen_nights, chosen_scope, entry_names, opener, set_aside_as,
+import ./page_helpers {
+  add_offer, chosen_nights, chosen_scope, entry_names, opener, set_aside_as, steps,
 }
+import ./samples { FiveFridays }
 
 with test_tabs, Bookings = FiveFridays {}
 
@@ -17,7 +18,7 @@ test "adding and removing an entry redraws the page, and keeps what's chosen" {
   expect tab.texts(opener()) == ["Set aside: 1 entry"]
   expect tab.count(css(".warning-card", showing: "Mar 12")) == 0
   expect tab.texts(css("tbody tr")) == ["Fri Mar 12 On pace 30 33 −3 +11 57% 41 42 31"]
-  expect samples.steps(tab, "last-year") == "90,0 40,33 5,30 2,42 0,42"
+  expect steps(tab, "last-year") == "90,0 40,33 5,30 2,42 0,42"
   expect (chosen_scope(tab), chosen_nights(tab)) == ("Harbor · Our website", "Fri Mar 12")
 
   tab.click("Remove Regatta (Harbor, Fri Mar 13, 2026)")

@@ -2,8 +2,9 @@ import test_tabs { BrowserTab, css, open_tab }
 import ./bookings { Bookings }
 import ./days { Day }
 import ./pace { Standing }
+import ./page_helpers { cell, choice, chosen_scope, steps, style_percent }
 import ./reservations { Reservation }
-import ./samples { SmallBook, cell, choice, chosen_scope, march, stays, steps, style_percent }
+import ./samples { SmallBook, march, stays }
 
 with test_tabs, Bookings = SmallBook {}
 

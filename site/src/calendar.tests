@@ -2,8 +2,9 @@ import clock { FakeClock }
 import test_tabs { BrowserTab, becomes_true, css, open_tab, wait }
 import ./bookings { Bookings }
 import ./days { Day }
+import ./page_helpers { cell, chosen_nights, steps, style_percent }
 import ./reservations { Reservation }
-import ./samples { SmallBook, cell, chosen_nights, march, stays, steps, style_percent }
+import ./samples { SmallBook, march, stays }
 
 with test_tabs, Bookings = SmallBook {}
 

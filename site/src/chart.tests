@@ -2,8 +2,9 @@ import test_tabs { BoundingBox, BrowserTab, TestColor, css, open_blank_tab, open
 import ./bookings { Bookings }
 import ./days { Day }
 import ./hotels { Channel, Hotel }
+import ./page_helpers { steps, style_percent }
 import ./reservations { Reservation }
-import ./samples { SmallBook, march, stays, steps, style_percent }
+import ./samples { SmallBook, march, stays }
 
 with test_tabs, Bookings = SmallBook {}
 

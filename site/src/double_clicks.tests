@@ -1,7 +1,8 @@
 import test_tabs { BrowserTab, css, open_blank_tab, open_tab, role, wait }
 import ./bookings { Bookings }
 import ./hotels { Channel, Hotel }
-import ./samples { SmallBook, cell, choice, chosen_nights, chosen_scope, march, opener }
+import ./page_helpers { cell, choice, chosen_nights, chosen_scope, opener }
+import ./samples { SmallBook, march }
 
 with test_tabs
 

@@ -1,7 +1,8 @@
 import sim { always }
 import test_tabs { BrowserTab, css, open_tab, role, wait }
 import ./bookings { Bookings }
-import ./samples { FiveFridays, add_offer, choice, entry_names, opener, set_aside_as }
+import ./page_helpers { add_offer, choice, entry_names, opener, set_aside_as }
+import ./samples { FiveFridays }
 
 with test_tabs, Bookings = FiveFridays {}
 

@@ -1,8 +1,7 @@
 import test_tabs { BrowserTab, css, open_tab, role }
 import ./bookings { Bookings }
-import ./samples {
-  FiveFridays, SmallBook, add_offer, cell, choice, march, opener, set_aside_as, style_percent,
-}
+import ./page_helpers { add_offer, cell, choice, opener, set_aside_as, style_percent }
+import ./samples { FiveFridays, SmallBook, march }
 
 with test_tabs, Bookings = SmallBook {}
 

@@ -1,10 +1,9 @@
 import test_tabs { BrowserTab, css, open_tab }
 import ./bookings { Bookings }
 import ./days { Day }
+import ./page_helpers { add_offer, cell, choice, opener, set_aside_as }
 import ./reservations { Reservation }
-import ./samples {
-  FiveFridays, SmallBook, add_offer, cell, choice, five_channels, march, opener, set_aside_as,
-}
+import ./samples { FiveFridays, SmallBook, five_channels, march }
 
 with test_tabs, Bookings = SmallBook {}
 

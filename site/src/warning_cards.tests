@@ -1,8 +1,9 @@
 import test_tabs { becomes_true, css, open_tab }
 import ./bookings { Bookings }
 import ./days { Day }
+import ./page_helpers { choice, chosen_nights, chosen_scope }
 import ./reservations { Reservation }
-import ./samples { SmallBook, choice, chosen_nights, chosen_scope }
+import ./samples { SmallBook }
 
 with test_tabs
 

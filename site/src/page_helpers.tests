@@ -1,0 +1,57 @@
+// The ways in which tests find things on the page, drive it and read it back.
+import test_tabs { BrowserTab, css }
+import ./days { Day }
+
+// Targets.
+
+pub fn cell(night: Day) -> Text { css("#night-{night}") }
+
+pub fn choice(label: Str) -> Text { css(".choice", showing: label) }
+
+pub fn opener() -> Text { css(".opener") }
+
+// What the page shows.
+
+pub fn chosen_nights(tab: BrowserTab) -> Text { tab.texts(css(".pace h2")).join("") }
+
+pub fn chosen_scope(tab: BrowserTab) -> Text { tab.texts(css(".pace header strong")).join("") }
+
+// Reads one of the chart's lines from left to right, and returns its two ends and each point at
+// which it changes, as "lead,rooms".
+pub fn steps(tab: BrowserTab, line: Str) -> Text {
+  drawn = tab.attribute(css("polyline.{line}"), "points") else panic("the line has no points")
+  points = drawn.words().list().reversed()
+  var kept = List<Text>()
+  for i, point in points {
+    if i == 0 or i == points.size - 1 or point.cut(',').1 != points[i - 1].cut(',').1 {
+      kept.push(point)
+    }
+  }
+
+  kept.join(" ")
+}
+
+// Reads a length from an element's own style, to the nearest percent.
+pub fn style_percent(tab: BrowserTab, selector: Str, property: Str) -> Int? {
+  style = try tab.attribute(css(selector), "style")
+  rest = try style.cut_text("{property}:").1
+  (try rest.cut('%').0.trim().to_float()).round().to_int()
+}
+
+// The sheet in which nights are set aside.
+
+// Sends the open sheet's form under this name.
+pub fn set_aside_as(tab: BrowserTab, name: Str) {
+  tab.type("Name", name)
+  tab.click("Set aside")
+}
+
+// Adds the first known event that has this name, and closes the sheet.
+pub fn add_offer(tab: BrowserTab, name: Str) {
+  tab.click(opener())
+  row = tab.texts(css(".offers strong")).find(name) else panic("that isn't offered")
+  tab.click(css(".offers li:nth-child({row + 1}) button"))
+  tab.click("Close")
+}
+
+pub fn entry_names(tab: BrowserTab) -> List<Text> { tab.texts(css(".entries strong")) }
