@@ -3,7 +3,7 @@ import test_tabs { BrowserTab, css, open_blank_tab, open_tab, wait }
 import ./bookings { Bookings }
 import ./days
 import ./invented
-import ./page_helpers { cell, choice, chosen_nights, chosen_scope }
+import ./page_helpers { cell, choice, chosen_nights, chosen_scope, figures }
 import ./reservations { Reservation }
 import ./samples { SmallBook, march }
 import ./wording
@@ -15,7 +15,7 @@ test "the page opens on the next two weeks of the invented reservations" {
   expect tab.is_visible("Tue Mar 2 – Mon Mar 15") and tab.count(css("polyline")) == 3
 
   // Without last year's reservations that were later canceled, this would be 20 more.
-  expect tab.texts(css(".figures dd"))[1] == "193 fewer than at this point last year"
+  expect figures(tab).gap == "193 fewer than"
 }
 
 test "what's chosen is in the address, and lasts through a reload" with Bookings = SmallBook {} {
@@ -31,7 +31,7 @@ test "a link to /index.html shows its nights, hotel and channel" {
   tab = open_tab("/index.html?from=2027-03-18&to=2027-03-21&hotel=arena&channel=travel_sites")
   expect chosen_scope(tab) == "Arena · Travel sites"
   expect chosen_nights(tab) == "Thu Mar 18 – Sun Mar 21"
-  expect tab.texts(css(".figures dd"))[0] == "59"
+  expect figures(tab).sold == "59"
 }
 
 test "whatever a link holds, /index.html shows and does what / does" with Bookings = SmallBook {} {
@@ -181,8 +181,8 @@ test "at full size, the page agrees with a count of the invented reservations" {
   stays = invented.reservations_on(march(1)).filter(it => it.hotel == :arena)
   sold = tally(stays, march(2), march(85), march(1))
   sold_last_year = tally(stays, march(2) - 364, march(85) - 364, march(1) - 364)
-  expect tab.texts(css(".figures dd"))[..2]
-    == [sold.with_commas(), "{wording.difference(sold - sold_last_year)} at this point last year"]
+  shown = figures(tab)
+  expect shown.sold == sold.with_commas() and shown.gap == wording.difference(sold - sold_last_year)
 }
 
 fn gap_of(tab: BrowserTab, label: Str) -> Text {

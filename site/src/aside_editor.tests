@@ -1,7 +1,8 @@
 import test_tabs { BrowserTab, css, open_tab, role }
 import ./bookings { Bookings }
 import ./page_helpers {
-  add_offer, chosen_nights, chosen_scope, entry_names, opener, set_aside_as, steps,
+  Figures, add_offer, chosen_nights, chosen_scope, entry_names, figures, opener, set_aside_as,
+  steps,
 }
 import ./samples { FiveFridays }
 
@@ -97,9 +98,9 @@ test "with the concerts set aside, the Arena is compared with ordinary nights"
     with Bookings = bookings.Invented {} {
   set_time_limit(120s)
   tab = open_tab("/?from=2027-03-19&to=2027-03-26&hotel=arena")
-  expect (figures_in(tab, 1), figures_in(tab, 8)) == ("45 75 66", "38 39 67")
+  expect (table_row(tab, 1), table_row(tab, 8)) == ("45 75 66", "38 39 67")
   add_offer(tab, "Stadium concerts")
-  expect (figures_in(tab, 1), figures_in(tab, 8)) == ("45 54 69", "38 39 71")
+  expect (table_row(tab, 1), table_row(tab, 8)) == ("45 54 69", "38 39 71")
   tab.click("All hotels")
   expect tab.texts(css("tbody tr"))[0].starts_with("Fri Mar 19 On pace 234 249 ")
   tab.click("Download CSV")
@@ -113,7 +114,7 @@ test "with the concerts set aside, the Arena is compared with ordinary nights"
 }
 
 // Gives a row's rooms sold, last year then and projection.
-fn figures_in(tab: BrowserTab, row: Int) -> Text {
+fn table_row(tab: BrowserTab, row: Int) -> Text {
   cells = "tbody tr:nth-child({row}) > "
   tab.texts(css("{cells}:nth-child(3), {cells}:nth-child(4), {cells}:nth-child(7) strong"))
     .join(" ")
@@ -143,8 +144,7 @@ test "ten events are offered, and one button adds them all" with Bookings = book
   expect tab.count(css(".offers button", text: "Added")) == 10
   tab.click("Close")
 
-  figures = tab.texts(css(".figures dd"))
-  expect figures[..2] == ["4,244", "25 more than at this point last year"] and figures[8] == "1,882"
+  expect figures(tab) is Figures { sold: "4,244", gap: "25 more than", empty: "1,882", .. }
   cards = tab.texts(css(".warning-card"))
   expect cards[0].starts_with("Arena −19 room nights Tue Apr 6 – Thu Apr 8")
   expect cards[1].starts_with("Ring Road −17 room nights Tue Apr 6 – Thu Apr 8")
@@ -160,9 +160,8 @@ test "with every known event set aside, the Sunday after the concerts is on pace
   tab.click("Close")
   expect tab.texts(css(".pace header"))
     == ["Sun Mar 21 On pace Arena · All channels, against Sun Mar 15, 2026"]
-  expect tab.texts(css(".figures dd"))[..2] == ["29", "4 fewer than at this point last year"]
-  expect tab.texts(css(".figures dt + dd"))[2] == "54%"
-  expect tab.texts(css(".range")) == ["Low 48%, high 55%"]
+  expect figures(tab) is Figures { sold: "29", gap: "4 fewer than", projected: "54%", .. }
+  expect figures(tab).range == "Low 48%, high 55%"
   expect tab.is_visible("Show all 34")
   expect tab.texts(css(".warning-card"))[3]
     .starts_with("Airport −14 room nights Sat Apr 17 – Sun Apr 18")

@@ -2,13 +2,11 @@ import test_tabs { BrowserTab, css, open_tab }
 import ./bookings { Bookings }
 import ./days { Day }
 import ./pace { Standing }
-import ./page_helpers { cell, choice, chosen_scope, steps, style_percent }
+import ./page_helpers { Figures, cell, choice, chosen_scope, figures, steps, style_percent }
 import ./reservations { Reservation }
 import ./samples { SmallBook, march, stays }
 
 with test_tabs, Bookings = SmallBook {}
-
-fn figures(tab: BrowserTab) -> List<Text> { tab.texts(css(".figures dt + dd")) }
 
 // This leaves out the rows that have nothing in either year.
 fn busy_rows(tab: BrowserTab) -> List<Text> {
@@ -31,7 +29,8 @@ test "a hotel narrows the curves, the figures, the calendar and the channels" {
   tab = open_tab("/")
   tab.click(cell(march(12)))
   tab.click(choice("Harbor"))
-  expect figures(tab) == ["36", "+7", "60%", "29"] and tab.is_visible("Full: 72")
+  expect figures(tab) is Figures { sold: "36", to_come: "+7", projected: "60%", empty: "29", .. }
+  expect tab.is_visible("Full: 72")
   expect tab.texts(css(".night.behind")) == ["12 60%"]
   expect busy_rows(tab) == ["Harbor −20.0% 60%", "Our website +50.0% 56%", "Travel sites −76.0% 4%"]
   tab.click(choice("Airport"))
@@ -43,7 +42,7 @@ test "a channel narrows them too, but other channels' rooms don't count as empty
   tab.click(cell(march(12)))
   tab.click(choice("Harbor"))
   tab.click(choice("Travel sites"))
-  expect figures(tab) == ["6", "−3", "4%", "29"]
+  expect figures(tab) is Figures { sold: "6", to_come: "−3", projected: "4%", empty: "29", .. }
   expect steps(tab, "projected") == "11,6 5,3 0,3"
   expect steps(tab, "last-year") == "90,0 60,25 5,10 0,10"
   expect busy_rows(tab)[0] == "Harbor −76.0% 4%"
@@ -53,7 +52,7 @@ test "the projection stops at the hotel's rooms" {
   tab = open_tab("/")
   tab.click(cell(march(13)))
   tab.click(choice("Harbor"))
-  expect figures(tab) == ["68", "+4", "100%", "0"]
+  expect figures(tab) is Figures { sold: "68", to_come: "+4", projected: "100%", empty: "0", .. }
   expect steps(tab, "projected") == "12,68 2,72 0,72"
 }
 
@@ -134,7 +133,7 @@ test "each row is read with the verdict and the projection that choosing it show
     (name, pace) = (tab.name_of(choice(label)), tab.texts(css(".choice .gap"))[i])
     tab.press_in(choice(label), "enter")
     verdict = tab.texts(css(".pace .verdict"))[0]
-    expect name == "{label}: {verdict}. Pace {pace}. Projected to fill {figures(tab)[2]}."
+    expect name == "{label}: {verdict}. Pace {pace}. Projected to fill {figures(tab).projected}."
     tab.press("enter")
   }
 }

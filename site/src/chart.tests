@@ -2,7 +2,7 @@ import test_tabs { BoundingBox, BrowserTab, TestColor, css, open_blank_tab, open
 import ./bookings { Bookings }
 import ./days { Day }
 import ./hotels { Channel, Hotel }
-import ./page_helpers { steps, style_percent }
+import ./page_helpers { figures, steps, style_percent }
 import ./reservations { Reservation }
 import ./samples { SmallBook, march, stays }
 
@@ -134,7 +134,7 @@ test "an overbooked hotel's dotted curve stops at Full, and the real counts stil
     "11 days before Partly projected 144",
     "10 days before Projected 144",
   ]
-  expect tab.is_visible("Full: 144") and tab.texts(css(".figures dd"))[0] == "160"
+  expect tab.is_visible("Full: 144") and figures(tab).sold == "160"
   expect steps(tab, "sold") == "90,0 40,80 39,160 12,160"
   expect steps(tab, "projected") == "12,160 11,144 0,144"
   expect tab.texts(css("tbody tr"))[0] == "Fri Mar 12 Ahead 80 0 +80 −8 100% 72 0 0"

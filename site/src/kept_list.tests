@@ -1,7 +1,7 @@
 import sim { always }
 import test_tabs { BrowserTab, css, open_tab, role, wait }
 import ./bookings { Bookings }
-import ./page_helpers { add_offer, choice, entry_names, opener, set_aside_as }
+import ./page_helpers { Figures, add_offer, choice, entry_names, figures, opener, set_aside_as }
 import ./samples { FiveFridays }
 
 with test_tabs, Bookings = FiveFridays {}
@@ -41,7 +41,8 @@ test "an entry that was saved from an older offer keeps its nights and its figur
   tab = open_tab("/?aside=Stadium+concerts.arena.2026-03-19.2026-03-21")
   tab.click("Add to mine")
   tab.visit("/?hotel=arena&from=2027-03-21&to=2027-03-21")
-  expect main_figures(tab).starts_with("29, 14 fewer, ") and tab.is_visible("Show all 36")
+  expect figures(tab) is Figures { sold: "29", gap: "14 fewer than", .. }
+  expect tab.is_visible("Show all 36")
 }
 
 test "two tabs that change the list keep each other's changes" {
@@ -126,13 +127,6 @@ test "a link shows the sender's figures" with Bookings = bookings.Invented {} {
   expect tab.has_text(css(".notice"), "isn’t your saved one")
 }
 
-// Gives the figures for what's chosen, as in "164, 100 fewer, 70%, Low 59%, high 80%".
-fn main_figures(tab: BrowserTab) -> Text {
-  large = tab.texts(css(".figures dt + dd"))
-  gap = tab.texts(css(".figures .toned"))[0].cut_text(" than").0
-  "{large[0]}, {gap}, {large[2]}, {tab.texts(css(".range"))[0]}"
-}
-
 test "a link from someone who has never had a list shows their figures too"
     with Bookings = bookings.Invented {} {
   set_time_limit(180s)
@@ -145,18 +139,22 @@ test "a link from someone who has never had a list shows their figures too"
   reader.click(opener())
   reader.click("Add them all")
   reader.visit(link)
-  expect main_figures(reader) == "164, 100 fewer, 70%, Low 59%, high 80%"
+  expect figures(reader) is Figures { sold: "164", gap: "100 fewer than", projected: "70%", .. }
+  expect figures(reader).range == "Low 59%, high 80%"
   expect reader.is_visible("Add to mine")
   reader.click("Use mine")
   expect reader.texts(opener()) == ["Set aside: 10 entries"]
-  expect main_figures(reader) == "164, 20 fewer, 75%, Low 69%, high 78%"
+  expect figures(reader) is Figures { sold: "164", gap: "20 fewer than", projected: "75%", .. }
+  expect figures(reader).range == "Low 69%, high 78%"
 
   third = open_tab(link, browser: "third")
-  expect main_figures(third).starts_with("164, 100 fewer, ") and notices(third).is_empty()
+  expect figures(third) is Figures { sold: "164", gap: "100 fewer than", .. }
+  expect notices(third).is_empty()
 
   // An address with no list still stands for the saved one.
   reader.visit("/?hotel=arena&from=2027-03-18&to=2027-03-21")
-  expect main_figures(reader).starts_with("164, 20 fewer, ") and notices(reader).is_empty()
+  expect figures(reader) is Figures { sold: "164", gap: "20 fewer than", .. }
+  expect notices(reader).is_empty()
 }
 
 type History = never_had_one | has_one | emptied_it | took_a_links | dropped_a_links

@@ -1,7 +1,7 @@
 import test_tabs { BrowserTab, css, open_tab }
 import ./bookings { Bookings }
 import ./days { Day }
-import ./page_helpers { add_offer, cell, choice, opener, set_aside_as }
+import ./page_helpers { add_offer, cell, choice, figure_in_full, figures, opener, set_aside_as }
 import ./reservations { Reservation }
 import ./samples { FiveFridays, SmallBook, five_channels, march }
 
@@ -23,7 +23,7 @@ test "the figures add up the chosen nights" {
 test "a night with nothing sold in either year is level" {
   tab = open_tab("/")
   tab.click(cell(march(30)))
-  expect tab.texts(css(".figures div"))[0] == "Sold so far 0 The same as at this point last year"
+  expect figure_in_full(tab, "Sold so far") == "Sold so far 0 The same as at this point last year"
 }
 
 test "the verdict is for what's chosen, and has a flag only when that's behind" {
@@ -40,7 +40,7 @@ test "the verdict is for what's chosen, and has a flag only when that's behind" 
 
 test "one channel's empty rooms are said to be those that all channels leave" {
   tab = open_tab("/?channel=corporate")
-  expect tab.texts(css(".figures div"))[3]
+  expect figure_in_full(tab, "Left empty")
     == "Left empty 6,785 Of 7,000 room nights, after all channels"
 }
 
@@ -101,17 +101,15 @@ test "saying that there's no ordinary night doesn't move the calendar under the 
   }
 }
 
-fn range_line(tab: BrowserTab) -> List<Text> { tab.texts(css(".figures .range")) }
-
 const harbor_friday = "/?from=2027-03-12&to=2027-03-12&hotel=harbor"
 
 test "the low and the high show under the projection, unless a channel is chosen"
     with Bookings = FiveFridays {} {
   tab = open_tab(harbor_friday)
-  expect tab.texts(css(".figures div"))[2]
+  expect figure_in_full(tab, "Projected to fill")
     == "Projected to fill 54% Of the rooms. Low 44%, high 68% Last year ended at 100%"
   tab.click(choice("Our website"))
-  expect tab.texts(css(".figures div"))[2]
+  expect figure_in_full(tab, "Projected to fill")
     == "Projected to fill 54% Of the rooms. Last year ended at 100%"
 }
 
@@ -123,7 +121,7 @@ test "the low and the high follow the list, and both show when they're equal"
     ("A.harbor.2026-02-27.2026-03-20~B.harbor.2026-03-27.2026-03-27", "Low 44%, high 68%"),
   )
 
-  expect range_line(open_tab("{harbor_friday}&aside={aside}")) == [line]
+  expect figures(open_tab("{harbor_friday}&aside={aside}")).range == line
 }
 
 data FiveChannels {}
@@ -133,18 +131,18 @@ FiveChannels is Bookings {
 }
 
 test "the low that shows has moved to meet the projection" with Bookings = FiveChannels {} {
-  expect range_line(open_tab(harbor_friday)) == ["Low 42%, high 43%"]
+  expect figures(open_tab(harbor_friday)).range == "Low 42%, high 43%"
 }
 
 test "the invented nights show their low and high" with Bookings = bookings.Invented {} {
   set_time_limit(120s)
   tab = open_tab("/?from=2027-03-14&to=2027-03-15")
-  expect tab.texts(css(".figures div"))[2]
+  expect figure_in_full(tab, "Projected to fill")
     .starts_with("Projected to fill 62% Of the rooms. Low 57%, high 66% ")
   tab.visit("/?from=2027-03-26&to=2027-03-26&hotel=arena")
-  expect range_line(tab) == ["Low 68%, high 92%"]
+  expect figures(tab).range == "Low 68%, high 92%"
   add_offer(tab, "Stadium concerts")
-  expect range_line(tab) == ["Low 76%, high 92%"]
+  expect figures(tab).range == "Low 76%, high 92%"
 }
 
 test "the longest range stays in its column, and is on one line on a phone" {
@@ -152,7 +150,7 @@ test "the longest range stays in its column, and is on one line on a phone" {
   tab = open_tab(
     "/?from=2027-03-13&to=2027-03-13&hotel=harbor&aside=A.all.2026-02-28.2026-03-07~B.all.2026-03-21.2026-03-28"
   )
-  expect range_line(tab) == ["Low 100%, high 100%"]
+  expect figures(tab).range == "Low 100%, high 100%"
   for width in [320, 390, 544, 832, 1200] {
     tab.resize(width, 800)
     expect not tab.overflows_horizontally(css("html, .figures div, .range"))
@@ -185,7 +183,8 @@ test "the projected percent is level with the other figures, with its caption st
   tab.resize(850, 900)
   tops = tab.bounding_boxes(css(".figures dt + dd")).map(it => it.y)
   expect tops == List.filled(4, tops[0])
-  expect tab.texts(css(".figures div"))[2].starts_with("Projected to fill 3% Of the rooms. Low 3%")
+  expect figure_in_full(tab, "Projected to fill")
+    .starts_with("Projected to fill 3% Of the rooms. Low 3%")
 }
 
 test "at every width, figures that are side by side are level, and the longest ones fit"

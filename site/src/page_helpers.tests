@@ -16,6 +16,45 @@ pub fn chosen_nights(tab: BrowserTab) -> Text { tab.texts(css(".pace h2")).join(
 
 pub fn chosen_scope(tab: BrowserTab) -> Text { tab.texts(css(".pace header strong")).join("") }
 
+// The four large figures over the curves. `gap` is as in "14 fewer than", and `range` as in
+// "Low 39%, high 55%".
+pub data Figures {
+  sold: Text,
+  gap: Text,
+  to_come: Text,
+  projected: Text,
+  range: Text?,
+  empty: Text,
+}
+
+pub fn figures(tab: BrowserTab) -> Figures {
+  Figures {
+    sold: number_under(tab, "Sold so far"),
+    gap: only_text(tab, ".figures .toned")?.strip_suffix(" at this point last year")
+      else panic("there's no gap, or it's worded wrongly"),
+    to_come: number_under(tab, "Still to come"),
+    projected: number_under(tab, "Projected to fill"),
+    range: only_text(tab, ".figures .range"),
+    empty: number_under(tab, "Left empty"),
+  }
+}
+
+// One of those figures, with its heading and all of its captions.
+pub fn figure_in_full(tab: BrowserTab, heading: Str) -> Text {
+  tab.texts(css(".figures div", showing: heading)).join("")
+}
+
+fn number_under(tab: BrowserTab, heading: Str) -> Text {
+  place = tab.texts(css(".figures dt")).find(heading) else panic("there's no such heading")
+  tab.texts(css(".figures dt + dd"))[place]
+}
+
+fn only_text(tab: BrowserTab, selector: Str) -> Text? {
+  found = tab.texts(css(selector))
+  expect found.size <= 1
+  found.first()
+}
+
 // Reads one of the chart's lines from left to right, and returns its two ends and each point at
 // which it changes, as "lead,rooms".
 pub fn steps(tab: BrowserTab, line: Str) -> Text {

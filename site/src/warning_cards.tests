@@ -1,7 +1,7 @@
 import test_tabs { becomes_true, css, open_tab }
 import ./bookings { Bookings }
 import ./days { Day }
-import ./page_helpers { choice, chosen_nights, chosen_scope }
+import ./page_helpers { Figures, choice, chosen_nights, chosen_scope, figures }
 import ./reservations { Reservation }
 import ./samples { SmallBook }
 
@@ -76,5 +76,5 @@ test "with no reservations, the page draws and has nothing to warn of"
   tab = open_tab("/")
   tab.click(choice("Groups"))
   expect tab.is_visible("No hotel is behind last year on any coming night.")
-  expect tab.texts(css(".figures dt + dd")) == ["0", "0", "0%", "7,000"]
+  expect figures(tab) is Figures { sold: "0", to_come: "0", projected: "0%", empty: "7,000", .. }
 }
