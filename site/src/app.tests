@@ -1,7 +1,6 @@
 import clock { FakeClock }
 import test_tabs { BrowserTab, css, open_blank_tab, open_tab, wait }
 import ./bookings { Bookings }
-import ./days
 import ./invented
 import ./page_helpers { cell, choice, chosen_nights, chosen_scope, figures }
 import ./reservations { Reservation }
@@ -127,38 +126,6 @@ test "the page fits a phone, a tablet and a laptop" with Bookings = SmallBook {}
   }
 }
 
-test "on a small phone, the readout of all twelve weeks stays on the screen" {
-  set_time_limit(120s)
-  tab = open_tab("/?from=2027-03-02&to=2027-05-24")
-  tab.resize(320, 800)
-  tab.tap("Read the curves")
-  readout = tab.bounding_box(css(".readout"))
-  expect readout.x + readout.width <= 320.0
-}
-
-test "the labels that move along the chart stay inside its panel" {
-  set_time_limit(180s)
-  tab = open_blank_tab()
-
-  // Each layout is tried at its narrowest, and each label at the ends and around the middle.
-  tab.resize(each(320, 544, 832, 1200), 800)
-  for (nearest, furthest) in [(1, 1), (44, 46), (45, 46), (84, 84), (1, 84)] {
-    tab.visit("/?from={days.date_of(march(1) + nearest)}&to={days.date_of(march(1) + furthest)}")
-    expect is_inside_panel(tab, ".today-label")
-  }
-
-  width = tab.bounding_box("Read the curves").width
-  for lead in [89.8, 45.0, 44.0, 0.2] {
-    tab.point_at("Read the curves", width * (1.0 - lead / 90.0), 50.0)
-    expect is_inside_panel(tab, ".readout")
-  }
-}
-
-fn is_inside_panel(tab: BrowserTab, selector: Str) -> Bool {
-  (box, panel) = (tab.bounding_box(css(selector)), tab.bounding_box(css(".pace")))
-  panel.x <= box.x and box.x + box.width <= panel.x + panel.width
-}
-
 // This counts the rooms in a way of its own, by going through each stay's nights.
 fn tally(stays: [Reservation], first: Int, last: Int, as_of: Int) -> Int {
   var rooms = 0
@@ -183,23 +150,6 @@ test "at full size, the page agrees with a count of the invented reservations" {
   sold_last_year = tally(stays, march(2) - 364, march(85) - 364, march(1) - 364)
   shown = figures(tab)
   expect shown.sold == sold.with_commas() and shown.gap == wording.difference(sold - sold_last_year)
-}
-
-fn gap_of(tab: BrowserTab, label: Str) -> Text {
-  row = tab.texts(css(".choice .name")).find(label) else panic("there's no such row")
-  tab.texts(css(".choice .gap"))[row]
-}
-
-test "a gap of a few rooms is given in rooms" {
-  tab = open_tab("/?from=2027-05-24&to=2027-05-24&hotel=harbor")
-  expect ["Harbor", "Old Town", "Ring Road", "Travel sites", "Corporate"].map(it => gap_of(tab, it))
-    == ["−1 room", "0 rooms", "+2 rooms", "−1 room", "0 rooms"]
-}
-
-test "a larger gap keeps its percent and its flag" {
-  tab = open_tab("/")
-  expect ["Airport", "Harbor"].map(it => gap_of(tab, it)) == ["−4 rooms", "−12.7%"]
-  expect tab.texts(css(".choice:has(svg) .name")) == ["Harbor", "Ring Road"]
 }
 
 test "random use breaks nothing" with Bookings = SmallBook {} {

@@ -89,6 +89,23 @@ test "a channel's row says what it compares, and its bar shows the cancellations
   expect widths == [4, 9] and style_percent(tab, "{row} .mark", "left") == 14
 }
 
+fn gap_of(tab: BrowserTab, label: Str) -> Text {
+  row = tab.texts(css(".choice .name")).find(label) else panic("there's no such row")
+  tab.texts(css(".choice .gap"))[row]
+}
+
+test "a gap of a few rooms is given in rooms" with Bookings = bookings.Invented {} {
+  tab = open_tab("/?from=2027-05-24&to=2027-05-24&hotel=harbor")
+  expect ["Harbor", "Old Town", "Ring Road", "Travel sites", "Corporate"].map(it => gap_of(tab, it))
+    == ["−1 room", "0 rooms", "+2 rooms", "−1 room", "0 rooms"]
+}
+
+test "a larger gap keeps its percent and its flag" with Bookings = bookings.Invented {} {
+  tab = open_tab("/")
+  expect ["Airport", "Harbor"].map(it => gap_of(tab, it)) == ["−4 rooms", "−12.7%"]
+  expect tab.texts(css(".choice:has(svg) .name")) == ["Harbor", "Ring Road"]
+}
+
 // Over three nights, this has sold 181 rooms against 201, which is 9.95% less.
 data NearlyBehind {}
 

@@ -2,7 +2,7 @@ import test_tabs { BoundingBox, BrowserTab, TestColor, css, open_blank_tab, open
 import ./bookings { Bookings }
 import ./days { Day }
 import ./hotels { Channel, Hotel }
-import ./page_helpers { figures, steps, style_percent }
+import ./page_helpers { figures, fits_in, steps, style_percent }
 import ./reservations { Reservation }
 import ./samples { SmallBook, march, stays }
 
@@ -237,4 +237,33 @@ test "on a small phone, Full still fits to the left of today's line"
   tab = open_tab("/?from=2027-03-02&to=2027-04-30")
   tab.resize(320, 800)
   expect not tab.bounding_box(css(".capacity span")).overlaps(tab.bounding_box(css(".today")))
+}
+
+test "on a small phone, the readout of all twelve weeks stays on the screen"
+    with Bookings = bookings.Invented {} {
+  set_time_limit(120s)
+  tab = open_tab("/?from=2027-03-02&to=2027-05-24")
+  tab.resize(320, 800)
+  tab.tap("Read the curves")
+  readout = tab.bounding_box(css(".readout"))
+  expect readout.x + readout.width <= 320.0
+}
+
+test "the labels that move along the chart stay inside its panel"
+    with Bookings = bookings.Invented {} {
+  set_time_limit(180s)
+  tab = open_blank_tab()
+
+  // Each layout is tried at its narrowest, and each label at the ends and around the middle.
+  tab.resize(each(320, 544, 832, 1200), 800)
+  for (nearest, furthest) in [(1, 1), (44, 46), (45, 46), (84, 84), (1, 84)] {
+    tab.visit("/?from={days.date_of(march(1) + nearest)}&to={days.date_of(march(1) + furthest)}")
+    expect fits_in(tab, ".pace", ".today-label")
+  }
+
+  width = tab.bounding_box("Read the curves").width
+  for lead in [89.8, 45.0, 44.0, 0.2] {
+    tab.point_at("Read the curves", width * (1.0 - lead / 90.0), 50.0)
+    expect fits_in(tab, ".pace", ".readout")
+  }
 }

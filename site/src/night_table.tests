@@ -1,6 +1,8 @@
 import test_tabs { BrowserTab, css, open_tab, role }
 import ./bookings { Bookings }
-import ./page_helpers { add_offer, cell, choice, opener, set_aside_as, style_percent }
+import ./page_helpers {
+  add_offer, cell, choice, fits_in, opener, set_aside_as, set_aside_five_fridays, style_percent,
+}
 import ./samples { FiveFridays, SmallBook, march }
 
 with test_tabs, Bookings = SmallBook {}
@@ -61,19 +63,12 @@ test "a night's bar is drawn against the rooms available" {
   expect [".sold", ".changing"].map(part => style_percent(tab, "tbody {part}", "width")) == [50, 60]
 }
 
-// Whether all the matches are inside the table's panel, from side to side.
-fn are_in_sight(tab: BrowserTab, selector: Str) -> Bool {
-  panel = tab.bounding_box(css(".night-table"))
-  boxes = tab.bounding_boxes(css(".night-table {selector}"))
-  boxes.all(box => panel.x <= box.x and box.x + box.width <= panel.x + panel.width)
-}
-
 test "from 1000 pixels up, every column fits" {
   set_time_limit(120s)
   tab = open_tab("/?hotel=harbor")
   for width in [1000, 1060, 1120, 1170, 1280, 1920] {
     tab.resize(width, 800)
-    expect are_in_sight(tab, "tr > *") and tab.count(css("thead th")) == 9
+    expect fits_in(tab, ".night-table", "tr > *") and tab.count(css("thead th")) == 9
     expect not tab.overflows_horizontally(css("html, .night-table :has(> table)"))
   }
 }
@@ -87,7 +82,7 @@ test "on a narrower screen, the four main columns come first and fit, however th
   for width in [320, 390, 448, 704, 999] {
     tab.resize(width, 800)
     expect tab.texts(css("thead th"))[..4] == ["Night", "Pace", "Projected", "Left empty"]
-    expect are_in_sight(tab, "tr > :nth-child(-n+4)")
+    expect fits_in(tab, ".night-table", "tr > :nth-child(-n+4)")
       and not tab.overflows_horizontally(css("html"))
   }
 }
@@ -97,7 +92,7 @@ test "on a phone, the other figures can be scrolled to and sorted, and the downl
   tab = open_tab("/?hotel=harbor&from=2027-03-12&to=2027-03-13")
   tab.resize(320, 800)
   tab.scroll_by(css("tbody tr:first-child .verdict"), 1000.0, 0.0)
-  expect are_in_sight(tab, "tr > :last-child button")
+  expect fits_in(tab, ".night-table", "tr > :last-child button")
   tab.click(role(:button, "Last year’s end"))
   expect tab.texts(css("tbody tr"))
     == ["Sat Mar 13 Ahead 100% 72 0 68 20 +48 +4 70", "Fri Mar 12 Behind 60% 43 29 36 45 −9 +7 80"]
@@ -114,7 +109,7 @@ test "the first invented night shows without scrolling sideways"
     tab.resize(width, 800)
     cells = places.map(place => "tbody tr:first-child > :nth-child({place})")
     expect cells.flat_map(it => tab.texts(css(it))) == ["Tue Mar 2", "Behind", "76% 382", "118"]
-    for it in cells { expect are_in_sight(tab, it) }
+    for it in cells { expect fits_in(tab, ".night-table", it) }
   }
 }
 
@@ -130,7 +125,7 @@ test "a heading that wraps shows whole" {
   }
 
   expect tab.texts(css("th:nth-child(6)")) == ["Last year then"]
-  expect are_in_sight(tab, "th:nth-child(6)")
+  expect fits_in(tab, ".night-table", "th:nth-child(6)")
 }
 
 test "the table and the calendar mark the nights on which a chosen hotel has another week" {
@@ -166,13 +161,13 @@ test "a mark names each hotel's date, and just the entries that led to it"
   }
 
   tab.click("Close")
-  expect are_in_sight(tab, "tr > :nth-child(-n+4)")
+  expect fits_in(tab, ".night-table", "tr > :nth-child(-n+4)")
   tab.click(css("tbody .swapped"))
   expect tab.texts(css(".reason")) == [
     "Airport, Old Town, Arena, Campus, Ring Road: compared with Fri Mar 6, 2026, because of “Storm”.",
     "Harbor: compared with Fri Mar 20, 2026, because of “Storm”, “Regatta”.",
   ]
-  expect are_in_sight(tab, ".reason")
+  expect fits_in(tab, ".night-table", ".reason")
 }
 
 test "the download says what each night is compared with" with Bookings = FiveFridays {} {
@@ -185,11 +180,7 @@ test "the download says what each night is compared with" with Bookings = FiveFr
     tab.click(choice("Harbor"))
   }
 
-  tab.click(opener())
-  tab.type("First night", "2026-02-27")
-  tab.type("Last night", "2026-03-27")
-  set_aside_as(tab, "Repairs")
-  tab.click("Close")
+  set_aside_five_fridays(tab)
   tab.click("Download CSV")
   expect tab.downloads().map(file => "{file.text().lines()[1]}") == [
     "2027-03-12,Harbor,All,On pace,30,33,41,42,72,31,2026-03-06,34,49",

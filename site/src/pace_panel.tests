@@ -1,7 +1,7 @@
 import test_tabs { BrowserTab, css, open_tab }
 import ./bookings { Bookings }
 import ./days { Day }
-import ./page_helpers { add_offer, cell, choice, figure_in_full, figures, opener, set_aside_as }
+import ./page_helpers { add_offer, cell, choice, figure_in_full, figures, set_aside_five_fridays }
 import ./reservations { Reservation }
 import ./samples { FiveFridays, SmallBook, five_channels, march }
 
@@ -59,11 +59,7 @@ test "the heading names last year's dates only if they're all used" {
 
 test "the page names a chosen hotel that has no ordinary night" with Bookings = FiveFridays {} {
   tab = open_tab("/?from=2027-03-12&to=2027-03-12&hotel=harbor")
-  tab.click(opener())
-  tab.type("First night", "2026-02-27")
-  tab.type("Last night", "2026-03-27")
-  set_aside_as(tab, "Repairs")
-  tab.click("Close")
+  set_aside_five_fridays(tab)
   for next in ["All hotels", "4 weeks", "1 week"] {
     expect tab.has_text(
       css(".unmatched"),
@@ -87,11 +83,7 @@ test "the page counts each hotel's chosen nights that have no ordinary one" {
 test "saying that there's no ordinary night doesn't move the calendar under the pointer" {
   set_time_limit(120s)
   tab = open_tab("/")
-  tab.click(opener())
-  tab.type("First night", "2026-02-27")
-  tab.type("Last night", "2026-03-27")
-  set_aside_as(tab, "Lockdown")
-  tab.click("Close")
+  set_aside_five_fridays(tab)
   for (width, height) in [(832, 800), (1200, 600)] {
     tab.resize(width, height)
     tab.click("1 week")

@@ -77,12 +77,28 @@ pub fn style_percent(tab: BrowserTab, selector: Str, property: Str) -> Int? {
   (try rest.cut('%').0.trim().to_float()).round().to_int()
 }
 
+// Whether all the matches in a panel are inside it, from side to side. There has to be one.
+pub fn fits_in(tab: BrowserTab, panel: Str, selector: Str) -> Bool {
+  frame = tab.bounding_box(css(panel))
+  boxes = tab.bounding_boxes(css("{panel} {selector}"))
+  boxes.all(box => frame.x <= box.x and box.x + box.width <= frame.x + frame.width)
+}
+
 // The sheet in which nights are set aside.
 
 // Sends the open sheet's form under this name.
 pub fn set_aside_as(tab: BrowserTab, name: Str) {
   tab.type("Name", name)
   tab.click("Set aside")
+}
+
+// Sets aside every like night of Friday, March 12, in the chosen hotel, and closes the sheet.
+pub fn set_aside_five_fridays(tab: BrowserTab) {
+  tab.click(opener())
+  tab.type("First night", "2026-02-27")
+  tab.type("Last night", "2026-03-27")
+  set_aside_as(tab, "Repairs")
+  tab.click("Close")
 }
 
 // Adds the first known event that has this name, and closes the sheet.
