@@ -78,15 +78,6 @@ test "a drag can't reach the past, and today can't be chosen" {
   expect chosen_nights(tab) == "Tue Mar 2 – Wed Mar 10"
 }
 
-test "Escape abandons a drag" {
-  set_time_limit(120s)
-  tab = open_tab("/")
-  begin_drag(tab, 20, 24)
-  tab.press("escape")
-  tab.pointer_up()
-  expect chosen_nights(tab) == at_first
-}
-
 test "a finger brushes, a second is ignored, and an interruption undoes it" {
   set_time_limit(120s)
   tab = open_tab("/")
@@ -110,12 +101,17 @@ test "scrolling past the calendar with a finger leaves the page on the next two 
   expect chosen_nights(tab) == "Wed Mar 3 – Tue Mar 16"
 }
 
-type Interruption = escape | scroll | incoming_call
+type Interruption = escape_forward | escape_backward | scroll | incoming_call
 
 fn abandon_a_drag(tab: BrowserTab, interruption: Interruption) {
   match interruption {
-    :escape => {
-      begin_drag(tab, 24, 20)
+    :escape_forward | :escape_backward => {
+      if interruption is :escape_forward {
+        begin_drag(tab, 20, 24)
+      } else {
+        begin_drag(tab, 24, 20)
+      }
+
       tab.press("escape")
       tab.pointer_up()
     }
@@ -132,7 +128,7 @@ fn abandon_a_drag(tab: BrowserTab, interruption: Interruption) {
   }
 }
 
-test "an abandoned drag leaves the address as it was, whatever it named" {
+test "an abandoned drag leaves the nights and the address as they were, whatever it named" {
   set_time_limit(180s)
   address = each(
     "/",
@@ -144,8 +140,10 @@ test "an abandoned drag leaves the address as it was, whatever it named" {
   )
 
   tab = open_tab(address)
+  before = chosen_nights(tab)
   for interruption in Interruption.all {
     abandon_a_drag(tab, interruption)
+    expect chosen_nights(tab) == before
     wait(1s)
     expect tab.address() == if address == "/" { "/" } else { "{address}&aside=none" }
   }
@@ -163,7 +161,7 @@ test "the keys move and extend the choice, and stop at the ends" {
 test "a backward drag that's abandoned doesn't change which end Shift moves" {
   set_time_limit(120s)
   tab = open_tab("/")
-  abandon_a_drag(tab, :escape)
+  abandon_a_drag(tab, :escape_backward)
   tab.press("shift+right")
   expect chosen_nights(tab) == "Tue Mar 2 – Tue Mar 16"
 }
@@ -220,14 +218,6 @@ fn is_cursor_in_sight(tab: BrowserTab) -> Bool {
   box.y > -1.0 and box.y + box.height < F64(short_window) + 1.0
 }
 
-test "in a short window, End brings the last night into sight" {
-  set_time_limit(120s)
-  tab = open_tab("/")
-  tab.resize(640, short_window)
-  tab.press_in("Nights", "end")
-  expect becomes_true(2s, () => is_cursor_in_sight(tab))
-}
-
 test "every key keeps the cursor in sight, from one end of the calendar to the other" {
   set_time_limit(180s)
   held = each("", "shift+")
@@ -235,9 +225,10 @@ test "every key keeps the cursor in sight, from one end of the calendar to the o
   tab.resize(640, short_window)
   tab.focus("Nights")
 
-  // Left and Right come last in each direction, where they cross into a week that's out of sight.
+  // End and Home first jump the whole way. Left and Right come last in each direction, where they
+  // cross into a week that's out of sight.
   for (key, times) in [
-    ("home", 1), ("down", 10), ("right", 7), ("end", 1), ("up", 10), ("left", 7),
+    ("end", 1), ("home", 1), ("down", 10), ("right", 7), ("end", 1), ("up", 10), ("left", 7),
   ] {
     for _ in 0..times {
       tab.press("{held}{key}")

@@ -169,26 +169,19 @@ test "the range's line doesn't move the calendar or a channel under the pointer"
   expect (tab.bounding_box(css(".figures")).height - before).abs() < 1.0
 }
 
-test "the projected percent is level with the other figures, with its caption straight after it" {
-  set_time_limit(120s)
-  tab = open_tab("/")
-  tab.resize(850, 900)
-  tops = tab.bounding_boxes(css(".figures dt + dd")).map(it => it.y)
-  expect tops == List.filled(4, tops[0])
-  expect figure_in_full(tab, "Projected to fill")
-    .starts_with("Projected to fill 3% Of the rooms. Low 3%")
-}
-
 test "at every width, figures that are side by side are level, and the longest ones fit"
     with Bookings = bookings.Invented {} {
   set_time_limit(180s)
   tab = open_tab("/?from=2027-03-02&to=2027-05-24")
-  for width in List.filled_by(36, i => 320 + 32 * i) {
+
+  // At 850 pixels, "Projected to fill" once wrapped. From 544, all four are in one row.
+  for width in List.filled_by(36, i => 320 + 32 * i) + [850] {
     tab.resize(width, 900)
     cells = tab.bounding_boxes(css(".figures div"))
     drops = tab.bounding_boxes(css(".figures dt + dd"))
     for i in 1..4 {
       expect (drops[i].y - cells[i].y - drops[0].y + cells[0].y).abs() < 0.5
+      if width >= 544 { expect drops[i].y == drops[0].y }
     }
 
     expect not tab.overflows_horizontally(css(".figures, .figures div"))
