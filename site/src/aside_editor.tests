@@ -167,6 +167,26 @@ test "with every known event set aside, the Sunday after the concerts is on pace
     .starts_with("Airport −14 room nights Sat Apr 17 – Sun Apr 18")
 }
 
+test "an offer can be added beside a shorter entry of the same name"
+    with Bookings = bookings.Invented {} {
+  set_time_limit(120s)
+  tab = open_tab(
+    "/?hotel=arena&from=2027-03-21&to=2027-03-21&aside=Stadium+concerts.arena.2026-03-19.2026-03-21"
+  )
+  tab.click("Add to mine")
+  expect figures(tab) is Figures { gap: "14 fewer than", projected: "49%", .. }
+  expect figures(tab).range == "Low 39%, high 55%"
+
+  tab.click(opener())
+  expect tab.texts(css(".offers li", showing: "Stadium concerts"))
+    == ["Stadium concerts Arena · Thu Mar 19 – Sun Mar 22, 2026 Add"]
+  tab.click("Close")
+  add_offer(tab, "Stadium concerts")
+  expect tab.texts(opener()) == ["Set aside: 2 entries"]
+  expect figures(tab) is Figures { gap: "4 fewer than", projected: "54%", .. }
+  expect figures(tab).range == "Low 48%, high 55%"
+}
+
 test "the offers stay under the pointer as the list grows" {
   set_time_limit(120s)
   tab = open_tab("/")

@@ -1,7 +1,9 @@
 import sim { always }
 import test_tabs { BrowserTab, css, open_tab, role, wait }
 import ./bookings { Bookings }
-import ./page_helpers { Figures, add_offer, choice, entry_names, figures, opener, set_aside_as }
+import ./page_helpers {
+  Figures, add_offer, choice, entry_names, figures, notices, opener, set_aside_as,
+}
 import ./samples { FiveFridays }
 
 with test_tabs, Bookings = FiveFridays {}
@@ -12,8 +14,6 @@ fn listed(tab: BrowserTab) -> List<Text> {
   tab.click("Close")
   names
 }
-
-fn notices(tab: BrowserTab) -> List<Text> { tab.texts(css(".notice")) }
 
 test "the list is saved, and keeps its dates as days pass" with Bookings = bookings.Invented {} {
   set_time_limit(120s)
@@ -216,6 +216,24 @@ test "a list that has always been empty is in the address just while something i
   expect link_of(sender_who(:emptied_it)) == "/?aside=none"
 }
 
+test "an empty list that came in the address stays there" with Bookings = bookings.Invented {} {
+  set_time_limit(120s)
+  tab = open_tab("/?aside=none")
+  expect link_of(tab) == "/?aside=none" and notices(tab).is_empty()
+  for target in [choice("Harbor"), "All hotels"] { tab.click(target) }
+  expect link_of(tab) == "/?aside=none" and notices(tab).is_empty()
+}
+
+test "the address follows a change that's made in another tab"
+    with Bookings = bookings.Invented {} {
+  set_time_limit(120s)
+  (first, second) = (open_tab("/"), open_tab("/"))
+  add_offer(second, "Trade fair")
+  expect link_of(first) == "/?aside={fair}"
+  for target in [opener(), css(".entries button")] { second.click(target) }
+  expect link_of(first) == "/?aside=none"
+}
+
 test "a link changes the saved list only if it's added to it" {
   set_time_limit(120s)
   (pick, shown, saved) = each(
@@ -264,6 +282,31 @@ test "the page says how many of a link's entries it skipped" {
   expect listed(tab) == ["Trade fair"]
 }
 
+const gig = "Gig.arena.2026-03-19.2026-03-21"
+const one_damaged = "Skipped 1 damaged entry in this link’s list of nights set aside."
+
+test "a damaged entry leaves the address at once, and Use mine clears all that the link brought"
+    with Bookings = bookings.Invented {} {
+  set_time_limit(120s)
+  tab = open_tab("/?aside={gig}~Gig.ritz")
+  expect notices(tab).size == 2 and tab.is_visible(one_damaged)
+  expect link_of(tab) == "/?aside={gig}" and tab.is_visible("Compared with another week")
+  tab.click("Use mine")
+  expect notices(tab).is_empty()
+  expect link_of(tab) == "/?aside=none" and not tab.is_visible("Compared with another week")
+}
+
+test "a link's entry can be added if it ends tomorrow, but no later"
+    with Bookings = bookings.Invented {} {
+  set_time_limit(120s)
+  tab = open_tab("/?aside=Gig.arena.2027-03-02.2027-03-02~Late.arena.2027-03-03.2027-03-03")
+  expect tab.is_visible(one_damaged)
+  tab.click("Add to mine")
+  expect notices(tab).is_empty()
+  tab.click(opener())
+  expect tab.texts(css(".entries li")) == ["Gig Arena · Tue Mar 2, 2027 Remove"]
+}
+
 test "a link's sound entries after the fiftieth aren't called damaged" {
   set_time_limit(120s)
   entries = List.filled_by(52, i => "Gig{i}.arena.2026-03-19.2026-03-21").join("~")
@@ -273,8 +316,7 @@ test "a link's sound entries after the fiftieth aren't called damaged" {
   expect listed(tab) == List.filled_by(50, i => "Gig{i}")
 
   tab.visit("/?aside={entries}~Gig.ritz")
-  expect tab.texts(css("p.notice"))
-    == ["Skipped 1 damaged entry in this link’s list of nights set aside.", full]
+  expect tab.texts(css("p.notice")) == [one_damaged, full]
 }
 
 test "every way of adding refuses a fifty-first entry" {

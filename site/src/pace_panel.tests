@@ -1,7 +1,9 @@
 import test_tabs { BrowserTab, css, open_tab }
 import ./bookings { Bookings }
 import ./days { Day }
-import ./page_helpers { add_offer, cell, choice, figure_in_full, figures, set_aside_five_fridays }
+import ./page_helpers {
+  Figures, add_offer, cell, choice, figure_in_full, figures, set_aside_five_fridays,
+}
 import ./reservations { Reservation }
 import ./samples { FiveFridays, SmallBook, five_channels, march }
 
@@ -57,6 +59,19 @@ test "the heading names last year's dates only if they're all used" {
   expect tab.texts(css(".pace header .hint"))[0].ends_with("All channels, against {against}")
 }
 
+test "the heading, the calendar and the download agree on a night that has another week"
+    with Bookings = bookings.Invented {} {
+  set_time_limit(120s)
+  tab = open_tab("/?from=2027-03-03&to=2027-03-03&aside=Fair.all.2026-03-03.2026-03-06")
+  expect tab.texts(css(".pace header"))[0].ends_with("against Wed Feb 25, 2026")
+  expect tab.name_of(cell(march(3)))
+    .ends_with("All hotels: compared with Wed Feb 25, 2026, because of “Fair”.")
+  expect tab.has_text(css(".night-picker .legend"), "Compared with another week")
+  tab.click("Download CSV")
+  expect tab.downloads()[0].text().lines()[1]
+    == "2027-03-03,All,All,On pace,359,372,379,395,500,121,2026-02-25,368,388"
+}
+
 test "the page names a chosen hotel that has no ordinary night" with Bookings = FiveFridays {} {
   tab = open_tab("/?from=2027-03-12&to=2027-03-12&hotel=harbor")
   set_aside_five_fridays(tab)
@@ -73,6 +88,19 @@ test "the page names a chosen hotel that has no ordinary night" with Bookings = 
   tab.click("4 weeks")
   tab.click(choice("Airport"))
   expect tab.count(css(".unmatched")) == 0
+}
+
+test "it names that hotel when a channel is chosen too, and goes by 52 weeks ago"
+    with Bookings = bookings.Invented {} {
+  set_time_limit(120s)
+  tab = open_tab(
+    "/?hotel=arena&channel=travel_sites&from=2027-03-19&to=2027-03-19&aside=Works.arena.2026-03-06.2026-04-03"
+  )
+  expect tab.has_text(css(".unmatched"), "No ordinary night to compare with: Arena (Fri Mar 19).")
+  expect tab.texts(css(".pace header"))
+    == ["Fri Mar 19 Behind Arena · Travel sites, against Fri Mar 20, 2026"]
+  expect figures(tab)
+    is Figures { sold: "17", gap: "12 fewer than", projected: "29%", range: none, empty: "18", .. }
 }
 
 test "the page counts each hotel's chosen nights that have no ordinary one" {

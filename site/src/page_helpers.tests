@@ -16,6 +16,8 @@ pub fn chosen_nights(tab: BrowserTab) -> Text { tab.texts(css(".pace h2")).join(
 
 pub fn chosen_scope(tab: BrowserTab) -> Text { tab.texts(css(".pace header strong")).join("") }
 
+pub fn notices(tab: BrowserTab) -> List<Text> { tab.texts(css(".notice")) }
+
 // The four large figures over the curves. `gap` is as in "14 fewer than", and `range` as in
 // "Low 39%, high 55%".
 pub data Figures {
