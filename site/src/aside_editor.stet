@@ -5,7 +5,9 @@ import widgets/dialog
 import ./days { Day, Span }
 import ./hotels { Hotel }
 import ./kept_list { keeper }
+import ./like_nights
 import ./list_notices { SavingNotice }
+import ./offers
 import ./set_aside { Entry, Refusal }
 import ./wording
 
@@ -37,7 +39,7 @@ pub view AsideEditor(list: keeper, today: Day, hotel: Hotel?, span: Span) {
       <SavingNotice list={list}/>
       <Entries list={list}/>
       <EntryForm list={list} today={today} chosen={hotel} span={span}/>
-      <Offers list={list} offered={set_aside.offered(today)}/>
+      <Offers list={list} offered={offers.offered(today)}/>
     </dialog.Sheet>
   }
 }
@@ -73,8 +75,8 @@ view Row(entry: Entry, children: view()) {
 view EntryForm(list: keeper, today: Day, chosen: Hotel?, span: Span) {
   var name = ""
   var hotel = chosen
-  var first: time.Date? = days.date_of(days.last_year(span.first))
-  var last: time.Date? = days.date_of(days.last_year(span.last))
+  var first: time.Date? = days.date_of(like_nights.best_match(span.first))
+  var last: time.Date? = days.date_of(like_nights.best_match(span.last))
   var refusal: Refusal? = none
 
   fn submit() {

@@ -136,8 +136,8 @@ proof fn sums_are_alike(
     350 <= ago <= 378 and sold_alike(book, other, hotel, night - ago)
   }
 
-  claim demand.sold_on_similar_nights(within(book, Scope { hotel, channel }), like, night, lead)
-    == demand.sold_on_similar_nights(within(other, Scope { hotel, channel }), like, night, lead)
+  claim demand.sold_on_like_nights(within(book, Scope { hotel, channel }), like, night, lead)
+    == demand.sold_on_like_nights(within(other, Scope { hotel, channel }), like, night, lead)
 }
 
 proof fn totals_are_alike(

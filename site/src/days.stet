@@ -8,22 +8,10 @@ pub type Day = Int
 // The page looks this many nights ahead, beginning with tomorrow's.
 pub const nights_ahead = 84
 
-// Last year is 52 weeks ago, and not 365 days, so that a Friday is compared with a Friday.
-pub const year_of_weeks = 364
-
 // Monday is 0 and Sunday is 6.
 pub fn weekday(day: Day) -> Int { (day.floor_mod(7) + 3) % 7 }
 
 pub fn monday_of(day: Day) -> Day { day - weekday(day) }
-
-pub fn last_year(day: Day) -> Day {
-  claim weekday(result) == weekday(day)
-
-  // No other day with that weekday is as near to the same date, even across a leap day.
-  claim every year in 365..=366 { -3 <= day - year - result <= 3 }
-
-  day - year_of_weeks
-}
 
 pub fn date_of(day: Day) -> time.Date { time.Date.from_day_number(day) }
 
@@ -39,11 +27,3 @@ pub fn Span.size(self) -> Int { @last - @first + 1 }
 pub fn Span.has(self, night: Day) -> Bool { @first <= night <= @last }
 
 pub fn coming_nights(today: Day) -> Span { Span { first: today + 1, last: today + nights_ahead } }
-
-test "a night is matched with the same weekday last year" {
-  for (date, matching) in [("2027-03-05", "2026-03-06"), ("2028-03-03", "2027-03-05")] {
-    friday = time.Date.parse(date) else panic("that's a date")
-    expect weekday(friday.day_number()) == 4
-    expect "{date_of(last_year(friday.day_number()))}" == matching
-  }
-}

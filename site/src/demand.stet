@@ -1,14 +1,11 @@
 // Projects one channel of one hotel, by adding the late bookings that are usually still to come.
 // Nothing here knows how many rooms the hotel has.
-import ./days { Day, Span, nights_ahead }
+import ./days { Day, nights_ahead }
 import ./hotels { Hotel }
 import ./like_nights
 import ./meaning
 import ./reservations { Curve, Reservation, booking_curve, max_lead, rooms_sold }
 import ./set_aside { Entry }
-
-// No like night is more than this many days from last year's matching night.
-const reach = 14
 
 // `this_year` is what was sold for the leads that have passed, and is projected for the rest.
 pub data Curves { this_year: Curve, last_year: Curve }
@@ -18,7 +15,7 @@ pub data Forecast { curves: Curves, gains: List<Int> }
 
 // The rooms that some like nights had sold between them, at one lead. `like` says how many days
 // before `night` each of them is.
-pub spec fn sold_on_similar_nights(
+pub spec fn sold_on_like_nights(
   reservations: [Reservation],
   like: [Int],
   night: Int,
@@ -27,7 +24,7 @@ pub spec fn sold_on_similar_nights(
   like.sum(ago => rooms_sold(reservations, night - ago, night - ago - lead))
 }
 
-// What's sold today, plus what the similar nights gained on average from this point until `lead`,
+// What's sold today, plus what the like nights gained on average from this point until `lead`,
 // to the nearest room, with halves upward. A gain is net of cancellations, so it can be a loss.
 pub spec fn expected(
   reservations: [Reservation],
@@ -38,8 +35,8 @@ pub spec fn expected(
 ) -> Int {
   require like.size > 0
 
-  gain = sold_on_similar_nights(reservations, like, night, lead)
-    - sold_on_similar_nights(reservations, like, night, night - today)
+  gain = sold_on_like_nights(reservations, like, night, lead)
+    - sold_on_like_nights(reservations, like, night, night - today)
   max(0, rooms_sold(reservations, night, today) + (2 * gain + like.size).floor_div(2 * like.size))
 }
 
@@ -63,12 +60,6 @@ pub spec fn Curves.has_history(
       and (night - lead > today
         or @this_year[lead] == rooms_sold(reservations, night, night - lead))
   }
-}
-
-// The nights of last year that a forecast reads.
-pub fn history_needed(today: Day) -> Span {
-  coming = days.coming_nights(today)
-  Span { first: days.last_year(coming.first) - reach, last: days.last_year(coming.last) + reach }
 }
 
 // Returns the demand for each coming night, beginning with tomorrow's.
@@ -100,19 +91,20 @@ pub fn forecast(
     result[i].gains == like.map(ago => gained(reservations, ago, today, today + 1 + i))
   }
 
-  past = history_needed(today)
+  past = like_nights.history_needed(today)
   history = List.filled_by(past.size(), i => booking_curve(reservations, past.first + i))
   List.filled_by(nights_ahead, i => {
     night = today + 1 + i
     like = like_nights.used(aside, hotel, night)
     at = night - past.first
-    similar = similar_nights(history, at, like)
+    like_total = add_up_like_nights(history, at, like)
     prove every lead in 0..=max_lead {
-      similar[lead] == sold_on_similar_nights(reservations, like, night, lead)
+      like_total[lead] == sold_on_like_nights(reservations, like, night, lead)
     }
 
+    booked = booking_curve(reservations, night)
     curves = Curves {
-      this_year: add_late_bookings(booking_curve(reservations, night), similar, like.size, i + 1),
+      this_year: add_late_bookings(booked, like_total, like.size, i + 1),
       last_year: history[at - like[0]],
     }
 
@@ -121,15 +113,15 @@ pub fn forecast(
 }
 
 // Adds up the curves of the like nights. `at` is where their coming night would be in `history`.
-fn similar_nights(history: [Curve], at: Int, like: [Int]) -> Curve {
+fn add_up_like_nights(history: [Curve], at: Int, like: [Int]) -> Curve {
   List.filled_by(max_lead + 1, lead => like.sum(ago => history[at - ago][lead]))
 }
 
-// Replaces the part of `booked` that hasn't happened yet. `similar` is the sum of `count` nights.
-fn add_late_bookings(booked: Curve, similar: Curve, count: Int, days_left: Int) -> Curve {
+// Replaces the part of `booked` that hasn't happened yet. `like_total` adds up `count` like nights.
+fn add_late_bookings(booked: Curve, like_total: Curve, count: Int, days_left: Int) -> Curve {
   List.filled_by(max_lead + 1, lead => {
     if lead >= days_left { return booked[lead] }
-    max(0, booked[days_left] + average(similar[lead] - similar[days_left], count))
+    max(0, booked[days_left] + average(like_total[lead] - like_total[days_left], count))
   })
 }
 

@@ -64,7 +64,7 @@ test "the events that touch some nights are those on any of them, whole" (first:
 test "no event falls on its nights of last year" {
   for night in 0..diary_weeks * 7 {
     for hotel in Hotel.all {
-      earlier = events_on(days.last_year(night), hotel)
+      earlier = events_on(night - 52 * 7, hotel)
       expect not events_on(night, hotel).any(event => earlier.has(event))
     }
   }

@@ -2,8 +2,8 @@
 // next week, so tomorrow's page has all of today's reservations and one more day's worth.
 import random { Rng }
 import ./days { Day, Span }
-import ./demand
 import ./hotels { Channel, Hotel, Scope }
+import ./like_nights
 import ./market
 import ./reservations { Reservation, rooms_sold, within }
 
@@ -30,11 +30,11 @@ pub proof fn only_the_future_is_hidden(
 // The reservations that the page needs, as they're known at the end of `today`.
 pub fn reservations_on(today: Day) -> List<Reservation> {
   claim result == as_known(
-    for_nights(demand.history_needed(today)) + for_nights(days.coming_nights(today)),
+    for_nights(like_nights.history_needed(today)) + for_nights(days.coming_nights(today)),
     today,
   )
 
-  var known = for_nights(demand.history_needed(today)) + for_nights(days.coming_nights(today))
+  var known = for_nights(like_nights.history_needed(today)) + for_nights(days.coming_nights(today))
   known.retain(it => it.booked <= today)
   for edit reservation in known {
     if reservation.is_live(today) { reservation.canceled = none }

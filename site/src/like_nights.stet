@@ -9,6 +9,26 @@ import ./set_aside { Entry }
 // can't decide what's usual.
 const all_five: List<Int> = [52, 53, 51, 54, 50].map(weeks => 7 * weeks)
 
+const nearest = all_five.min() else panic("there are five")
+const furthest = all_five.max() else panic("there are five")
+
+// The nights of last year that are like any of the coming nights, from the first to the last.
+pub fn history_needed(today: Day) -> Span {
+  coming = days.coming_nights(today)
+  Span { first: coming.first - furthest, last: coming.last - nearest }
+}
+
+// It's whole weeks ago, and not 365 days, so that a Friday is like a Friday. It may have been set
+// aside, so a comparison has to go by `compared_with`.
+pub fn best_match(night: Day) -> Day {
+  claim days.weekday(result) == days.weekday(night)
+
+  // No other day with that weekday is as near to the same date, even across a leap day.
+  claim every year in 365..=366 { -3 <= night - year - result <= 3 }
+
+  night - all_five[0]
+}
+
 fn ordinary(aside: [Entry], hotel: Hotel, night: Day) -> List<Int> {
   all_five.filter(ago => not aside.any(entry => entry.covers(hotel, night - ago)))
 }

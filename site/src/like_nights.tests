@@ -1,3 +1,4 @@
+import time
 import ./outlook { Outlook }
 import ./reservations { Reservation }
 import ./samples { entry, five_fridays, last_march, march, stays }
@@ -9,6 +10,14 @@ const harbor = Scope { hotel: :harbor }
 fn friday(aside: [Entry]) -> Text {
   pace = Outlook(five_fridays(), march(1), aside).pace(harbor, Span.single(march(12)))
   "{pace.standing().label} {pace.sold_last_year} {pace.final_last_year} {pace.projected}"
+}
+
+test "a night is matched with the same weekday last year" {
+  for (date, matching) in [("2027-03-05", "2026-03-06"), ("2028-03-03", "2027-03-05")] {
+    friday = time.Date.parse(date) else panic("that's a date")
+    expect days.weekday(friday.day_number()) == 4
+    expect "{days.date_of(best_match(friday.day_number()))}" == matching
+  }
 }
 
 test "a night that's set aside gives way to the week before, in just the hotel that it's for" {

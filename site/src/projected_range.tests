@@ -1,6 +1,7 @@
 import ./days { Day, Span }
 import ./hotels { Channel, Hotel, Scope }
 import ./invented
+import ./offers
 import ./outlook { Outlook }
 import ./reservations { Reservation }
 import ./samples { entry, five_channels, five_fridays, last_march, march, stays }
@@ -65,7 +66,7 @@ test "the invented nights have the ranges that were worked out for them" {
   expect outlook.pace(Scope { hotel: :old_town }, Span.single(march(2))).sold == 69
   expect figures(outlook, :old_town, Span.single(march(2))) == (68, 70, 72)
 
-  concerts = set_aside.offered(march(1)).filter(it => it.name == "Stadium concerts")
+  concerts = offers.offered(march(1)).filter(it => it.name == "Stadium concerts")
   expect figures(Outlook(book, march(1), concerts), :arena, Span.single(march(26))) == (64, 71, 77)
 }
 

@@ -2,8 +2,6 @@
 import json { Json }
 import unicode
 import ./days { Day, Span }
-import ./demand
-import ./diary
 import ./hotels { Hotel }
 
 pub const max_name_size = 40
@@ -56,15 +54,6 @@ pub fn Entry.checked(typed: Str, hotel: Hotel?, from: Day?, to: Day?, latest: Da
 
 pub fn Entry.covers(self, hotel: Hotel, night: Day) -> Bool {
   (@hotel else hotel) == hotel and @nights.has(night)
-}
-
-// The known events, good or bad, that touch any coming night's like nights.
-pub fn offered(today: Day) -> List<Entry> {
-  diary.events_touching(demand.history_needed(today)).map(((event, nights)) => {
-    // If it brought extra guests, some of them stayed on.
-    last = if event.factor > 1.0 { nights.last + 1 } else { nights.last }
-    Entry { name: event.label, hotel: event.hotel, nights: Span { ..nights, last } }
-  })
 }
 
 pub type AsideList { pub readonly entries: List<Entry> }
