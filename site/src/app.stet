@@ -9,7 +9,6 @@ import ./brush { Choice }
 import ./days
 import ./hotels { Channel, Hotel, Scope }
 import ./kept_list
-import ./links
 import ./list_notices { ListNotices }
 import ./masthead { Masthead }
 import ./night_picker { NightPicker }
@@ -38,21 +37,12 @@ view Dashboard(
   edit to: time.Date? = none,
   edit aside: Text? = none,
 ) at "/" {
-  live list = kept_list.keeper(@aside, @book.today)
-  live outlook = @book.outlook(@list.shown)
   live scope = Scope { hotel: @hotel, channel: @channel }
   live choice = Choice { from: @from?.day_number(), to: @to?.day_number() }
-  live span = brush.restore(@outlook.nights(), @choice)
   live has_chosen = @scope != Scope {} or @choice != Choice {}
-  var has_had_list = @aside is not none
-
-  // An address with no list shows its reader their own, so a choice needs even an empty one.
-  task keep_list_in_address {
-    restart on @list.shown, @has_chosen
-
-    if not @list.shown.entries.is_empty() { @has_had_list = true }
-    @aside = if @has_chosen or @has_had_list { links.write(@list.shown) } else { none }
-  }
+  live list = kept_list.keeper(@aside, @has_chosen, @book.today, on.write_address: @aside = value)
+  live outlook = @book.outlook(@list.shown)
+  live span = brush.restore(@outlook.nights(), @choice)
 
   fn narrow(next: Scope) { (@hotel, @channel) = (next.hotel, next.channel) }
 

@@ -1,50 +1,56 @@
-// The list of nights set aside that the page goes by, which is the saved one or else a link's.
+// Which list of nights set aside the page goes by, the saved one or a link's, and what the address
+// says of it.
 import storage
 import ./days { Day }
 import ./links
 import ./set_aside { AsideList, Entry }
 
-// `address` is the list in the address, which is only read when the page opens.
-pub helper keeper(address: Text?, today: Day) {
+// What's left of the link that the page was opened with. Its `list` takes all changes, until the
+// manager picks what to do. There's no such list if the link had the saved one, or none at all.
+data Link { list: AsideList? = none, damaged: Int = 0, left_out: Int = 0 }
+
+fn open_link(address: Text?, saved: AsideList, today: Day) -> Link {
+  received = links.receive(address else return Link {}, today)
+  list = if received.list.has_same_entries(saved) { none } else { some(received.list) }
+  Link { list, damaged: received.damaged, left_out: received.left_out }
+}
+
+// `address` is the list in the address. It's only read when the page opens, and `on.write_address`
+// replaces it. `has_chosen` says whether nights, a hotel or a channel are chosen.
+pub helper keeper(address: Text?, has_chosen: Bool, today: Day, on.write_address: Text?) {
   live saved = storage.slot("set-aside", AsideList(), shows_notice: false)
-  var received = address.map(text => links.receive(text, today))
+  var link = open_link(address, @saved.value, today)
+  var has_had_list = address is not none
 
-  // A link's list that wasn't the saved one takes all changes, until the manager picks what to do.
-  var linked: AsideList? = if @received is some(link)
-      and not link.list.has_same_entries(@saved.value) {
-    link.list
-  } else {
-    none
-  }
-
-  pub live shown = @linked else @saved.value
+  pub live shown = @link.list else @saved.value
   pub live is_foreign = not @shown.has_same_entries(@saved.value)
-  pub live damaged = @received?.damaged else 0
-  pub live left_out = @received?.left_out else 0
+  pub live damaged = @link.damaged
+  pub live left_out = @link.left_out
   pub live is_unsaved = @saved.has_failed
   pub live is_unreadable = @saved.is_unreadable
 
-  pub fn add(entries: [Entry]) {
-    if edit @linked is some(list) {
-      list.add(entries)
-    } else {
-      @saved.change(it => it.add(entries))
-    }
+  // An address with no list shows its reader their own. So the list is written even if it's empty,
+  // unless nothing is chosen and the page has never had one.
+  task keep_list_in_address {
+    restart on @shown, has_chosen
+
+    if not @shown.entries.is_empty() { @has_had_list = true }
+    on.write_address(if has_chosen or @has_had_list { links.write(@shown) } else { none })
   }
 
-  pub fn remove(entry: Entry) {
-    if edit @linked is some(list) {
-      list.remove(entry)
-    } else {
-      @saved.change(it => it.remove(entry))
-    }
+  fn change_shown<E>(change: pure fn(edit AsideList) fails E) fails E {
+    if edit @link.list is some(list) { change(edit list) } else { @saved.change(change) }
   }
+
+  pub fn add(entries: [Entry]) { change_shown(list => list.add(entries)) }
+
+  pub fn remove(entry: Entry) { change_shown(list => list.remove(entry)) }
 
   pub fn add_to_mine() {
     entries = @shown.entries
-    @saved.change(it => it.add(entries))
+    @saved.change(list => list.add(entries))
     use_mine()
   }
 
-  pub fn use_mine() { (@linked, @received) = (none, none) }
+  pub fn use_mine() { @link = Link {} }
 }
