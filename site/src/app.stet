@@ -7,6 +7,7 @@ import ./bookings { Bookings }
 import ./breakdown { Breakdown }
 import ./brush { Choice }
 import ./days
+import ./double_clicks { Choosers }
 import ./hotels { Channel, Hotel, Scope }
 import ./kept_list
 import ./list_notices { ListNotices }
@@ -29,6 +30,10 @@ task follow_the_date {
     if today != @book.today { @book = bookings.load(today) }
   }
 }
+
+// This keeps a double click's second half from choosing something else in any `Choosers`. It's for
+// the whole page, since the first half can be anywhere.
+live click_guard = double_clicks.guard()
 
 view Dashboard(
   edit hotel: Hotel? = none,
@@ -64,11 +69,17 @@ view Dashboard(
         <AsideEditor list={@list} today={@book.today} hotel={@hotel} span={@span}/>
       </WarningCards>
     </div>
-    <div class="board" data-chooses="">
-      <NightPicker outlook={@outlook} scope={@scope} choice={@choice} on.choose={choose(value)}/>
+    <Choosers class="board">
+      <NightPicker
+        outlook={@outlook}
+        scope={@scope}
+        choice={@choice}
+        click_guard={@click_guard}
+        on.choose={choose(value)}
+      />
       <PacePanel outlook={@outlook} scope={@scope} span={@span}/>
       <Breakdown outlook={@outlook} scope={@scope} span={@span} on.narrow={narrow(value)}/>
-    </div>
+    </Choosers>
     <NightTable outlook={@outlook} scope={@scope} span={@span}/>
     <tooltips.Tooltips/>
   </main>

@@ -12,7 +12,13 @@ import ./wording
 // `before` is put back if the drag is interrupted.
 data Drag { pointer: Int, from: Day, before: Choice }
 
-pub view Calendar(outlook: Outlook, scope: Scope, choice: Choice, on.choose: Choice) {
+pub view Calendar(
+  outlook: Outlook,
+  scope: Scope,
+  choice: Choice,
+  click_guard: double_clicks.guard,
+  on.choose: Choice,
+) {
   var drag: Drag? = none
   live shown = outlook.nights()
   live grid = brush.grid(@shown)
@@ -55,6 +61,11 @@ pub view Calendar(outlook: Outlook, scope: Scope, choice: Choice, on.choose: Cho
     if @drag.take() is some(held) { on.choose(held.before) }
   }
 
+  // A drag has already begun by the time that a slow double click is known to be one.
+  fn abandon_if_taken_back() {
+    if click_guard.is_press_refused { abandon() }
+  }
+
   fn step(event: KeyEvent) {
     if event.key == "Escape" { abandon() }
     if event.alt or event.ctrl or event.meta { return }
@@ -75,7 +86,7 @@ pub view Calendar(outlook: Outlook, scope: Scope, choice: Choice, on.choose: Cho
     aria-multiselectable="true"
     aria-activedescendant="night-{@cursor}"
     on.pointerdown={press(event)}
-    on.mousedown={if double_clicks.has_strayed { abandon() }}
+    on.mousedown={abandon_if_taken_back()}
     on.pointermove={follow(event)}
     on.pointerup={release(event)}
     on.pointercancel={abandon()}

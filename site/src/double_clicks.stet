@@ -3,8 +3,9 @@
 // cover a control that has only moved, or the calendar, which chooses as the button goes down.
 import browser
 
-// A control that chooses nights, a hotel or a channel belongs inside an element with this
-// attribute.
+// A control that chooses nights, a hotel or a channel has to be inside one of these to be guarded.
+pub view Choosers(children: view(), ...div) {<div data-chooses="" ...>children()</div>}
+
 const choosers = "[data-chooses] :is(button, [role=option])"
 
 const longest_pause = 500ms
@@ -15,47 +16,58 @@ const finger_slip = 30.0
 
 data Press { event: browser.PointerEvent, chooser: browser.Element? }
 
-// The last two presses that were let through.
-var kept: Press? = none
-var kept_before: Press? = none
+// Each press is accepted or refused as the pointer goes down. One that was accepted can still be
+// taken back at the `mousedown` that follows, and then it counts as refused.
+pub helper guard() {
+  var accepted: Press? = none
+  var accepted_before: Press? = none
 
-// Whether the latest press is a later half of a double click, and has landed on another chooser.
-pub var has_strayed = false
+  // The click of a refused press is dropped. A control that acts sooner has to read this at
+  // `mousedown`, and undo what it did.
+  pub var is_press_refused = false
 
-task watch {
-  document.on_pointerdown(event => press(event), capture: true)
-  document.on_mousedown(event => count(event), capture: true)
-  document.on_pointerup(_ => await_second_half(), capture: true)
+  task watch {
+    document.on_pointerdown(event => accept_or_refuse(event), capture: true)
+    document.on_mousedown(event => take_back_if_second_half(event), capture: true)
+    document.on_pointerup(_ => await_second_half(), capture: true)
 
-  // A click that's made by a key has a count of 0.
-  document.on_click(event => if @has_strayed and event.detail > 0 { drop(event) }, capture: true)
-}
-
-fn press(event: browser.PointerEvent) {
-  latest = Press { event, chooser: event.target?.as<browser.Element>()?.closest(choosers) }
-  @has_strayed = await_second_half.running
-    and @kept is some(start)
-    and latest.has_other_chooser(start)
-    and latest.is_near(start)
-  if @has_strayed { drop(event) } else { (@kept_before, @kept) = (@kept, latest) }
-}
-
-// Someone may have set a longer pause for their double clicks. The browser goes by that, but only
-// gives its count after the pointer has gone down.
-fn count(event: MouseEvent) {
-  if event.detail > 1
-      and (@kept, @kept_before) is (some(latest), some(start))
-      and latest.has_other_chooser(start) {
-    (@kept, @has_strayed) = (@kept_before, true)
+    // A click that's made by a key has a count of 0.
+    document.on_click(
+      event => if @is_press_refused and event.detail > 0 { drop(event) },
+      capture: true,
+    )
   }
-}
 
-action await_second_half() {
-  restart if running
+  fn accept_or_refuse(event: browser.PointerEvent) {
+    latest = Press { event, chooser: event.target?.as<browser.Element>()?.closest(choosers) }
+    @is_press_refused = await_second_half.running
+      and @accepted is some(start)
+      and latest.has_other_chooser(start)
+      and latest.is_near(start)
+    if @is_press_refused {
+      drop(event)
+    } else {
+      (@accepted_before, @accepted) = (@accepted, latest)
+    }
+  }
 
-  // The time that it takes to redraw after the first half doesn't count.
-  _ = await Window.next_frame()
-  await sleep(longest_pause)
+  // Someone may have set a longer pause for their double clicks. The browser goes by that, but only
+  // gives its count after the pointer has gone down.
+  fn take_back_if_second_half(event: MouseEvent) {
+    if event.detail > 1
+        and (@accepted, @accepted_before) is (some(latest), some(start))
+        and latest.has_other_chooser(start) {
+      (@accepted, @is_press_refused) = (@accepted_before, true)
+    }
+  }
+
+  action await_second_half() {
+    restart if running
+
+    // The time that it takes to redraw after the first half doesn't count.
+    _ = await Window.next_frame()
+    await sleep(longest_pause)
+  }
 }
 
 fn Press.has_other_chooser(self, start: Press) -> Bool {

@@ -3,10 +3,17 @@ import icons { Icon }
 import ./brush { Choice }
 import ./calendar { Calendar }
 import ./days { Span }
+import ./double_clicks
 import ./hotels { Scope }
 import ./outlook { Outlook }
 
-pub view NightPicker(outlook: Outlook, scope: Scope, choice: Choice, on.choose: Choice) {
+pub view NightPicker(
+  outlook: Outlook,
+  scope: Scope,
+  choice: Choice,
+  click_guard: double_clicks.guard,
+  on.choose: Choice,
+) {
   live chosen = brush.restore(outlook.nights(), choice)
 
   <section class="panel night-picker">
@@ -26,7 +33,13 @@ pub view NightPicker(outlook: Outlook, scope: Scope, choice: Choice, on.choose: 
         </button>
       }
     </div>
-    <Calendar outlook={outlook} scope={scope} choice={choice} on.choose={on.choose(value)}/>
+    <Calendar
+      outlook={outlook}
+      scope={scope}
+      choice={choice}
+      click_guard={click_guard}
+      on.choose={on.choose(value)}
+    />
     <ul class="legend">
       <li class="behind toned"><Icon name={icons.flag}/>"Behind"</li>
       <li class="ahead toned"><i class="swatch"></i>"Ahead"</li>

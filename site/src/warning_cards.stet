@@ -1,6 +1,7 @@
 // The group's warnings. They ignore what's chosen, so a card doesn't move when it's clicked.
 import icons { Icon }
 import ./days { Span }
+import ./double_clicks { Choosers }
 import ./hotels { Scope }
 import ./outlook { Outlook }
 import ./warnings { Warning }
@@ -37,7 +38,7 @@ pub view WarningCards(
         </button>
       }
     </header>
-    <div class="cards" data-chooses="">
+    <Choosers class="cards">
       for i, warning in @all[..@count] key i {
         <Card
           warning={warning}
@@ -46,7 +47,7 @@ pub view WarningCards(
           on.open={on.open(warning)}
         />
       }
-    </div>
+    </Choosers>
   </section>
 }
 
