@@ -98,8 +98,14 @@ view Lines(curves: Curves, top: Int, furthest: Int) {
   // Turning the drawing over puts the night itself on the right, and no rooms at the bottom.
   <svg viewBox="{-max_lead} {-top} {max_lead} {top}" preserveAspectRatio="none" aria-hidden="true">
     <g transform="scale(-1 -1)">
-      <polygon class="behind" points={plot.excess(curves.last_year, curves.this_year, furthest)}/>
-      <polygon class="ahead" points={plot.excess(curves.this_year, curves.last_year, furthest)}/>
+      <polygon
+        class="behind"
+        points={plot.area_above(curves.last_year, curves.this_year, furthest)}
+      />
+      <polygon
+        class="ahead"
+        points={plot.area_above(curves.this_year, curves.last_year, furthest)}
+      />
       <polyline class="last-year" points={plot.line(curves.last_year)}/>
       <polyline class="projected" points={plot.line(curves.this_year, to: furthest)}/>
       <polyline class="sold" points={plot.line(curves.this_year, from: furthest)}/>

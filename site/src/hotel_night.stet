@@ -245,24 +245,21 @@ pub fn HotelNight.curves(self, channel: Channel?) -> [Curves] {
   if channel is some(one) { @channels[Int(one)..=Int(one)] } else { @channels[..] }
 }
 
-// How many of the rooms sold at `lead` the hotel doesn't have, or one channel's part of them.
-pub fn HotelNight.excess(self, channel: Channel?, lead: Int) -> Int {
+// How many of the rooms sold at `lead` the hotel really has, or one channel's share of them.
+pub fn HotelNight.housed(self, channel: Channel?, lead: Int) -> Int {
   spec counts = @channels.map(curves => curves.this_year[lead])
   proved require 0 <= lead <= max_lead and counts.all(count => count >= 0)
-
-  spec housed = @curves(channel).sum(curves => curves.this_year[lead]) - result
-  claim housed <= @hotel.rooms
+  claim result <= @hotel.rooms
   claim if channel is some(one) {
-    housed == capacity.scaled(counts, @hotel.rooms)[Int(one)]
+    result == capacity.scaled(counts, @hotel.rooms)[Int(one)]
   } else {
-    housed == min(counts.sum(), @hotel.rooms)
+    result == min(counts.sum(), @hotel.rooms)
   }
 
-  over = @channels.sum(curves => curves.this_year[lead]) - @hotel.rooms
-  if over <= 0 { return 0 }
-  one = channel else return over
-  sold = @channels.map(curves => curves.this_year[lead])
-  sold[Int(one)] - capacity.share(sold, @hotel.rooms)[Int(one)]
+  sold = @channels.sum(curves => curves.this_year[lead])
+  one = channel else return min(sold, @hotel.rooms)
+  if sold <= @hotel.rooms { return @channels[Int(one)].this_year[lead] }
+  capacity.share(@channels.map(curves => curves.this_year[lead]), @hotel.rooms)[Int(one)]
 }
 
 // At a point that's known, each channel has what the reservations give.

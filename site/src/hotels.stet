@@ -1,5 +1,6 @@
 // The group's hotels, and the ways in which their rooms are sold.
 import json { Json }
+import ./meaning
 
 pub table Hotel | label: Str  | rooms: Size {
   airport       | "Airport"   | 120
@@ -27,6 +28,9 @@ pub fn Scope.hotels(self) -> List<Hotel> {
   claim every hotel: Hotel {
     result.count(it => it == hotel) == if @hotel is none or @hotel == hotel { 1 } else { 0 }
   }
+
+  // This lets a proof take a sum over these hotels for the one that meaning.stet describes.
+  claim identical(result[..], meaning.hotels_in(self))
 
   if @hotel is some(hotel) { [hotel] } else { Hotel.all }
 }

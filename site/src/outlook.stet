@@ -99,7 +99,6 @@ fn Outlook.pace_on(self, scope: Scope, night: Day) -> Pace {
     total = total.plus(at.pace(scope.channel))
   }
 
-  prove identical(chosen[..], meaning.hotels_in(scope))
   proof meaning.hotels_curves_add_up(@book, @aside, scope, @today, night, 0)
   proof meaning.hotels_curves_add_up(@book, @aside, scope, @today, night, days_left)
   total
@@ -188,7 +187,6 @@ fn Outlook.range_on(self, scope: Scope, night: Day) -> ProjectedRange {
     total = total.plus(@range_in(hotel, night))
   }
 
-  prove identical(chosen[..], hotels)
   total
 }
 
@@ -285,8 +283,6 @@ fn Outlook.add_night(self, edit total: Curves, scope: Scope, night: Day, last: D
 
     @add_hotel(edit total, hotel, scope.channel, night, last)
   }
-
-  prove identical(chosen[..], meaning.hotels_in(scope))
 }
 
 fn Outlook.add_hotel(
@@ -314,41 +310,38 @@ fn Outlook.add_hotel(
   }
 
   at = @at(hotel, night)
+  parts = at.curves(channel)
   prove every lead in 0..=max_lead {
-    at.curves(channel).sum(curves => curves.this_year[lead])
+    parts.sum(curves => curves.this_year[lead])
         == meaning.this_year(@book, @aside, scope, @today, night, lead)
-      and at.curves(channel).sum(curves => curves.last_year[lead])
+      and parts.sum(curves => curves.last_year[lead])
         == meaning.last_year(@book, @aside, scope, night, lead)
   } by {
     hotel_night.curves_add_up(at, @book, @aside, @today, channel, lead)
   }
 
-  add_all(edit total, at.curves(channel))
+  for lead in 0..=max_lead {
+    invariant every done in 0..lead {
+      total.this_year[done]
+        == (old total).this_year[done]
+          + meaning.plotted(@book, @aside, scope, @today, last, night, done)
+    }
 
-  // At these leads the night is known, but it's part of a point that's still projected.
-  for lead in at.days_left..last - @today {
-    proof hotel_night.known_point_is_counted(at, @book, @aside, @today, lead)
-    total.this_year[lead] -= at.excess(channel, lead)
+    // A night that's known, at a point that's still projected, counts only guests who have a room.
+    if at.days_left <= lead < last - @today {
+      proof hotel_night.known_point_is_counted(at, @book, @aside, @today, lead)
+      total.this_year[lead] += at.housed(channel, lead)
+    } else {
+      total.this_year[lead] += parts.sum(curves => curves.this_year[lead])
+    }
   }
-}
 
-fn add_all(edit total: Curves, parts: [Curves]) {
-  claim every lead in 0..=max_lead {
-    total.this_year[lead]
-        == (old total).this_year[lead] + parts.sum(curves => curves.this_year[lead])
-      and total.last_year[lead]
-        == (old total).last_year[lead] + parts.sum(curves => curves.last_year[lead])
+  for i, curves in parts {
+    invariant every lead in 0..=max_lead {
+      total.last_year[lead]
+        == (old total).last_year[lead] + parts[..i].sum(it => it.last_year[lead])
+    }
+
+    for lead, rooms in curves.last_year { total.last_year[lead] += rooms }
   }
-
-  for curves in parts {
-    add(edit total.this_year, curves.this_year)
-    add(edit total.last_year, curves.last_year)
-  }
-}
-
-fn add(edit total: [Int], curve: [Int]) {
-  require total.size == curve.size
-  claim every lead, rooms in curve { total[lead] == (old total)[lead] + rooms }
-
-  for lead, rooms in curve { total[lead] += rooms }
 }

@@ -50,7 +50,7 @@ pub fn line(curve: [Int], from: Int = 0, to: Int = max_lead) -> Text {
 }
 
 // The area in which `upper` is above `lower`, for the leads of `from` and over.
-pub fn excess(upper: [Int], lower: [Int], from: Int) -> Text {
+pub fn area_above(upper: [Int], lower: [Int], from: Int) -> Text {
   edge = List.filled_by(upper.size, lead => max(upper[lead], lower[lead]))
   (points(edge, from, max_lead) + points(lower, from, max_lead).reversed()).join(" ")
 }
