@@ -6,6 +6,7 @@ import ./meaning {
 }
 import ./reservations { Reservation, max_lead, rooms_sold, within }
 import ./set_aside { Entry }
+import ./sum_promises
 
 // Whether each of a hotel's channels had, on every day, sold as much for `night` in both books.
 spec fn sold_alike(book: [Reservation], other: [Reservation], hotel: Hotel, night: Int) -> Bool {
@@ -152,8 +153,8 @@ proof fn totals_are_alike(
   claim rooms_sold(within(book, Scope { hotel, channel }), night, day)
     == rooms_sold(within(other, Scope { hotel, channel }), night, day)
 
-  meaning.channels_add_up(book, hotel, night, day)
-  meaning.channels_add_up(other, hotel, night, day)
+  sum_promises.channels_add_up(book, hotel, night, day)
+  sum_promises.channels_add_up(other, hotel, night, day)
 }
 
 pub proof fn this_years_sales_stay(
@@ -232,6 +233,6 @@ pub proof fn an_empty_list_changes_nothing(
     prove identical(scope, Scope { ..scope, hotel: one })
   } else {
     prove identical(scope, Scope { channel: scope.channel })
-    meaning.hotels_add_up(book, scope.channel, night - 364, night - 364 - lead)
+    sum_promises.hotels_add_up(book, scope.channel, night - 364, night - 364 - lead)
   }
 }

@@ -8,6 +8,7 @@ import ./pace { Pace }
 import ./projected_range { ProjectedRange }
 import ./reservations { Reservation, max_lead, within }
 import ./set_aside { Entry }
+import ./sum_promises
 
 pub type HotelNight {
   pub readonly hotel: Hotel,
@@ -217,8 +218,8 @@ proof fn gains_add_up(
   prove every i, ago in like {
     gains[i] == demand.gained(within(book, Scope { hotel }), ago, today, night)
   } by {
-    meaning.channels_add_up(book, hotel, night - ago, night - ago)
-    meaning.channels_add_up(book, hotel, night - ago, today - ago)
+    sum_promises.channels_add_up(book, hotel, night - ago, night - ago)
+    sum_promises.channels_add_up(book, hotel, night - ago, today - ago)
   }
 }
 
@@ -301,11 +302,11 @@ pub proof fn curves_add_up(
   } else {
     prove night.channels.map(curves => curves.last_year[lead])
       == each_sold(book, night.hotel, date - ago - lead, date - ago)
-    meaning.channels_add_up(book, night.hotel, date - ago, date - ago - lead)
+    sum_promises.channels_add_up(book, night.hotel, date - ago, date - ago - lead)
     if lead >= night.days_left {
       prove night.channels.map(curves => curves.this_year[lead])
         == each_sold(book, night.hotel, date - lead, date)
-      meaning.channels_add_up(book, night.hotel, date, date - lead)
+      sum_promises.channels_add_up(book, night.hotel, date, date - lead)
     }
   }
 }

@@ -1,6 +1,7 @@
 // What the page's figures and curves mean, in terms of the reservations and the nights that are set
 // aside. None of this is built. The code works them out in its own way, and is proved to agree.
-import ./capacity { Counts }
+// What follows from these definitions is in the files whose names end in _promises.
+import ./capacity
 import ./days { Span }
 import ./demand { Curves }
 import ./hotels { Channel, Hotel, Scope }
@@ -35,11 +36,12 @@ pub spec fn days_back(aside: [Entry], hotel: Hotel, night: Int) -> Int {
   like_nights(aside, hotel, night)[0]
 }
 
-// These two have a number for each channel, in the order of `Channel.all`.
-pub spec fn each_sold(book: [Reservation], hotel: Hotel, today: Int, night: Int) -> [Int] {
-  Channel.all.map(channel => rooms_sold(within(book, Scope { hotel, channel }), night, today))
+// What each channel had sold for `night` at the end of `day`, in the order of `Channel.all`.
+pub spec fn each_sold(book: [Reservation], hotel: Hotel, day: Int, night: Int) -> [Int] {
+  Channel.all.map(channel => rooms_sold(within(book, Scope { hotel, channel }), night, day))
 }
 
+// What each of them would come to at `lead`, in a hotel with no limit.
 pub spec fn each_expected(
   book: [Reservation],
   aside: [Entry],
@@ -283,162 +285,4 @@ pub spec fn is_behind(
   now = rooms_sold(within(book, scope), night, today)
   then = last_year(book, aside, scope, night, night - today)
   today < night <= today + 84 and now <= then - 5 and 10 * now <= 9 * then
-}
-
-// Whether a hotel has, on some day up to today, had more sold for `night` than it has rooms.
-pub spec fn was_overbooked(book: [Reservation], hotel: Hotel, today: Int, night: Int) -> Bool {
-  any day: Int {
-    day <= today and rooms_sold(within(book, Scope { hotel }), night, day) > hotel.rooms
-  }
-}
-
-// Only rooms that were really sold can take a night's curve above a full house.
-pub proof fn only_overbooking_passes_full(
-  book: [Reservation],
-  aside: [Entry],
-  hotel: Hotel?,
-  today: Int,
-  night: Int,
-  lead: Int,
-) {
-  require every one in hotels_in(Scope { hotel }) { not was_overbooked(book, one, today, night) }
-  claim this_year(book, aside, Scope { hotel }, today, night, lead) <= rooms(Scope { hotel })
-
-  hotels_curves_add_up(book, aside, Scope { hotel }, today, night, lead)
-}
-
-// No reservation is lost or counted twice when the page is split by channel, or by hotel.
-pub proof fn channels_add_up(book: [Reservation], hotel: Hotel?, night: Int, day: Int) {
-  claim rooms_sold(within(book, Scope { hotel }), night, day)
-    == Channel.all.sum(channel => rooms_sold(within(book, Scope { hotel, channel }), night, day))
-}
-
-pub proof fn hotels_add_up(book: [Reservation], channel: Channel?, night: Int, day: Int) {
-  claim rooms_sold(within(book, Scope { channel }), night, day)
-    == Hotel.all.sum(hotel => rooms_sold(within(book, Scope { hotel, channel }), night, day))
-}
-
-pub proof fn hotels_curves_add_up(
-  book: [Reservation],
-  aside: [Entry],
-  scope: Scope,
-  today: Int,
-  night: Int,
-  lead: Int,
-) {
-  claim this_year(book, aside, scope, today, night, lead) == hotels_in(scope)
-    .sum(hotel => this_year(book, aside, Scope { ..scope, hotel }, today, night, lead))
-  claim last_year(book, aside, scope, night, lead)
-    == hotels_in(scope).sum(hotel => last_year(book, aside, Scope { ..scope, hotel }, night, lead))
-
-  if scope.hotel is some(hotel) {
-    prove identical(scope, Scope { ..scope, hotel })
-  } else {
-    prove identical(scope, Scope { channel: scope.channel })
-    hotels_add_up(book, scope.channel, night, night - lead)
-  }
-}
-
-// The group's low and high are the sums of its hotels', for any nights.
-pub proof fn hotels_ranges_add_up(
-  book: [Reservation],
-  aside: [Entry],
-  today: Int,
-  first: Int,
-  last: Int,
-) {
-  claim low(book, aside, today, Scope {}, first, last)
-    == Hotel.all.sum(hotel => low(book, aside, today, Scope { hotel }, first, last))
-  claim high(book, aside, today, Scope {}, first, last)
-    == Hotel.all.sum(hotel => high(book, aside, today, Scope { hotel }, first, last))
-
-  sum_by_rows_or_columns(
-    range_list(first, last + 1),
-    Hotel.all,
-    (night, hotel) => low_in(book, aside, hotel, today, night),
-    night => hotels_in(Scope {}).sum(hotel => low_in(book, aside, hotel, today, night)),
-    hotel => low(book, aside, today, Scope { hotel }, first, last),
-  )
-  sum_by_rows_or_columns(
-    range_list(first, last + 1),
-    Hotel.all,
-    (night, hotel) => high_in(book, aside, hotel, today, night),
-    night => hotels_in(Scope {}).sum(hotel => high_in(book, aside, hotel, today, night)),
-    hotel => high(book, aside, today, Scope { hotel }, first, last),
-  )
-}
-
-// At every point of the curves, the hotels add up to the group, and the channels to their hotel.
-pub proof fn plotted_hotels_add_up(
-  book: [Reservation],
-  aside: [Entry],
-  scope: Scope,
-  today: Int,
-  last: Int,
-  night: Int,
-  lead: Int,
-) {
-  claim plotted(book, aside, scope, today, last, night, lead) == hotels_in(scope).sum(hotel => {
-    plotted(book, aside, Scope { ..scope, hotel }, today, last, night, lead)
-  })
-
-  hotels_curves_add_up(book, aside, scope, today, night, lead)
-}
-
-pub proof fn plotted_channels_add_up(
-  book: [Reservation],
-  aside: [Entry],
-  hotel: Hotel,
-  today: Int,
-  last: Int,
-  night: Int,
-  lead: Int,
-) {
-  spec parts = Channel.all.map(
-    channel => plotted(book, aside, Scope { hotel, channel }, today, last, night, lead)
-  )
-  claim plotted(book, aside, Scope { hotel }, today, last, night, lead) == parts.sum()
-  claim last_year(book, aside, Scope { hotel }, night, lead)
-    == Channel.all.sum(channel => last_year(book, aside, Scope { hotel, channel }, night, lead))
-
-  compared = night - days_back(aside, hotel, night)
-  channels_add_up(book, hotel, compared, compared - lead)
-  if night - lead > today {
-    sold = each_sold(book, hotel, today, night)
-    expected = each_expected(book, aside, hotel, today, night, lead)
-    prove parts == capacity.allotted(sold, expected, hotel.rooms)
-    capacity.allotted_adds_up(Counts { each: sold }, Counts { each: expected }, hotel.rooms)
-  } else if last - lead > today {
-    sold = each_sold(book, hotel, night - lead, night)
-    prove parts == capacity.scaled(sold, hotel.rooms)
-    capacity.scaled_adds_up(Counts { each: sold }, hotel.rooms)
-  } else {
-    channels_add_up(book, hotel, night, night - lead)
-  }
-}
-
-// Unless a hotel has been overbooked, a night counts the same whichever others are chosen with it.
-pub proof fn only_overbooking_is_cut(
-  book: [Reservation],
-  aside: [Entry],
-  scope: Scope,
-  today: Int,
-  last: Int,
-  night: Int,
-  lead: Int,
-) {
-  require every hotel in hotels_in(scope) { not was_overbooked(book, hotel, today, night) }
-  claim plotted(book, aside, scope, today, last, night, lead)
-    == this_year(book, aside, scope, today, night, lead)
-
-  if night - lead <= today {
-    prove every hotel in hotels_in(scope) {
-      housed_in(book, hotel, scope.channel, night, night - lead)
-        == this_year(book, aside, Scope { ..scope, hotel }, today, night, lead)
-    } by {
-      channels_add_up(book, hotel, night, night - lead)
-    }
-
-    hotels_curves_add_up(book, aside, scope, today, night, lead)
-  }
 }

@@ -8,6 +8,7 @@ import ./pace { Pace }
 import ./projected_range { ProjectedRange }
 import ./reservations { Reservation, max_lead }
 import ./set_aside { Entry }
+import ./sum_promises
 
 pub type Outlook {
   pub readonly today: Day,
@@ -99,8 +100,8 @@ fn Outlook.pace_on(self, scope: Scope, night: Day) -> Pace {
     total = total.plus(at.pace(scope.channel))
   }
 
-  proof meaning.hotels_curves_add_up(@book, @aside, scope, @today, night, 0)
-  proof meaning.hotels_curves_add_up(@book, @aside, scope, @today, night, days_left)
+  proof sum_promises.hotels_curves_add_up(@book, @aside, scope, @today, night, 0)
+  proof sum_promises.hotels_curves_add_up(@book, @aside, scope, @today, night, days_left)
   total
 }
 
@@ -258,8 +259,8 @@ fn Outlook.add_night(self, edit total: Curves, scope: Scope, night: Day, last: D
       and total.last_year[lead]
         == (old total).last_year[lead] + meaning.last_year(@book, @aside, scope, night, lead)
   } by {
-    meaning.hotels_curves_add_up(@book, @aside, scope, @today, night, lead)
-    meaning.plotted_hotels_add_up(@book, @aside, scope, @today, last, night, lead)
+    sum_promises.hotels_curves_add_up(@book, @aside, scope, @today, night, lead)
+    sum_promises.plotted_hotels_add_up(@book, @aside, scope, @today, last, night, lead)
   }
 
   chosen = scope.hotels()
