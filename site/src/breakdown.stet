@@ -1,10 +1,10 @@
 // The chosen nights by hotel and by channel. Each list is narrowed by the choice in the other.
-import icons { Icon }
 import ./days { Span }
 import ./hotels { Channel, Hotel, Scope }
 import ./outlook { Outlook }
 import ./pace { Pace }
 import ./pace_bar { PaceBar, PaceBarKey }
+import ./verdict { FlagIfBehind }
 import ./wording
 
 pub view Breakdown(outlook: Outlook, scope: Scope, span: Span, on.narrow: Scope) {
@@ -71,7 +71,7 @@ view Choices(title: Str, all: Str, is_narrowed: Bool, on.clear, children: view()
 
 view Choice(label: Str, pace: Pace, scale: Int, is_chosen: Bool, on.toggle) {
   live change = wording.change(pace.sold, pace.sold_last_year)
-  live full = wording.percent(pace.projected, pace.available)
+  live full = wording.projected_percent(pace)
 
   <button
     class="plain choice"
@@ -84,7 +84,7 @@ view Choice(label: Str, pace: Pace, scale: Int, is_chosen: Bool, on.toggle) {
       class="gap toned {pace.standing().name}"
       data-tip="{pace.sold.with_commas()} sold, against {pace.sold_last_year.with_commas()} at this point last year"
     >
-      if pace.standing() is :behind { <Icon name={icons.flag}/> }
+      <FlagIfBehind pace={pace}/>
       {@change}
     </span>
     <span class="full">"{@full}%"</span>

@@ -1,5 +1,4 @@
 // The coming nights, to brush with a mouse, a finger or the keys.
-import icons { Icon }
 import ./brush { Choice }
 import ./days { Day, Span }
 import ./double_clicks
@@ -7,6 +6,7 @@ import ./hotels { Scope }
 import ./like_nights { Swap }
 import ./outlook { Outlook }
 import ./pace { Pace }
+import ./verdict { FlagIfBehind }
 import ./wording
 
 // `before` is put back if the drag is interrupted.
@@ -113,7 +113,7 @@ pub view Calendar(
 view Night(night: Day, pace: Pace, swaps: List<Swap>, chosen: Span, is_first: Bool) {
   live date = days.date_of(night)
   live names_month = is_first or @date.day == 1
-  live full = wording.percent(pace.projected, pace.available)
+  live full = wording.projected_percent(pace)
   live figures = "{wording.night(night)}: {pace.standing().label}. {pace.sold} sold, against {pace.sold_last_year} at this point last year. Projected to fill {@full}%."
   live summary = ([@figures] + wording.swaps(swaps)).join(" ")
 
@@ -132,7 +132,7 @@ view Night(night: Day, pace: Pace, swaps: List<Swap>, chosen: Span, is_first: Bo
         if @names_month { {wording.date(night)} } else { "{@date.day}" }
       </span>
       <span class="full">
-        if pace.standing() is :behind { <Icon name={icons.flag}/> }
+        <FlagIfBehind pace={pace}/>
         "{@full}%"
       </span>
       <i style.width="{@full}%"></i>

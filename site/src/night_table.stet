@@ -9,9 +9,9 @@ import ./hotels { Scope }
 import ./like_nights
 import ./outlook { Outlook }
 import ./pace_bar { PaceBar }
-import ./pace_panel { Verdict }
 import ./report { NightRow }
-import ./wording { percent, signed }
+import ./verdict { Verdict }
+import ./wording { projected_percent, signed }
 
 // On a screen that's too narrow for every column, these come first.
 const main_fields: List<Text> = ["night", "standing", "pace.projected", "empty"]
@@ -23,7 +23,7 @@ pub view NightTable(outlook: Outlook, scope: Scope, span: Span) {
     report.rows(outlook, scope, span).filter(row => row.standing is :behind or not @only_behind)
   live columns = [
     column("night", "Night"),
-    column("standing", "Pace", cell_class: "card-top"),
+    column("standing", "Pace"),
     column("pace.sold", "Sold"),
     column("pace.sold_last_year", "Last year then"),
     column("gap", "Gap"),
@@ -93,7 +93,7 @@ view Night(outlook: Outlook, scope: Scope, night: Day) {
 view Projection(row: NightRow) {
   <div class="projection">
     <PaceBar pace={row.pace} scale={row.pace.available}/>
-    <span class="muted">"{percent(row.pace.projected, row.pace.available)}%"</span>
+    <span class="muted">"{projected_percent(row.pace)}%"</span>
     <strong>"{row.pace.projected}"</strong>
   </div>
 }

@@ -1,5 +1,4 @@
 // The figures and the curves for the chosen nights.
-import icons { Icon }
 import ./chart { Chart }
 import ./days { Span }
 import ./hotels { Scope }
@@ -7,7 +6,8 @@ import ./like_nights
 import ./outlook { Outlook }
 import ./pace { Pace }
 import ./projected_range { ProjectedRange }
-import ./wording { percent, signed }
+import ./verdict { Verdict }
+import ./wording { percent, projected_percent, signed }
 
 pub view PacePanel(outlook: Outlook, scope: Scope, span: Span) {
   live pace = outlook.pace(scope, span)
@@ -57,13 +57,6 @@ pub view PacePanel(outlook: Outlook, scope: Scope, span: Span) {
   </section>
 }
 
-pub view Verdict(pace: Pace) {
-  <span class="verdict toned {pace.standing().name}">
-    if pace.standing() is :behind { <Icon name={icons.flag}/> }
-    {pace.standing().label}
-  </span>
-}
-
 view Figures(pace: Pace, range: ProjectedRange?, empty: Int, is_one_channel: Bool) {
   <dl class="figures">
     <div>
@@ -80,7 +73,7 @@ view Figures(pace: Pace, range: ProjectedRange?, empty: Int, is_one_channel: Boo
     </div>
     <div class.no-range={range is none}>
       <dt>"Projected to fill"</dt>
-      <dd>"{percent(pace.projected, pace.available)}%"</dd>
+      <dd>"{projected_percent(pace)}%"</dd>
       <dd>"Of the rooms."</dd>
       if range is some(ends) {
         <dd class="range">

@@ -59,7 +59,7 @@ view Card(warning: Warning, notes: List<Text>, is_open: Bool, on.open) {
       "{wording.signed(warning.pace.gap())} room nights"
     </span>
     <span class="line">
-      "{wording.nights(warning.span)} · heading for {wording.percent(warning.pace.projected, warning.pace.available)}%"
+      "{wording.nights(warning.span)} · heading for {wording.projected_percent(warning.pace)}%"
     </span>
     <span class="line cause">
       {(["{warning.channel.label} {wording.signed(warning.channel_gap)}"] + notes).join(" · ")}

@@ -19,6 +19,8 @@ pub fn percent(part: Int, whole: Int) -> Int {
   if part < whole { min(nearest, 99) } else { nearest }
 }
 
+pub fn projected_percent(figures: Pace) -> Int { percent(figures.projected, figures.available) }
+
 // So the projection's percent is never outside those of its low and its high.
 pub proof fn rounding_keeps_order(less: Size, more: Size, whole: Size) {
   require less <= more <= whole and whole > 0
