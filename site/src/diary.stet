@@ -22,6 +22,10 @@ pub table Event | label: Str | hotel: Hotel? | channel: Channel? | week: Int | w
   strike     | "Rail strike"          | none       | none          | 9  | 4 | 2  | 0.75
 }
 
+pub fn Event.brings_extra_guests(self) -> Bool { @factor > 1.0 }
+
+pub fn Event.is_setback(self) -> Bool { @factor < 1.0 }
+
 pub fn events_on(night: Day, hotel: Hotel) -> List<Event> {
   place = (night - diary_start).floor_mod(diary_weeks * 7)
   Event.all.filter(event => {

@@ -144,9 +144,9 @@ fn describe(outlook: Outlook, hotel: Hotel, span: Span) -> Warning {
 pub fn Warning.notes(self, aside: [Entry]) -> List<Text> {
   var notes = List<Text>()
   for night in @span.first..=@span.last {
-    setbacks = diary.events_on(night, @hotel).filter(it => it.factor < 1.0)
+    setbacks = diary.events_on(night, @hotel).filter(it => it.is_setback())
     compared = like_nights.compared_with(aside, @hotel, night)
-    windfalls = diary.events_on(compared, @hotel).filter(it => it.factor > 1.0)
+    windfalls = diary.events_on(compared, @hotel).filter(it => it.brings_extra_guests())
     for note in setbacks.map(it => "{it.label}") + windfalls.map(it => "{it.label} last year") {
       if not notes.has(note) { notes.push(note) }
     }
