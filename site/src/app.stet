@@ -5,7 +5,7 @@ import widgets/tooltips
 import ./aside_editor { AsideEditor }
 import ./bookings { Bookings }
 import ./breakdown { Breakdown }
-import ./brush { Choice }
+import ./brush { NightChoice }
 import ./days
 import ./double_clicks { Choosers }
 import ./hotels { Channel, Hotel, Scope }
@@ -43,21 +43,21 @@ view Dashboard(
   edit aside: Text? = none,
 ) at "/" {
   live scope = Scope { hotel: @hotel, channel: @channel }
-  live choice = Choice { from: @from?.day_number(), to: @to?.day_number() }
-  live has_chosen = @scope != Scope {} or @choice != Choice {}
+  live choice = NightChoice { from: @from?.day_number(), to: @to?.day_number() }
+  live has_chosen = @scope != Scope {} or @choice != NightChoice {}
   live list = kept_list.keeper(@aside, @has_chosen, @book.today, on.write_address: @aside = value)
   live outlook = @book.outlook(@list.shown)
   live span = brush.restore(@outlook.nights(), @choice)
 
   fn narrow(next: Scope) { (@hotel, @channel) = (next.hotel, next.channel) }
 
-  fn choose(next: Choice) {
+  fn choose(next: NightChoice) {
     (@from, @to) = (next.from.map(days.date_of), next.to.map(days.date_of))
   }
 
   fn open(warning: Warning) {
     narrow(Scope { hotel: warning.hotel })
-    choose(Choice.covering(warning.span))
+    choose(NightChoice.covering(warning.span))
     Window.scroll_into_view("pace")
   }
 

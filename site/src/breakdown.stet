@@ -15,7 +15,7 @@ pub view Breakdown(outlook: Outlook, scope: Scope, span: Span, on.narrow: Scope)
     else panic("there are channels")
 
   <div class="panel breakdown">
-    <Choices
+    <ScopeChoices
       title="Hotels"
       all="All hotels"
       is_narrowed={scope.hotel is not none}
@@ -23,7 +23,7 @@ pub view Breakdown(outlook: Outlook, scope: Scope, span: Span, on.narrow: Scope)
     >
       for hotel in Hotel.all {
         pace = outlook.pace(Scope { ..scope, hotel }, span)
-        <Choice
+        <ScopeChoice
           label={hotel.label}
           pace={pace}
           scale={pace.available}
@@ -31,15 +31,15 @@ pub view Breakdown(outlook: Outlook, scope: Scope, span: Span, on.narrow: Scope)
           on.toggle={on.narrow(scope.toggle_hotel(hotel))}
         />
       }
-    </Choices>
-    <Choices
+    </ScopeChoices>
+    <ScopeChoices
       title="Channels"
       all="All channels"
       is_narrowed={scope.channel is not none}
       on.clear={on.narrow(Scope { ..scope, channel: none })}
     >
       for channel in Channel.all {
-        <Choice
+        <ScopeChoice
           label={channel.label}
           pace={@by_channel[Int(channel)]}
           scale={@longest}
@@ -47,7 +47,7 @@ pub view Breakdown(outlook: Outlook, scope: Scope, span: Span, on.narrow: Scope)
           on.toggle={on.narrow(scope.toggle_channel(channel))}
         />
       }
-    </Choices>
+    </ScopeChoices>
     <footer>
       <p class="hint">"Click a row to narrow the page to it."</p>
       <PaceBarKey/>
@@ -55,7 +55,7 @@ pub view Breakdown(outlook: Outlook, scope: Scope, span: Span, on.narrow: Scope)
   </div>
 }
 
-view Choices(title: Str, all: Str, is_narrowed: Bool, on.clear, children: view()) {
+view ScopeChoices(title: Str, all: Str, is_narrowed: Bool, on.clear, children: view()) {
   <section aria-label={title} class.narrowed={is_narrowed} tabindex="-1">
     <header>
       <h2>{title}</h2>
@@ -69,7 +69,8 @@ view Choices(title: Str, all: Str, is_narrowed: Bool, on.clear, children: view()
   </section>
 }
 
-view Choice(label: Str, pace: Pace, scale: Int, is_chosen: Bool, on.toggle) {
+// The row of one hotel or one channel.
+view ScopeChoice(label: Str, pace: Pace, scale: Int, is_chosen: Bool, on.toggle) {
   live change = wording.change(pace.sold, pace.sold_last_year)
   live full = wording.projected_percent(pace)
 

@@ -3,14 +3,16 @@ import ./days { Day, Span }
 
 // What the address holds. `from` is where the stroke began, so it may be the later end. The nights
 // that it stands for change with the day, and with no ends it stands for the next two weeks.
-pub data Choice { from: Day? = none, to: Day? = none }
+pub data NightChoice { from: Day? = none, to: Day? = none }
 
-pub fn Choice.covering(span: Span) -> Choice { Choice { from: span.first, to: span.last } }
+pub fn NightChoice.covering(span: Span) -> NightChoice {
+  NightChoice { from: span.first, to: span.last }
+}
 
 pub fn nearest(shown: Span, day: Day) -> Day { day.clamp(shown.first, shown.last) }
 
 // The nights from one end of a stroke to the other, whichever way it went.
-pub fn stroke(shown: Span, from: Day, to: Day) -> Choice {
+pub fn stroke(shown: Span, from: Day, to: Day) -> NightChoice {
   claim if shown.has(from) and shown.has(to) { ends(shown, result) == (from, to) }
   claim if min(from, to) <= shown.last and max(from, to) >= shown.first {
     every night in shown.first..=shown.last {
@@ -18,12 +20,12 @@ pub fn stroke(shown: Span, from: Day, to: Day) -> Choice {
     }
   }
 
-  Choice { from: nearest(shown, from), to: nearest(shown, to) }
+  NightChoice { from: nearest(shown, from), to: nearest(shown, to) }
 }
 
 // The nights that an address names. An old link keeps those that are still to come, and if there
 // are none, it gets the first two weeks.
-pub fn restore(shown: Span, choice: Choice) -> Span {
+pub fn restore(shown: Span, choice: NightChoice) -> Span {
   claim shown.first <= result.first and result.last <= shown.last
   spec first = max(min(choice.from else 0, choice.to else 0), shown.first)
   spec last = min(max(choice.from else 0, choice.to else 0), shown.last)
@@ -38,7 +40,7 @@ pub fn restore(shown: Span, choice: Choice) -> Span {
 }
 
 // The ends of those nights, beginning with the one that was chosen first.
-pub fn ends(shown: Span, choice: Choice) -> (Day, Day) {
+pub fn ends(shown: Span, choice: NightChoice) -> (Day, Day) {
   if (choice.from, choice.to) is (some(from), some(to))
       and max(from, to) >= shown.first
       and min(from, to) <= shown.last {

@@ -1,5 +1,5 @@
 // The coming nights, to brush with a mouse, a finger or the keys.
-import ./brush { Choice }
+import ./brush { NightChoice }
 import ./days { Day, Span }
 import ./double_clicks
 import ./hotels { Scope }
@@ -10,14 +10,14 @@ import ./verdict { FlagIfBehind }
 import ./wording
 
 // `before` is put back if the drag is interrupted.
-data Drag { pointer: Int, from: Day, before: Choice }
+data Drag { pointer: Int, from: Day, before: NightChoice }
 
 pub view Calendar(
   outlook: Outlook,
   scope: Scope,
-  choice: Choice,
+  choice: NightChoice,
   click_guard: double_clicks.guard,
-  on.choose: Choice,
+  on.choose: NightChoice,
 ) {
   var drag: Drag? = none
   live shown = outlook.nights()

@@ -1,6 +1,6 @@
 // The calendar, with its shortcuts and its key.
 import icons { Icon }
-import ./brush { Choice }
+import ./brush { NightChoice }
 import ./calendar { Calendar }
 import ./days { Span }
 import ./double_clicks
@@ -10,9 +10,9 @@ import ./outlook { Outlook }
 pub view NightPicker(
   outlook: Outlook,
   scope: Scope,
-  choice: Choice,
+  choice: NightChoice,
   click_guard: double_clicks.guard,
-  on.choose: Choice,
+  on.choose: NightChoice,
 ) {
   live chosen = brush.restore(outlook.nights(), choice)
 
@@ -27,7 +27,7 @@ pub view NightPicker(
         <button
           class="small"
           aria-pressed={span == @chosen}
-          on.click={on.choose(Choice.covering(span))}
+          on.click={on.choose(NightChoice.covering(span))}
         >
           {weeks.with_noun("week", "weeks")}
         </button>
