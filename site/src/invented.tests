@@ -1,5 +1,6 @@
 import ./hotels { Scope }
 import ./outlook { Outlook }
+import ./samples { march }
 
 // This is January 8, 2027.
 const today = 20_826
@@ -73,4 +74,23 @@ test "the projection comes close to how the nights turn out" {
 
   // On average, a hotel's night is missed by under 6% of its rooms.
   expect missed * 100 < 6 * 42_000
+}
+
+// README.md quotes this as a limit of the low and the high.
+test "on March 1, 2027, 166 of the 504 hotel nights end outside their range" {
+  set_time_limit(120s)
+  outlook = Outlook(reservations_on(march(1)), march(1))
+  outcome = for_nights(outlook.nights()).filter(it => it.canceled is none)
+  var below = 0, above = 0
+  for hotel in Hotel.all {
+    own = outcome.filter(it => it.hotel == hotel)
+    for night in march(2)..=march(85) {
+      range = outlook.range(Scope { hotel }, Span.single(night)) else panic("no channel is chosen")
+      guests = own.count(it => it.covers(night))
+      if guests < range.low { below += 1 }
+      if guests > range.high { above += 1 }
+    }
+  }
+
+  expect (below, above) == (68, 98)
 }

@@ -1,7 +1,7 @@
 import test_tabs { becomes_true, css, open_tab }
 import ./bookings { Bookings }
 import ./days { Day }
-import ./page_helpers { Figures, choice, chosen_nights, chosen_scope, figures }
+import ./page_helpers { Figures, add_offer, choice, chosen_nights, chosen_scope, figures }
 import ./reservations { Reservation }
 import ./samples { SmallBook }
 
@@ -27,6 +27,19 @@ test "a warning opens on its hotel and nights, with every channel" with Bookings
   expect tab.texts(css("[aria-current=true] .hotel")) == ["Airport"]
   tab.click("1 week")
   expect tab.count(css("[aria-current=true] .hotel")) == 0
+}
+
+test "README.md's example: most of the first warning is last year's concerts" {
+  set_time_limit(120s)
+  tab = open_tab("/")
+  first = css(".warning-card:first-child")
+  expect tab.texts(first) == [
+    "Arena −100 room nights Thu Mar 18 – Sun Mar 21 · heading for 70% Travel sites −38 · Stadium concerts last year",
+  ]
+  tab.click(first)
+  expect figures(tab) is Figures { sold: "164", gap: "100 fewer than", projected: "70%", .. }
+  add_offer(tab, "Stadium concerts")
+  expect figures(tab) is Figures { sold: "164", gap: "20 fewer than", projected: "74%", .. }
 }
 
 test "on a phone, a warning brings its curves into view" with Bookings = SmallBook {} {
